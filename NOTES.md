@@ -1,0 +1,15 @@
+# Notes
+
+## Open questions
+- **How wide is a word?** SPEC.md doesn't say. It's 64 bits here, and a link uses both of its 32-bit halves, so a memory can have at most 2^32 - 1 words.
+- **May the compactor use ordinary RAM?** SPEC.md only rules out a second copy of the heap. This one keeps its marks in RAM, in a few percent of the heap's size, and works them out again after a cut. Nothing in RAM is needed to recover.
+- **Do writes land in order?** It's assumed that a write is durable once it returns. A memory with a write-back cache has to flush in its `write`.
+
+## Rules that must always hold
+1. After a power cut at any write, even during recovery, every record that I can reach comes back with exactly the contents that it had.
+2. Every link still leads to the same record. No link is adjusted twice.
+3. The heap that I'm handed is never half compacted, and recovery finishes however often the power fails, if each start lasts for one write.
+4. Compaction gives back all the space of the records that I can't reach, and keeps the others in order.
+5. Compaction works in a memory that's completely full. It needs a fixed journal, and no second copy of the heap.
+6. If the power fails while I add or change a record, that change has either happened or not, and nothing else is touched.
+7. A handle from before a compaction is refused. It never reads or changes whatever has moved into its place.
