@@ -1,0 +1,93 @@
+// The format of a heap in persistent memory.
+//
+//   word 0     the signature, which says that the memory has been formatted
+//   word 1     the status
+//   word 2     the cursor, which is only used while records slide
+//   word 3...  the records, end to end, of which the first is the root
+//
+// A record is a header, then its links, and then its data. The status and the cursor are the whole
+// journal. Whatever has to change together is packed into one word, so that a cut can't split it.
+
+must only panic explicitly
+
+pub const signature_at = 0
+pub const status_at = 1
+pub const cursor_at = 2
+pub const root_at = 3
+
+pub const signature: u64 = 0x534c_4944_4552_0001  // "SLIDER", and the format's version.
+
+// An address has to fit in half a word, and so does the one just past the end.
+pub const max_words = (1 << 32) - 1
+
+pub type Address = Int where 0 <= it <= max_words
+pub type Length = Int where 0 <= it <= max_words
+
+// The memory holds something at this address that a heap would never have written there.
+pub data Damaged { at: Int }
+
+Damaged is Shown {
+  fn text(self) -> Text { "the heap is damaged at word {@at}" }
+}
+
+fn join(high: Address, low: Address) -> u64 { (u64(high) << 32) | u64(low) }
+fn high_half(word: u64) -> Address { Int(word >> 32) }
+fn low_half(word: u64) -> Address { Int(word & 0xffff_ffff) }
+
+pub type Phase = idle | relinking | sliding
+
+const epoch_count = 1 << 30
+
+// Counts the compactions that have finished, and wraps around.
+pub type Epoch = Int where 0 <= it < epoch_count
+
+// The records end at `top`.
+pub data Status { phase: Phase, epoch: Epoch, top: Address }
+
+pub fn Status.encode(self) -> u64 {
+  claim Status.decode(result) == self
+
+  join(Int(@phase) * epoch_count + @epoch, @top)
+}
+
+pub fn Status.decode(word: u64) -> Status? {
+  phase = try Phase.all.get(high_half(word) / epoch_count)
+  Status { phase, epoch: high_half(word) % epoch_count, top: low_half(word) }
+}
+
+// A record with this many links wouldn't fit in any memory, so the number is free to mark a gap.
+const gap_tag = max_words
+
+pub type LinkCount = Int where 0 <= it < gap_tag
+
+// A header counts the links and the plain words that follow it. While a compaction is under way, a
+// run of unreachable records becomes one gap, which has a header too.
+pub data Header { is_gap: Bool, links: LinkCount, words: Length } where not is_gap or links == 0
+
+pub fn Header.size(self) -> Int { 1 + @links + @words }
+
+pub fn Header.encode(self) -> u64 {
+  claim Header.decode(result) == self
+
+  join(if @is_gap { gap_tag } else { @links }, @words)
+}
+
+pub fn Header.decode(word: u64) -> Header {
+  is_gap = high_half(word) == gap_tag
+  Header { is_gap, links: if is_gap { 0 } else { high_half(word) }, words: low_half(word) }
+}
+
+// The target of a link that leads nowhere. No record can be at this address.
+pub const nowhere = 0
+
+// A link holds two addresses. Even epochs use the low half, and odd ones the high half.
+pub fn link_target(link: u64, epoch: Epoch) -> Address {
+  if epoch % 2 == 0 { low_half(link) } else { high_half(link) }
+}
+
+// Both halves are set, so that a compaction needn't write to a link whose target stays put.
+pub fn link_to(target: Address) -> u64 {
+  claim every epoch: Epoch { link_target(result, epoch) == target }
+
+  join(target, target)
+}
