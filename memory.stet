@@ -19,7 +19,7 @@ pub port Memory {
 
 pub type SimulatedMemory {
   pub readonly words: List<u64>,
-  pub readonly writes: Int = 0,   // How many writes have landed.
+  pub readonly writes: Size = 0,  // How many writes have landed.
   cut_at: Int = Int.max_value(),  // The power is off once `writes` has reached this.
 }
 
@@ -40,12 +40,15 @@ pub fn SimulatedMemory.restore_power(edit self) { @cut_at = Int.max_value() }
 
 pub SimulatedMemory is Memory {
   fn size(self) -> Size { @words.size }
-  fn read(self, at: Size) -> u64 { @words[at] }
+  fn read(self, at: Size) -> u64 { @words.get(at) else no_such_word() }
 
   fn write(edit self, at: Size, word: u64) fails PowerCut {
     if @writes >= @cut_at { fail PowerCut {} }
+    if at >= @words.size { no_such_word() }
     @words[at] = word
     @writes += 1
     if @writes == @cut_at { fail PowerCut {} }
   }
 }
+
+fn no_such_word() -> never { panic("the address is outside the memory") }

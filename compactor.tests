@@ -1,0 +1,102 @@
+import ./memory { SimulatedMemory }
+
+with Memory = SimulatedMemory.new(16)
+
+test "records and links are still there when the heap is opened again" {
+  var heap = PersistentHeap.format(2)
+  recipe = heap.allocate([], [850, 45])
+  batch = heap.allocate([recipe, none], [7])
+  heap.set_link(heap.root(), 1, batch)
+  heap.set_word(recipe, 1, 60)
+
+  reopened = PersistentHeap.open()
+  expect reopened.link(reopened.root(), 0) is none and reopened.link(reopened.root(), 1) == batch
+  expect reopened.link_count(batch) == 2 and reopened.word_count(batch) == 1
+  expect reopened.link(batch, 0) == recipe and reopened.word(batch, 0) == 7
+  expect reopened.words(recipe) == [850, 60]
+}
+
+test "the last word can be used, and no more" {
+  var heap = PersistentHeap.format(1)
+  expect heap.free_words() == 11
+  expect heap.allocate([none], [0; 10]) fails Refusal.full
+  _ = heap.allocate([none], [0; 9])
+  expect heap.free_words() == 0
+  expect heap.allocate([], []) fails Refusal.full
+}
+
+test "the root has to fit" {
+  expect PersistentHeap.format(13) fails Refusal.full
+  expect PersistentHeap.format(12).free_words() == 0
+}
+
+test "a memory that was never formatted isn't opened" {
+  with Memory = SimulatedMemory.new(each(0..6)) {
+    expect PersistentHeap.open() fails Refusal.not_formatted
+  }
+}
+
+type HugeMemory {}
+
+HugeMemory is Memory {
+  fn size(self) -> Size { 1 << 32 }
+  fn read(self, _at: Size) -> u64 { 0 }
+  fn write(self, _at: Size, _word: u64) { panic("nothing should be written") }
+}
+
+test "a memory with more words than a link can address is refused" with Memory = HugeMemory {} {
+  expect PersistentHeap.format(1) fails Refusal.memory_too_large
+  expect PersistentHeap.open() fails Refusal.memory_too_large
+}
+
+test "an index can't reach outside its part of a record" {
+  var heap = PersistentHeap.format(0)
+  record = heap.allocate([none], [5])
+  index = each(-1, 1, Int.max_value())
+  expect heap.link(record, index) fails Refusal.out_of_range
+  expect heap.word(record, index) fails Refusal.out_of_range
+  expect heap.set_link(record, index, record) fails Refusal.out_of_range
+  expect heap.set_word(record, index, 1) fails Refusal.out_of_range
+}
+
+test "another heap's handle can't lead into the middle of a record" {
+  foreign = with Memory = SimulatedMemory.new(16) {
+    var other = PersistentHeap.format(2)
+    other.allocate([], [1])
+  }
+
+  var heap = PersistentHeap.format(1)
+  _ = heap.allocate([], [1, 1, 1])
+  before = copy Memory.words
+  expect heap.set_word(foreign, 0, 9) fails Refusal.stale_record
+  expect heap.set_link(heap.root(), 0, foreign) fails Refusal.stale_record
+  expect heap.allocate([foreign], []) fails Refusal.stale_record
+  expect Memory.words == before
+}
+
+test "two heaps on one memory don't hand out the same words" {
+  var first = PersistentHeap.format(1), second = PersistentHeap.open()
+  _ = first.allocate([], [1])
+  expect second.allocate([], [2]) fails Refusal.stale_heap
+}
+
+test "a record that's cut short doesn't exist" {
+  var heap = PersistentHeap.format(1)
+  writes = each(0..=5)
+  Memory.cut_power_after(writes)
+  expect heap.allocate([heap.root()], [5, 6]) fails PowerCut {}
+  expect PersistentHeap.open().free_words() == if writes < 5 { 11 } else { 7 }
+}
+
+test "a format that's cut short leaves the old heap, the new one or none" {
+  _ = PersistentHeap.format(1)
+  writes = each(0..=6)
+  Memory.cut_power_after(writes)
+  expect PersistentHeap.format(2) fails PowerCut {}
+  if 0 < writes < 6 {
+    expect PersistentHeap.open() fails Refusal.not_formatted
+  } else {
+    heap = PersistentHeap.open()
+    expect heap.link_count(heap.root()) == if writes == 0 { 1 } else { 2 }
+  }
+}
