@@ -41,6 +41,8 @@ const epoch_count = 1 << 30
 // Counts the compactions that have finished, and wraps around.
 pub type Epoch = Int where 0 <= it < epoch_count
 
+pub fn next_epoch(epoch: Epoch) -> Epoch { (epoch + 1) % epoch_count }
+
 // The records end at `top`.
 pub data Status { phase: Phase, epoch: Epoch, top: Address }
 
@@ -90,4 +92,13 @@ pub fn link_to(target: Address) -> u64 {
   claim every epoch: Epoch { link_target(result, epoch) == target }
 
   join(target, target)
+}
+
+// Sets the half of a link that the next epoch will use.
+pub fn with_next_target(link: u64, epoch: Epoch, target: Address) -> u64 {
+  // The link leads to the same place until the epoch changes, and to the new one afterward.
+  claim link_target(result, epoch) == link_target(link, epoch)
+  claim link_target(result, next_epoch(epoch)) == target
+
+  if epoch % 2 == 0 { join(target, low_half(link)) } else { join(high_half(link), target) }
 }

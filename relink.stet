@@ -1,0 +1,40 @@
+// Prepares a heap for sliding, without moving anything or changing where any link leads yet.
+//
+// Each link gets its target's new address in its spare half, and each run of unreachable records
+// becomes one gap. The same records are reachable throughout, so after a cut they're marked again,
+// and this starts over and writes the same words.
+
+import ./layout { Address, Epoch, Header, Status, link_target, next_epoch, root_at }
+import ./marks { Marks }
+import ./memory { Memory, write_if_changed }
+import ./records
+
+pub fn relink(status: Status, marks: Marks) {
+  var at: Address = root_at
+  while at < status.top {
+    if marks.is_live(at) {
+      header = records.read_header(at, status.top)
+      for link_at in at + 1..at + 1 + header.links {
+        write_if_changed(link_at, adjusted(Memory.read(link_at), status.epoch, marks))
+      }
+
+      at += header.size()
+    } else {
+      end = marks.next_live(at) else status.top
+      write_if_changed(at, Header { is_gap: true, links: 0, words: end - at - 1 }.encode())
+      at = end
+    }
+  }
+}
+
+fn adjusted(link: u64, epoch: Epoch, marks: Marks) -> u64 {
+  spec destination = marks.destination(link_target(link, epoch))
+
+  claim link_target(result, epoch) == link_target(link, epoch)
+  claim link_target(result, next_epoch(epoch)) == destination
+
+  // No link is adjusted twice.
+  claim if link_target(link, next_epoch(epoch)) == destination { result == link }
+
+  layout.with_next_target(link, epoch, marks.destination(link_target(link, epoch)))
+}
