@@ -57,6 +57,21 @@ pub fn Status.decode(word: u64) -> Status? {
   Status { phase, epoch: high_half(word) % epoch_count, top: low_half(word) }
 }
 
+// The words before `to` are in their final places, and those from `from` on are still to be moved.
+// The gap between them is free.
+pub data Cursor { from: Address, to: Address } where root_at <= to <= from
+
+pub fn Cursor.encode(self) -> u64 {
+  claim Cursor.decode(result) == self
+
+  join(@from, @to)
+}
+
+pub fn Cursor.decode(word: u64) -> Cursor? {
+  (from, to) = (high_half(word), low_half(word))
+  if root_at <= to <= from { Cursor { from, to } } else { none }
+}
+
 // A record with this many links wouldn't fit in any memory, so the number is free to mark a gap.
 const gap_tag = max_words
 

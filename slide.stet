@@ -1,0 +1,62 @@
+// Slides the records down over the gaps, starting from the cursor that's in the journal.
+//
+// One rule makes this safe: nothing is written at or above the saved cursor's `from`. So all that
+// was read since the cursor was saved is still there after a cut, and reading it again repeats the
+// same writes. When the writes catch up with that address, the cursor is saved again, which frees
+// as many words as the gap is wide. A record that overlaps its destination thus moves in steps.
+
+import ./layout { Address, Cursor, Damaged, cursor_at, root_at }
+import ./memory { Memory, write_if_changed }
+import ./records
+
+// Returns where the records end once they've all been moved. They ended at `top` before.
+pub fn slide(top: Address) -> Address {
+  saved = Cursor.decode(Memory.read(cursor_at)) else fail Damaged { at: cursor_at }
+  if saved.from > top { fail Damaged { at: cursor_at } }
+
+  var slider = Slider { from: saved.from, to: saved.to, saved_from: saved.from }
+  slider.move(unmoved_tail(saved, top))
+  while slider.from < top {
+    header = records.read_header(slider.from, top)
+    if header.is_gap { slider.from += header.size() } else { slider.move(header.size()) }
+  }
+
+  slider.to
+}
+
+// A cursor may be in the middle of a record, whose header has then been moved already. Returns how
+// many of that record's words are left.
+fn unmoved_tail(cursor: Cursor, top: Address) -> Size {
+  var at: Address = root_at
+  while at < cursor.to {
+    header = records.read_header(at, cursor.to + (top - cursor.from))
+    if header.is_gap { fail Damaged { at } }
+    at += header.size()
+  }
+
+  at - cursor.to
+}
+
+// `from` and `to` are the cursor as it is now, which runs ahead of the one in the journal.
+type Slider { from: Address, to: Address, saved_from: Address }
+
+// Moves the next `count` words.
+fn Slider.move(edit self, count: Size) {
+  end = @from + count
+  if @from == @to {
+    (@from, @to) = (end, end)
+    return
+  }
+
+  while @from < end {
+    if @to >= @saved_from {
+      Memory.write(cursor_at, Cursor { from: @from, to: @to }.encode())
+      @saved_from = @from
+    }
+
+    step = min(end - @from, @saved_from - @to)
+    for offset in 0..step { write_if_changed(@to + offset, Memory.read(@from + offset)) }
+    @from += step
+    @to += step
+  }
+}
