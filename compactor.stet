@@ -7,11 +7,10 @@
 pub module
 
 import bitset { BitSet }
+import ./compaction
 import ./layout { Epoch, Header, Status, max_words, nowhere, root_at, status_at }
 import ./memory { Memory, PowerCut }
 import ./records
-
-must only panic explicitly
 
 pub type Address = layout.Address
 pub type Damaged = layout.Damaged
@@ -62,16 +61,31 @@ pub fn PersistentHeap.format(root_links: Size) -> PersistentHeap fails Refusal |
   PersistentHeap { status, starts: BitSet.of([root_at]) }
 }
 
-// Returns the heap that the memory holds.
-pub fn PersistentHeap.open() -> PersistentHeap fails Refusal | Damaged uses Memory {
+// Returns the heap that the memory holds. If a compaction was cut short, it's finished first.
+pub fn PersistentHeap.open() -> PersistentHeap fails Refusal | Damaged | PowerCut uses Memory {
+  claim if succeeds { result.status.phase is :idle }
+
   size = memory_size()
   if size <= root_at or Memory.read(layout.signature_at) != layout.signature {
     fail Refusal.not_formatted
   }
 
-  status = Status.decode(Memory.read(status_at)) else fail Damaged { at: status_at }
+  var status = Status.decode(Memory.read(status_at)) else fail Damaged { at: status_at }
   if not (root_at < status.top <= size) { fail Damaged { at: status_at } }
-  PersistentHeap { status, starts: records.find_starts(status.top) }
+  if status.phase is not :idle { status = compaction.finish(status) }
+  PersistentHeap { status, starts: records.find_starts(status) }
+}
+
+// Discards the records that the root doesn't lead to, and slides the rest together. Returns how
+// many words that freed. Every handle is stale afterward, so start again from `root`.
+pub fn PersistentHeap.compact(edit self) -> ignorable Int fails Refusal | Damaged | PowerCut
+    uses Memory {
+  @check_current()
+  status = compaction.finish(@status)
+  freed = @status.top - status.top
+  @starts = records.find_starts(status)
+  @status = status
+  freed
 }
 
 // The record that's always kept. Any other is kept as long as links lead to it from here.

@@ -100,3 +100,70 @@ test "a format that's cut short leaves the old heap, the new one or none" {
     expect heap.link_count(heap.root()) == if writes == 0 { 1 } else { 2 }
   }
 }
+
+// The root leads to a batch, and that to its recipe, with an unreachable record before each.
+fn heap_with_garbage() -> PersistentHeap {
+  var heap = PersistentHeap.format(1)
+  _ = heap.allocate([], [])
+  recipe = heap.allocate([], [850, 45, 60])
+  _ = heap.allocate([recipe], [9])
+  heap.set_link(heap.root(), 0, heap.allocate([recipe], [7]))
+  heap
+}
+
+fn expect_compacted(heap: PersistentHeap) {
+  batch = heap.link(heap.root(), 0) else panic("the batch was lost")
+  recipe = heap.link(batch, 0) else panic("the recipe was lost")
+  expect heap.words(batch) == [7] and heap.words(recipe) == [850, 45, 60]
+  expect recipe.address == 5 and batch.address == 9 and heap.free_words() == 4
+}
+
+test "a memory that's completely full can be compacted" {
+  var heap = heap_with_garbage()
+  expect heap.free_words() == 0
+  expect heap.compact() == 4
+  expect_compacted(heap)
+}
+
+test "a heap that lost power while compacting refuses calls until it's opened again" {
+  var heap = heap_with_garbage()
+  Memory.cut_power_after(each(1, 5, 12))
+  expect heap.compact() fails PowerCut {}
+  Memory.restore_power()
+  expect heap.link(heap.root(), 0) fails Refusal.stale_heap
+  expect heap.set_link(heap.root(), 0, none) fails Refusal.stale_heap
+  expect heap.allocate([], []) fails Refusal.stale_heap
+  expect heap.compact() fails Refusal.stale_heap
+  expect_compacted(PersistentHeap.open())
+}
+
+test "a handle from before a compaction doesn't reach the record that took its place" {
+  var heap = PersistentHeap.format(1)
+  discarded = heap.allocate([], [1])
+  heap.set_link(heap.root(), 0, heap.allocate([], [2]))
+  for _ in 0..each(1..4) { heap.compact() }
+  if each(false, true) { heap = PersistentHeap.open() }
+
+  expect heap.link(heap.root(), 0)?.address == discarded.address
+  expect heap.word(discarded, 0) fails Refusal.stale_record
+  expect heap.set_word(discarded, 0, 3) fails Refusal.stale_record
+  expect heap.set_link(heap.root(), 0, discarded) fails Refusal.stale_record
+}
+
+test "the count of compactions can wrap around" {
+  status = heap_with_garbage().status
+  Memory.write(status_at, Status { ..status, epoch: (1 << 30) - 1 }.encode())
+  var heap = PersistentHeap.open()
+  heap.compact()
+  expect heap.status.epoch == 0
+  expect_compacted(heap)
+}
+
+test "a heap that has settled is compacted by writing only to its journal" {
+  var heap = heap_with_garbage()
+  for _ in 0..2 { heap.compact() }
+  writes_before = Memory.writes
+  expect heap.compact() == 0
+  expect Memory.writes - writes_before == 3
+  expect_compacted(heap)
+}

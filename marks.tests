@@ -6,7 +6,7 @@ with Memory = SimulatedMemory.new(1000)
 
 fn find_marks() -> Marks {
   status = Status.decode(Memory.read(status_at)) else panic("the test formatted the memory")
-  Marks.find(status, records.find_starts(status.top))
+  Marks.find(status, records.find_starts(status))
 }
 
 test "a cycle is kept if the root leads to it, and not otherwise" {

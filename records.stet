@@ -1,7 +1,7 @@
 // Finds the records in a memory, without trusting what's there.
 
 import bitset { BitSet }
-import ./layout { Address, Damaged, Header, root_at }
+import ./layout { Address, Damaged, Header, Status, root_at }
 import ./memory { Memory }
 
 must only panic explicitly
@@ -17,12 +17,16 @@ pub fn read_header(at: Address, top: Address) -> Header {
 
 // Returns the address of every record. Data can look like a header, so this set is the only way to
 // tell whether a link or a handle leads to a record.
-pub fn find_starts(top: Address) -> BitSet {
+pub fn find_starts(status: Status) -> BitSet {
   var starts = BitSet.new(), at: Address = root_at
-  while at < top {
-    header = read_header(at, top)
-    if header.is_gap { fail Damaged { at } }
-    starts.add(at)
+  while at < status.top {
+    header = read_header(at, status.top)
+    if not header.is_gap {
+      starts.add(at)
+    } else if status.phase is not :relinking {
+      fail Damaged { at }
+    }
+
     at += header.size()
   }
 

@@ -14,7 +14,7 @@ test "links get their new addresses and dead runs become gaps, just once" {
   heap.set_link(heap.root(), 1, heap.root())
 
   status = Status.decode(Memory.read(status_at)) else panic("the test formatted the memory")
-  marks = Marks.find(status, records.find_starts(status.top))
+  marks = Marks.find(status, records.find_starts(status))
   var expected = copy Memory.words
   expected[4] = 0x0000_0007_0000_000a  // The record at 10 is bound for 7.
   expected[7] = 0xffff_ffff_0000_0002
