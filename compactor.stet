@@ -72,6 +72,7 @@ pub fn PersistentHeap.open() -> PersistentHeap fails Refusal | Damaged | PowerCu
 
   var status = Status.decode(Memory.read(status_at)) else fail Damaged { at: status_at }
   if not (root_at < status.top <= size) { fail Damaged { at: status_at } }
+  if records.read_header(root_at, status.top).is_gap { fail Damaged { at: root_at } }
   if status.phase is not :idle { status = compaction.finish(status) }
   PersistentHeap { status, starts: records.find_starts(status) }
 }

@@ -1,0 +1,87 @@
+// A power cut never damages a heap, but a faulty memory or a stray write might.
+
+import compactor { Damaged, PersistentHeap }
+import compactor/memory { Memory, PowerCut, SimulatedMemory }
+import ./model { Node, contents, full_memory }
+
+// The records are at 3, 6, 8, 12 and 14, and those at 6 and 12 can't be reached.
+fn sample() -> SimulatedMemory {
+  full_memory([
+    Node { links: [4, none], words: [] },
+    Node { links: [2], words: [] },
+    Node { links: [0], words: [850, 0] },
+    Node { links: [], words: [1] },
+    Node { links: [2, 4], words: [7] },
+  ])
+}
+
+const gap_of_two: u64 = 0xffff_ffff_0000_0001
+
+test "damage that appears while a heap is open stops a compaction before it writes" {
+  (at, word, found_at) = each(
+    (4, u64(9), 4),          // A link into the middle of a record.
+    (15, 18, 15),            // A link past the end.
+    (8, 100, 8),             // A record that runs past the end.
+    (8, 0x1_0000_0007, 17),  // A record that swallows the next one's header.
+    (6, gap_of_two, 6),      // A gap, when no compaction is under way.
+  )
+
+  var chip = sample()
+  var heap = with Memory = edit chip { PersistentHeap.open() }
+  with Memory = edit chip { Memory.write(at, word) }
+  before = copy chip.words
+  with Memory = edit chip { expect heap.compact() fails Damaged { at: found_at } }
+  expect chip.words == before
+}
+
+test "a link that doesn't lead to a record isn't followed" with Memory = sample() {
+  Memory.write(4, 9)
+  heap = PersistentHeap.open()
+  expect heap.link(heap.root(), 0) fails Damaged { at: 4 }
+}
+
+test "a status that can't be right is refused" with Memory = sample() {
+  Memory.write(1, each(3, 19, 0xc000_0000_0000_0012))
+  expect PersistentHeap.open() fails Damaged { at: 1 }
+}
+
+test "recovery doesn't discard a root that looks like a gap" with Memory = sample() {
+  var heap = PersistentHeap.open()
+  Memory.cut_power_after(1)
+  expect heap.compact() fails PowerCut {}
+  Memory.restore_power()
+  Memory.write(3, gap_of_two + 1)
+  expect PersistentHeap.open() fails Damaged { at: 3 }
+}
+
+test "with any word damaged at any point of a compaction, a call works or reports it" {
+  set_time_limit(120s)
+  var chip = sample()
+  chip.cut_power_after(each(0..24))
+  with Memory = edit chip {
+    var heap = PersistentHeap.open()
+    _ = heap.compact() catch PowerCut(_) { 0 }
+  }
+
+  for at in 1..chip.words.size {
+    var replacements: List<u64> = [0, 3, 0x9_0000_0004, gap_of_two, gap_of_two + 1, u64.max_value()]
+    for bit in [0, 1, 2, 3, 31, 32, 33, 34, 35, 62, 63] {
+      replacements.push(chip.words[at] ^ (u64(1) << bit))
+    }
+
+    for word in replacements {
+      with Memory = SimulatedMemory.of(chip.words) {
+        Memory.write(at, word)
+        expect_compaction_changes_nothing() catch Damaged(_) {}
+      }
+    }
+  }
+}
+
+// Damage that leaves a sound heap can't be noticed, but that heap has to be kept like any other.
+fn expect_compaction_changes_nothing() {
+  var heap = PersistentHeap.open()
+  before = contents(heap)
+  expect heap.compact() succeeds
+  expect contents(heap) == before
+}
