@@ -41,6 +41,7 @@ type HugeMemory {}
 HugeMemory is Memory {
   fn size(self) -> Size { 1 << 32 }
   fn read(self, _at: Size) -> u64 { 0 }
+  fn prefetch(self, _at: Int) {}
   fn write(self, _at: Size, _word: u64) { panic("nothing should be written") }
 }
 

@@ -10,6 +10,9 @@ import ./records
 
 const block_size = 64
 
+// This many records are fetched at once, so that their cache misses overlap.
+const batch_size = 32
+
 pub type Marks {
   live: List<u64>,         // A bit for each word that's kept.
   live_before: List<u32>,  // How many words are kept in all the earlier blocks.
@@ -22,18 +25,16 @@ pub fn Marks.find(status: Status, starts: BitSet) -> Marks {
   set_bits(edit live, 0, root_at + 1)
   pending.add(root_at)
 
-  while pending.take_one() is some(record) {
-    header = records.read_header(record, status.top)
-    set_bits(edit live, record, record + header.size())
-    for at in record + 1..record + 1 + header.links {
-      target = layout.link_target(Memory.read(at), status.epoch)
-      if target == nowhere { continue }
-      if not starts.has(target) { fail Damaged { at } }
-      if (live[target / block_size] & bit(target)) == 0 {
-        live[target / block_size] |= bit(target)
-        pending.add(target)
-      }
+  var batch: [Address; batch_size] = [nowhere; batch_size]
+  while not pending.blocks.is_empty() {
+    var count = 0
+    while count < batch_size and pending.take_one() is some(record) {
+      Memory.prefetch(record)
+      batch[count] = record
+      count += 1
     }
+
+    for record in batch[..count] { mark_record(record, status, starts, edit live, edit pending) }
   }
 
   Marks { live_before: running_counts(live), live }
@@ -55,6 +56,27 @@ pub fn Marks.next_live(self, from: Address) -> Address? {
 // A live word's new address is the number of live words before it. That leaves `nowhere` as it is.
 pub fn Marks.destination(self, at: Address) -> Address {
   Int(@live_before[at / block_size]) + (@live[at / block_size] & (bit(at) - 1)).count_ones()
+}
+
+// Marks all of a record's words, and the first word of each record that it links to.
+fn mark_record(
+  record: Address,
+  status: Status,
+  starts: BitSet,
+  edit live: [u64],
+  edit pending: Pending,
+) {
+  header = records.read_header(record, status.top)
+  set_bits(edit live, record, record + header.size())
+  for at in record + 1..record + 1 + header.links {
+    target = layout.link_target(Memory.read(at), status.epoch)
+    if target == nowhere { continue }
+    if not starts.has(target) { fail Damaged { at } }
+    if (live[target / block_size] & bit(target)) == 0 {
+      live[target / block_size] |= bit(target)
+      pending.add(target)
+    }
+  }
 }
 
 fn bit(at: Address) -> u64 { u64(1) << (at % block_size) }

@@ -15,6 +15,9 @@ pub port Memory {
   size() readonly -> Size
   read(at: Size) readonly -> u64
   write(at: Size, word: u64) fails PowerCut
+
+  // Says that a word may be read soon. It's free to do nothing, and `at` may be out of range.
+  prefetch(at: Int) readonly
 }
 
 // Skips a write that has already landed. Work that's repeated after a cut then costs no writes, so
@@ -47,6 +50,7 @@ pub fn SimulatedMemory.restore_power(edit self) { @cut_at = Int.max_value() }
 pub SimulatedMemory is Memory {
   fn size(self) -> Size { @words.size }
   fn read(self, at: Size) -> u64 { @words.get(at) else no_such_word() }
+  fn prefetch(self, at: Int) { @words.prefetch(at) }
 
   fn write(edit self, at: Size, word: u64) fails PowerCut {
     if @writes >= @cut_at { fail PowerCut {} }

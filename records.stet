@@ -15,12 +15,23 @@ pub fn read_header(at: Address, top: Address) -> Header {
   header
 }
 
+// Each header says where the next is, so a walk would otherwise wait for every one in turn.
+const words_to_prefetch = 256
+
+// Reads a header as part of a walk through the heap, toward higher addresses.
+pub fn read_next_header(at: Address, top: Address) -> Header {
+  claim if succeeds { at + result.size() <= top }
+
+  Memory.prefetch(at + words_to_prefetch)
+  read_header(at, top)
+}
+
 // Returns the address of every record. Data can look like a header, so this set is the only way to
 // tell whether a link or a handle leads to a record.
 pub fn find_starts(status: Status) -> BitSet {
   var starts = BitSet.new(), at: Address = root_at
   while at < status.top {
-    header = read_header(at, status.top)
+    header = read_next_header(at, status.top)
     if not header.is_gap {
       starts.add(at)
     } else if status.phase is not :relinking {

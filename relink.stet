@@ -13,7 +13,7 @@ pub fn relink(status: Status, marks: Marks) {
   var at: Address = root_at
   while at < status.top {
     if marks.is_live(at) {
-      header = records.read_header(at, status.top)
+      header = records.read_next_header(at, status.top)
       for link_at in at + 1..at + 1 + header.links {
         write_if_changed(link_at, adjusted(Memory.read(link_at), status.epoch, marks))
       }

@@ -17,7 +17,7 @@ pub fn slide(top: Address) -> Address {
   var slider = Slider { from: saved.from, to: saved.to, saved_from: saved.from }
   slider.move(unmoved_tail(saved, top))
   while slider.from < top {
-    header = records.read_header(slider.from, top)
+    header = records.read_next_header(slider.from, top)
     if header.is_gap { slider.from += header.size() } else { slider.move(header.size()) }
   }
 
@@ -29,7 +29,7 @@ pub fn slide(top: Address) -> Address {
 fn unmoved_tail(cursor: Cursor, top: Address) -> Size {
   var at: Address = root_at
   while at < cursor.to {
-    header = records.read_header(at, cursor.to + (top - cursor.from))
+    header = records.read_next_header(at, cursor.to + (top - cursor.from))
     if header.is_gap { fail Damaged { at } }
     at += header.size()
   }
