@@ -11,12 +11,19 @@ import ./records
 
 // Returns where the records end once they've all been moved. They ended at `top` before.
 pub fn slide(top: Address) -> Address {
+  // A word is only overwritten once the journal has had a cursor that no longer needs it.
+  claim before Memory.write(at, _) {
+    at == cursor_at or root_at <= at and (found_cursor_above(at) or saved_cursor_above(at))
+  }
+
   saved = Cursor.decode(Memory.read(cursor_at)) else fail Damaged { at: cursor_at }
   if saved.from > top { fail Damaged { at: cursor_at } }
 
   var slider = Slider { from: saved.from, to: saved.to, saved_from: saved.from }
   slider.move(unmoved_tail(saved, top))
   while slider.from < top {
+    invariant found_cursor_above(slider.saved_from - 1) or saved_cursor_above(slider.saved_from - 1)
+
     header = records.read_next_header(slider.from, top)
     if header.is_gap { slider.from += header.size() } else { slider.move(header.size()) }
   }
@@ -39,9 +46,16 @@ fn unmoved_tail(cursor: Cursor, top: Address) -> Size {
 
 // `from` and `to` are the cursor as it is now, which runs ahead of the one in the journal.
 type Slider { from: Address, to: Address, saved_from: Address }
+  claim root_at <= @to <= @from and @saved_from <= @from
 
 // Moves the next `count` words.
 fn Slider.move(edit self, count: Size) {
+  claim before Memory.write(at, _) {
+    at == cursor_at or root_at <= at and (at < old @saved_from or saved_cursor_above(at))
+  }
+
+  claim @saved_from == old @saved_from or saved_cursor_above(@saved_from - 1)
+
   end = @from + count
   if @from == @to {
     (@from, @to) = (end, end)
@@ -49,6 +63,9 @@ fn Slider.move(edit self, count: Size) {
   }
 
   while @from < end {
+    invariant root_at <= @to < @from and @saved_from <= @from
+    invariant @saved_from == old @saved_from or saved_cursor_above(@saved_from - 1)
+
     if @to >= @saved_from {
       Memory.write(cursor_at, Cursor { from: @from, to: @to }.encode())
       @saved_from = @from
@@ -59,4 +76,16 @@ fn Slider.move(edit self, count: Size) {
     @from += step
     @to += step
   }
+}
+
+spec fn found_cursor_above(address: Int) -> Bool {
+  any Memory.read(at) returned word { at == cursor_at and is_cursor_above(word, address) }
+}
+
+spec fn saved_cursor_above(address: Int) -> Bool {
+  any Memory.write(at, word) returned _ { at == cursor_at and is_cursor_above(word, address) }
+}
+
+spec fn is_cursor_above(word: u64, address: Int) -> Bool {
+  Cursor.decode(word) is some(cursor) and address < cursor.from
 }
