@@ -2,7 +2,7 @@
 
 ## Open questions
 - **How wide is a word?** SPEC.md doesn't say. It's 64 bits here, and a link uses both of its 32-bit halves, so a memory can have at most 2^32 - 1 words.
-- **May the compactor use ordinary RAM?** SPEC.md only rules out a second copy of the heap. This one keeps its marks in RAM, in a few percent of the heap's size, and works them out again after a cut. Nothing in RAM is needed to recover.
+- **May the compactor use ordinary RAM?** SPEC.md only rules out a second copy of the heap. This one keeps its marks in RAM, in about 8% of the heap's size, and works them out again after a cut. Nothing in RAM is needed to recover.
 - **Do writes land in order?** It's assumed that a write is durable once it returns. A memory with a write-back cache has to flush in its `write`.
 
 ## Rules that must always hold
@@ -13,3 +13,12 @@
 5. Compaction works in a memory that's completely full. It needs a fixed journal, and no second copy of the heap.
 6. If the power fails while I add or change a record, that change has either happened or not, and nothing else is touched.
 7. A handle from before a compaction is refused. It never reads or changes whatever has moved into its place.
+
+## Other rules
+- A cut before a compaction's first write leaves the heap uncompacted, since there's no work to finish.
+- A cut during `format` may leave no heap at all, and `open` then fails with `:not_formatted`. So does a memory whose first word is damaged.
+- The root's number of links is fixed by `format`, and a record's size by `allocate`.
+- A handle stays good when the heap is opened again, unless a compaction has finished since.
+- A handle from another heap, from before a `format`, or from an exact multiple of 2^30 compactions ago may be taken for the record that now has its address. It can't lead into the middle of one.
+- If two `PersistentHeap` values share a memory, and one allocates or compacts, the other is refused with `:stale_heap`. Calls on one memory mustn't overlap.
+- Freed words aren't erased.
