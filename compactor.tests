@@ -30,6 +30,19 @@ test "the root has to fit" {
   expect PersistentHeap.format(12).free_words() == 0
 }
 
+test "a new root's links stay empty, whatever the memory held" (word: u64) {
+  with Memory = SimulatedMemory.of(List.filled(16, each(word, 0x3_0000_0003, u64.max_value()))) {
+    var heap = PersistentHeap.format(2)
+    expect Memory.words[root_at + 1..root_at + 3] == [0, 0]
+
+    // Each compaction switches the links to their other halves.
+    for _ in 0..3 {
+      expect heap.link(heap.root(), 0) is none and heap.link(heap.root(), 1) is none
+      expect heap.compact() == 0
+    }
+  }
+}
+
 test "a memory that was never formatted isn't opened" {
   with Memory = SimulatedMemory.new(each(0..6)) {
     expect PersistentHeap.open() fails Refusal.not_formatted
@@ -126,29 +139,70 @@ test "a memory that's completely full can be compacted" {
   expect_compacted(heap)
 }
 
+// Makes every call that takes a handle.
+fn expect_handle_is_refused(edit heap: PersistentHeap, record: Record, refusal: Refusal) {
+  expect heap.link_count(record) fails Refusal(found) and found == refusal
+  expect heap.word_count(record) fails Refusal(found) and found == refusal
+  expect heap.link(record, 0) fails Refusal(found) and found == refusal
+  expect heap.word(record, 0) fails Refusal(found) and found == refusal
+  expect heap.words(record) fails Refusal(found) and found == refusal
+  expect heap.set_word(record, 0, 3) fails Refusal(found) and found == refusal
+  expect heap.set_link(record, 0, none) fails Refusal(found) and found == refusal
+  expect heap.set_link(heap.root(), 0, record) fails Refusal(found) and found == refusal
+  expect heap.allocate([none, record], []) fails Refusal(found) and found == refusal
+}
+
+fn expect_every_call_is_refused(edit heap: PersistentHeap, record: Record) {
+  expect_handle_is_refused(edit heap, record, :stale_heap)
+  expect_handle_is_refused(edit heap, heap.root(), :stale_heap)
+  expect heap.allocate([], []) fails Refusal.stale_heap
+  expect heap.free_words() fails Refusal.stale_heap
+  expect heap.compact() fails Refusal.stale_heap
+}
+
 test "a heap that lost power while compacting refuses calls until it's opened again" {
   var heap = heap_with_garbage()
-  Memory.cut_power_after(each(1, 5, 12))
+  batch = heap.link(heap.root(), 0) else panic("the root links to a batch")
+  Memory.cut_power_after(each(1..=18))
   expect heap.compact() fails PowerCut {}
   Memory.restore_power()
-  expect heap.link(heap.root(), 0) fails Refusal.stale_heap
-  expect heap.set_link(heap.root(), 0, none) fails Refusal.stale_heap
-  expect heap.allocate([], []) fails Refusal.stale_heap
-  expect heap.compact() fails Refusal.stale_heap
+
+  writes_before = Memory.writes
+  expect_every_call_is_refused(edit heap, batch)
+  expect Memory.writes == writes_before
   expect_compacted(PersistentHeap.open())
+}
+
+test "a heap refuses calls once another has allocated or compacted in its memory" {
+  var first = PersistentHeap.format(1)
+  record = first.allocate([none], [1])
+  var second = PersistentHeap.open()
+  if each(false, true) { second.compact() } else { _ = second.allocate([], []) }
+
+  writes_before = Memory.writes
+  expect_every_call_is_refused(edit first, record)
+  expect Memory.writes == writes_before
 }
 
 test "a handle from before a compaction doesn't reach the record that took its place" {
   var heap = PersistentHeap.format(1)
-  discarded = heap.allocate([], [1])
-  heap.set_link(heap.root(), 0, heap.allocate([], [2]))
-  for _ in 0..each(1..4) { heap.compact() }
+  discarded = heap.allocate([none], [1])
+  heap.set_link(heap.root(), 0, heap.allocate([none], [2]))
+  for _ in 0..each(1..=9) { heap.compact() }
   if each(false, true) { heap = PersistentHeap.open() }
 
   expect heap.link(heap.root(), 0)?.address == discarded.address
-  expect heap.word(discarded, 0) fails Refusal.stale_record
-  expect heap.set_word(discarded, 0, 3) fails Refusal.stale_record
-  expect heap.set_link(heap.root(), 0, discarded) fails Refusal.stale_record
+  writes_before = Memory.writes
+  expect_handle_is_refused(edit heap, discarded, :stale_record)
+  expect Memory.writes == writes_before
+}
+
+test "every bit of the count of compactions tells an old handle from a new one" {
+  var heap = PersistentHeap.format(1)
+  record = heap.allocate([none], [1])
+  Memory.write(status_at, Status { ..heap.status, epoch: 1 << each(0..30) }.encode())
+  heap = PersistentHeap.open()
+  expect_handle_is_refused(edit heap, record, :stale_record)
 }
 
 test "the count of compactions can wrap around" {
