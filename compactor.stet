@@ -81,6 +81,15 @@ pub fn PersistentHeap.open() -> PersistentHeap fails Refusal | Damaged | PowerCu
 // many words that freed. Every handle is stale afterward, so start again from `root`.
 pub fn PersistentHeap.compact(edit self) -> ignorable Int fails Refusal | Damaged | PowerCut
     uses Memory {
+  claim before Memory.write(_, _) { found_status(old @status) }
+
+  // No handle that was good before is good afterward.
+  claim if succeeds {
+    every record: Record { not ((old self).accepts(record) and @accepts(record)) }
+  }
+
+  claim if succeeds { @status.epoch == layout.next_epoch(old @status.epoch) }
+
   @check_current()
   status = compaction.finish(@status)
   freed = @status.top - status.top
@@ -94,6 +103,10 @@ pub fn PersistentHeap.root(self) -> Record { @record_at(root_at) }
 
 // How many words are left for new records. Each takes one more than its links and its words.
 pub fn PersistentHeap.free_words(self) -> Int fails Refusal uses Memory {
+  claim if succeeds {
+    found_status(@status) and last Memory.size() returned size and result == size - @status.top
+  }
+
   @check_current()
   memory_size() - @status.top
 }
@@ -101,6 +114,10 @@ pub fn PersistentHeap.free_words(self) -> Int fails Refusal uses Memory {
 // Adds a record. Link to it before the next compaction, or it will be discarded.
 pub fn PersistentHeap.allocate(edit self, links: [Record?], words: [u64]) -> Record
     fails Refusal | PowerCut uses Memory {
+  claim before Memory.write(_, _) {
+    found_status(old @status) and every link in links { (old self).accepts(link) }
+  }
+
   @check_current()
   at = @status.top
   top = at + 1 + links.size + words.size
@@ -123,16 +140,25 @@ pub fn PersistentHeap.allocate(edit self, links: [Record?], words: [u64]) -> Rec
 }
 
 pub fn PersistentHeap.link_count(self, record: Record) -> Size fails Refusal | Damaged uses Memory {
+  claim before Memory.read(at) { at == status_at or @may_use(record) }
+  claim if succeeds { @may_use(record) }
+
   @header(record).links
 }
 
 pub fn PersistentHeap.word_count(self, record: Record) -> Size fails Refusal | Damaged uses Memory {
+  claim before Memory.read(at) { at == status_at or @may_use(record) }
+  claim if succeeds { @may_use(record) }
+
   @header(record).words
 }
 
 // Returns the record that a link leads to, or none if the link is empty.
 pub fn PersistentHeap.link(self, record: Record, index: Int) -> Record? fails Refusal | Damaged
     uses Memory {
+  claim before Memory.read(at) { at == status_at or @may_use(record) }
+  claim if succeeds { @may_use(record) }
+
   at = @link_address(record, index)
   target = layout.link_target(Memory.read(at), @status.epoch)
   if target == nowhere { return none }
@@ -142,22 +168,32 @@ pub fn PersistentHeap.link(self, record: Record, index: Int) -> Record? fails Re
 
 pub fn PersistentHeap.set_link(edit self, record: Record, index: Int, target: Record?)
     fails Refusal | Damaged | PowerCut uses Memory {
+  claim before Memory.write(_, _) { (old self).may_use(record) and (old self).accepts(target) }
+
   Memory.write(@link_address(record, index), layout.link_to(@address_of(target)))
 }
 
 pub fn PersistentHeap.word(self, record: Record, index: Int) -> u64 fails Refusal | Damaged
     uses Memory {
+  claim before Memory.read(at) { at == status_at or @may_use(record) }
+  claim if succeeds { @may_use(record) }
+
   Memory.read(@word_address(record, index))
 }
 
 // Returns a copy of all of a record's words.
 pub fn PersistentHeap.words(self, record: Record) -> List<u64> fails Refusal | Damaged uses Memory {
+  claim before Memory.read(at) { at == status_at or @may_use(record) }
+  claim if succeeds { @may_use(record) }
+
   header = @header(record)
   List.filled_by(header.words, index => Memory.read(record.address + 1 + header.links + index))
 }
 
 pub fn PersistentHeap.set_word(edit self, record: Record, index: Int, word: u64)
     fails Refusal | Damaged | PowerCut uses Memory {
+  claim before Memory.write(_, _) { (old self).may_use(record) }
+
   Memory.write(@word_address(record, index), word)
 }
 
@@ -173,6 +209,8 @@ fn PersistentHeap.record_at(self, address: Address) -> Record {
 }
 
 fn PersistentHeap.address_of(self, target: Record?) -> Address {
+  claim succeeds == @accepts(target)
+
   record = target else return nowhere
   if record.epoch != @status.epoch or not @starts.has(record.address) { fail Refusal.stale_record }
   record.address
@@ -192,4 +230,20 @@ fn PersistentHeap.word_address(self, record: Record, index: Int) -> Size {
   header = @header(record)
   if not (0 <= index < header.words) { fail Refusal.out_of_range }
   record.address + 1 + header.links + index
+}
+
+// The handle was made since the last compaction, and leads to the start of a record.
+spec fn PersistentHeap.accepts(self, target: Record?) -> Bool {
+  if target is some(record) {
+    record.epoch == @status.epoch and @starts.has(record.address)
+  }
+}
+
+// This call has read the memory's status, and found it to be this one.
+spec fn found_status(status: Status) -> Bool {
+  any Memory.read(at) returned word { at == status_at and word == status.encode() }
+}
+
+spec fn PersistentHeap.may_use(self, record: Record) -> Bool {
+  found_status(@status) and @accepts(record)
 }
