@@ -44,11 +44,28 @@ pub Record is Equal
 
 // This only holds what can be worked out from the memory, so a power cut loses nothing with it.
 pub unique type PersistentHeap { status: Status, starts: BitSet }
+  // It's never handed out in the middle of a compaction.
+  claim @status.phase is :idle and root_at <= @status.top
 
 // Discards whatever the memory holds, and starts a heap whose root has the given number of links,
 // all empty. After a cut, the memory has the old heap, the new one, or none.
 pub fn PersistentHeap.format(root_links: Size) -> PersistentHeap fails Refusal | PowerCut
     uses Memory {
+  // The signature is wiped first, and only comes back once the rest has been written.
+  claim before Memory.write(at, word) {
+    if at != layout.signature_at {
+      Memory.write(layout.signature_at, 0) returned _
+        and not Memory.write(layout.signature_at, layout.signature) called
+    } else {
+      word == 0
+        or Memory.write(status_at) returned _
+          and every written in root_at..=root_at + root_links { Memory.write(written) returned _ }
+    }
+  }
+
+  // Both halves of each link are cleared.
+  claim before Memory.write(at, word) { at <= root_at or word == 0 }
+
   if root_links >= memory_size() - root_at { fail Refusal.full }
   root = Header { is_gap: false, links: root_links, words: 0 }
   status = Status { phase: :idle, epoch: 0, top: root_at + root.size() }
@@ -63,8 +80,6 @@ pub fn PersistentHeap.format(root_links: Size) -> PersistentHeap fails Refusal |
 
 // Returns the heap that the memory holds. If a compaction was cut short, it's finished first.
 pub fn PersistentHeap.open() -> PersistentHeap fails Refusal | Damaged | PowerCut uses Memory {
-  claim if succeeds { result.status.phase is :idle }
-
   size = memory_size()
   if size <= root_at or Memory.read(layout.signature_at) != layout.signature {
     fail Refusal.not_formatted
@@ -118,6 +133,33 @@ pub fn PersistentHeap.allocate(edit self, links: [Record?], words: [u64]) -> Rec
     found_status(old @status) and every link in links { (old self).accepts(link) }
   }
 
+  // The record goes in the free space, and the status only takes it in once all of it is there.
+  spec start = old @status.top
+  spec end = start + 1 + links.size + words.size
+
+  claim before Memory.write(at, word) {
+    not Memory.write(status_at) called
+      and if at == status_at {
+        Status.decode(word) is some(saved)
+          and saved.top == end
+          and saved.phase == old @status.phase
+          and saved.epoch == old @status.epoch
+          and every written in start..end { Memory.write(written) returned _ }
+      } else {
+        start <= at < end and is_record_word(word, at - start, links, words)
+      }
+  }
+
+  claim if succeeds {
+    Memory.write(status_at, @status.encode()) returned _
+      and result.address == start
+      and @accepts(result)
+  }
+
+  claim if fails { identical(self, old self) }
+  claim if fails Refusal(_) { Memory.write never called }
+  claim if fails Refusal.full { last Memory.size() returned size and end > size }
+
   @check_current()
   at = @status.top
   top = at + 1 + links.size + words.size
@@ -157,7 +199,12 @@ pub fn PersistentHeap.word_count(self, record: Record) -> Size fails Refusal | D
 pub fn PersistentHeap.link(self, record: Record, index: Int) -> Record? fails Refusal | Damaged
     uses Memory {
   claim before Memory.read(at) { at == status_at or @may_use(record) }
-  claim if succeeds { @may_use(record) }
+  claim if succeeds { @may_use(record) and @accepts(result) }
+  claim if succeeds {
+    last Memory.read(at) returned link
+      and found_link(record, index, at)
+      and address_or_nowhere(result) == layout.link_target(link, @status.epoch)
+  }
 
   at = @link_address(record, index)
   target = layout.link_target(Memory.read(at), @status.epoch)
@@ -170,6 +217,14 @@ pub fn PersistentHeap.set_link(edit self, record: Record, index: Int, target: Re
     fails Refusal | Damaged | PowerCut uses Memory {
   claim before Memory.write(_, _) { (old self).may_use(record) and (old self).accepts(target) }
 
+  // The change is one write, to that link.
+  claim Memory.write.calls.size <= 1
+  claim before Memory.write(at, word) {
+    found_link(record, index, at) and word == layout.link_to(address_or_nowhere(target))
+  }
+
+  claim if succeeds { Memory.write returned _ }
+
   Memory.write(@link_address(record, index), layout.link_to(@address_of(target)))
 }
 
@@ -177,6 +232,9 @@ pub fn PersistentHeap.word(self, record: Record, index: Int) -> u64 fails Refusa
     uses Memory {
   claim before Memory.read(at) { at == status_at or @may_use(record) }
   claim if succeeds { @may_use(record) }
+  claim if succeeds {
+    last Memory.read(at) returned word and found_word(record, index, at) and result == word
+  }
 
   Memory.read(@word_address(record, index))
 }
@@ -193,6 +251,11 @@ pub fn PersistentHeap.words(self, record: Record) -> List<u64> fails Refusal | D
 pub fn PersistentHeap.set_word(edit self, record: Record, index: Int, word: u64)
     fails Refusal | Damaged | PowerCut uses Memory {
   claim before Memory.write(_, _) { (old self).may_use(record) }
+
+  // The change is one write, to that word.
+  claim Memory.write.calls.size <= 1
+  claim before Memory.write(at, written) { found_word(record, index, at) and written == word }
+  claim if succeeds { Memory.write returned _ }
 
   Memory.write(@word_address(record, index), word)
 }
@@ -246,4 +309,32 @@ spec fn found_status(status: Status) -> Bool {
 
 spec fn PersistentHeap.may_use(self, record: Record) -> Bool {
   found_status(@status) and @accepts(record)
+}
+
+// This call has read the record's header, which puts the link with this index at `address`.
+spec fn found_link(record: Record, index: Int, address: Int) -> Bool {
+  any Memory.read(at) returned word {
+    at == record.address and 0 <= index < Header.decode(word).links and address == at + 1 + index
+  }
+}
+
+spec fn found_word(record: Record, index: Int, address: Int) -> Bool {
+  any Memory.read(at) returned word {
+    header = Header.decode(word)
+    at == record.address and 0 <= index < header.words and address == at + 1 + header.links + index
+  }
+}
+
+spec fn address_or_nowhere(target: Record?) -> Address { target?.address else nowhere }
+
+// A record with these links and words has `word` at this offset from its start.
+spec fn is_record_word(word: u64, offset: Int, links: [Record?], words: [u64]) -> Bool {
+  if offset <= 0 {
+    header = Header.decode(word)
+    not header.is_gap and header.links == links.size and header.words == words.size
+  } else if offset <= links.size {
+    word == layout.link_to(address_or_nowhere(links[offset - 1]))
+  } else {
+    words.get(offset - 1 - links.size) == word
+  }
 }
