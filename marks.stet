@@ -3,12 +3,15 @@
 // This only reads the memory. Its tables have an entry for each block of 64 words, so their size
 // doesn't depend on how the records are linked.
 
+part proofs/marks
+
 import bitset { BitSet }
 import ./layout { Address, Damaged, Status, nowhere, root_at }
 import ./memory { Memory }
 import ./records
 
 const block_size = 64
+const max_blocks = layout.max_words / block_size + 1
 
 // This many records are fetched at once, so that their cache misses overlap.
 const batch_size = 32
@@ -17,9 +20,21 @@ pub type Marks {
   live: List<u64>,         // A bit for each word that's kept.
   live_before: List<u32>,  // How many words are kept in all the earlier blocks.
 }
+  claim @live_before.size == @live.size <= max_blocks
+  claim every block, count in @live_before { count == marks_before(@live, block * block_size) }
+
+pub spec fn Marks.has(self, at: Int) -> Bool { has_mark(@live, at) }
+pub spec fn Marks.count_before(self, at: Int) -> Int { marks_before(@live, at) }
+pub spec fn Marks.covers(self, at: Int) -> Bool { at < @live.size * block_size }
 
 // Marks every record that links lead to from the root. `starts` has the address of each record.
 pub fn Marks.find(status: Status, starts: BitSet) -> Marks {
+  proved require every at: Int {
+    if starts.has(at) { at < status.top }
+  }
+
+  claim if succeeds { result.covers(status.top) }
+
   block_count = status.top / block_size + 1
   var live = List.filled(block_count, u64(0)), pending = Pending.new(block_count)
   set_bits(edit live, 0, root_at + 1)
@@ -27,6 +42,8 @@ pub fn Marks.find(status: Status, starts: BitSet) -> Marks {
 
   var batch: [Address; batch_size] = [nowhere; batch_size]
   while not pending.blocks.is_empty() {
+    invariant live.size == block_count and pending.bits.size == block_count
+
     var count = 0
     while count < batch_size and pending.take_one() is some(record) {
       Memory.prefetch(record)
@@ -40,21 +57,45 @@ pub fn Marks.find(status: Status, starts: BitSet) -> Marks {
   Marks { live_before: running_counts(live), live }
 }
 
-pub fn Marks.is_live(self, at: Address) -> Bool { (@live[at / block_size] & bit(at)) != 0 }
+pub fn Marks.is_live(self, at: Address) -> Bool {
+  proved require @covers(at)
+  claim result == @has(at)
+
+  (@live[at / block_size] & bit(at)) != 0
+}
 
 // Returns the first live word after the dead one at `from`, if there is one.
 pub fn Marks.next_live(self, from: Address) -> Address? {
+  proved require @covers(from)
+  claim if result is some(next) { from <= next and @has(next) }
+  claim every at in from..(result else @live.size * block_size) { not @has(at) }
+
   var block = from / block_size, bits = @live[block] & ~(bit(from) - 1)
+  proof masks(@live[block], from)
   while bits == 0 {
+    invariant from / block_size <= block < @live.size
+    invariant every k in 0..64 {
+      has_bit(bits, k) == (has_bit(@live[block], k) and from <= block * block_size + k)
+    }
+
+    invariant every at in from..block * block_size { not @has(at) }
+    decreases @live.size - block
+
+    proof zero_has_no_bits()
     block += 1
     bits = try @live.get(block)
   }
 
+  proof lowest_bit(bits)
   block * block_size + bits.trailing_zeros()
 }
 
 // A live word's new address is the number of live words before it. That leaves `nowhere` as it is.
 pub fn Marks.destination(self, at: Address) -> Address {
+  proved require @covers(at)
+  claim result == @count_before(at)
+
+  proof count_in_block(@live, at / block_size, at % block_size)
   Int(@live_before[at / block_size]) + (@live[at / block_size] & (bit(at) - 1)).count_ones()
 }
 
@@ -66,6 +107,13 @@ fn mark_record(
   edit live: [u64],
   edit pending: Pending,
 ) {
+  proved require status.top < live.size * block_size and pending.bits.size == live.size
+  proved require every at: Int {
+    if starts.has(at) { at < status.top }
+  }
+
+  claim pending.bits.size == live.size
+
   header = records.read_header(record, status.top)
   set_bits(edit live, record, record + header.size())
   for at in record + 1..record + 1 + header.links {
@@ -83,6 +131,10 @@ fn bit(at: Address) -> u64 { u64(1) << (at % block_size) }
 
 fn set_bits(edit bits: [u64], from: Address, to: Address) {
   require from < to
+  proved require to <= bits.size * block_size
+  claim every at in 0..bits.size * block_size {
+    has_mark(bits, at) == (has_mark(old bits, at) or from <= at < to)
+  }
 
   first = from / block_size
   last = (to - 1) / block_size
@@ -95,11 +147,32 @@ fn set_bits(edit bits: [u64], from: Address, to: Address) {
     bits[first + 1..last].fill(u64.max_value())
     bits[last] |= through_last
   }
+
+  prove every at in 0..bits.size * block_size {
+    has_mark(bits, at) == (has_mark(old bits, at) or from <= at < to)
+  } by {
+    range_masks(
+      (old bits)[at / block_size],
+      from % block_size,
+      (to - 1) % block_size,
+      at % block_size,
+    )
+  }
 }
 
 fn running_counts(bits: [u64]) -> List<u32> {
+  proved require bits.size <= max_blocks
+  claim result.size == bits.size
+  claim every block, count in result { count == marks_before(bits, block * block_size) }
+
   var counts = List.filled(bits.size, u32(0))
   for block in 1..bits.size {
+    invariant counts.size == bits.size
+    invariant every done in 0..min(block, bits.size) {
+      counts[done] == marks_before(bits, done * block_size)
+    }
+
+    proof count_of_block(bits, block - 1)
     counts[block] = counts[block - 1] + u32(bits[block - 1].count_ones())
   }
 
@@ -109,21 +182,57 @@ fn running_counts(bits: [u64]) -> List<u32> {
 // The records that have been found, but whose links haven't been followed. A stack of addresses
 // could grow to a good part of the heap's size. This one holds blocks, and each at most once.
 type Pending { bits: List<u64>, blocks: List<u32> }
+  claim @bits.size <= max_blocks
+  claim every block in @blocks { block < @bits.size and @bits[block] != 0 }
+  claim every block, word in @bits { word == 0 or @blocks.has(u32(block)) }
+  claim every j in 0..@blocks.size {
+    every i in 0..j { @blocks[i] != @blocks[j] }
+  }
+
+spec fn Pending.has(self, at: Int) -> Bool { has_mark(@bits, at) }
 
 fn Pending.new(block_count: Size) -> Pending {
+  proved require block_count <= max_blocks
+  claim result.bits.size == block_count
+  claim every at in 0..block_count * block_size { not result.has(at) }
+
+  proof zero_has_no_bits()
   Pending { bits: List.filled(block_count, u64(0)), blocks: [] }
 }
 
 fn Pending.add(edit self, record: Address) {
+  proved require record < @bits.size * block_size
+  claim @bits.size == old @bits.size
+  claim every at in 0..@bits.size * block_size { @has(at) == (at == record or (old self).has(at)) }
+
   block = record / block_size
+  proof one_bit(@bits[block], record)
   if @bits[block] == 0 { @blocks.push(u32(block)) }
   @bits[block] |= bit(record)
 }
 
 fn Pending.take_one(edit self) -> Address? {
+  claim @bits.size == old @bits.size
+  claim (result is none) == (old @blocks).is_empty()
+  claim if result is some(record) { (old self).has(record) }
+  claim every at in 0..@bits.size * block_size {
+    @has(at) == ((old self).has(at) and result != some(at))
+  }
+
   block = Int(try @blocks.last())
   bits = @bits[block]
+  proof lowest_bit(bits)
   @bits[block] = bits & (bits - 1)
   if @bits[block] == 0 { _ = @blocks.pop() }
   block * block_size + bits.trailing_zeros()
+}
+
+spec fn has_mark(bits: [u64], at: Int) -> Bool {
+  0 <= at < bits.size * block_size and has_bit(bits[at / block_size], at % block_size)
+}
+
+spec fn marks_before(bits: [u64], at: Int) -> Int {
+  claim 0 <= result <= max(at, 0)
+
+  if at <= 0 { 0 } else { marks_before(bits, at - 1) + Int(has_mark(bits, at - 1)) }
 }

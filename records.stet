@@ -29,6 +29,12 @@ pub fn read_next_header(at: Address, top: Address) -> Header {
 // Returns the address of every record. Data can look like a header, so this set is the only way to
 // tell whether a link or a handle leads to a record.
 pub fn find_starts(status: Status) -> BitSet {
+  claim if succeeds {
+    every at: Int {
+      if result.has(at) { root_at <= at < status.top }
+    }
+  }
+
   var starts = BitSet.new(), at: Address = root_at
   while at < status.top {
     header = read_next_header(at, status.top)

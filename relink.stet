@@ -4,18 +4,24 @@
 // becomes one gap. The same records are reachable throughout, so after a cut they're marked again,
 // and this starts over and writes the same words.
 
-import ./layout { Address, Epoch, Header, Status, link_target, next_epoch, root_at }
+import ./layout { Address, Damaged, Epoch, Header, Status, link_target, next_epoch, root_at }
 import ./marks { Marks }
 import ./memory { Memory, write_if_changed }
 import ./records
 
 pub fn relink(status: Status, marks: Marks) {
+  proved require marks.covers(status.top)
+
   var at: Address = root_at
   while at < status.top {
     if marks.is_live(at) {
       header = records.read_next_header(at, status.top)
       for link_at in at + 1..at + 1 + header.links {
-        write_if_changed(link_at, adjusted(Memory.read(link_at), status.epoch, marks))
+        link = Memory.read(link_at)
+
+        // Marking has checked this link, but a faulty memory may not give the same word twice.
+        if link_target(link, status.epoch) >= status.top { fail Damaged { at: link_at } }
+        write_if_changed(link_at, adjusted(link, status.epoch, marks))
       }
 
       at += header.size()
@@ -28,7 +34,9 @@ pub fn relink(status: Status, marks: Marks) {
 }
 
 fn adjusted(link: u64, epoch: Epoch, marks: Marks) -> u64 {
-  spec destination = marks.destination(link_target(link, epoch))
+  proved require marks.covers(link_target(link, epoch))
+
+  spec destination = marks.count_before(link_target(link, epoch))
 
   claim link_target(result, epoch) == link_target(link, epoch)
   claim link_target(result, next_epoch(epoch)) == destination

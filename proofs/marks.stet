@@ -1,0 +1,76 @@
+// What the masks and counts in marks.stet do, bit by bit.
+
+part of marks
+
+proof fn one_bit(word: u64, at: Address) {
+  claim ((word & bit(at)) != 0) == has_bit(word, at % block_size) by bits
+  claim (word | bit(at)) != 0 by bits
+  claim every k in 0..64 {
+    has_bit(word | bit(at), k) == (has_bit(word, k) or k == at % block_size)
+  } by bits
+}
+
+proof fn masks(word: u64, from: Address) {
+  claim every k in 0..64 {
+    has_bit(word & ~(bit(from) - 1), k) == (has_bit(word, k) and from % block_size <= k)
+  } by bits
+}
+
+proof fn range_masks(word: u64, first: Int, last: Int, k: Int) {
+  require 0 <= first < 64 and 0 <= last < 64 and 0 <= k < 64
+
+  spec from_first = ~(bit(first) - 1)
+  spec through_last = bit(last) | (bit(last) - 1)
+  claim has_bit(word | from_first, k) == (has_bit(word, k) or first <= k) by bits
+  claim has_bit(word | through_last, k) == (has_bit(word, k) or k <= last) by bits
+  claim has_bit(word | (from_first & through_last), k)
+    == (has_bit(word, k) or first <= k <= last) by bits
+  claim has_bit(u64.max_value(), k) by bits
+}
+
+proof fn lowest_bit(word: u64) {
+  require word != 0
+
+  spec lowest = word.trailing_zeros()
+  claim lowest < 64 and has_bit(word, lowest) by bits
+  claim every k in 0..64 {
+    if k < lowest { not has_bit(word, k) }
+  } by bits
+
+  claim every k in 0..64 {
+    has_bit(word & (word - 1), k) == (has_bit(word, k) and k != lowest)
+  } by bits
+}
+
+spec fn ones_below(word: u64, k: Int) -> Int {
+  require 0 <= k < 64
+
+  (word & ((u64(1) << k) - 1)).count_ones()
+}
+
+proof fn one_more_bit(word: u64, k: Int) {
+  require 0 <= k < 63
+  claim ones_below(word, k + 1) == ones_below(word, k) + Int(has_bit(word, k)) by { cases k }
+}
+
+proof fn count_in_block(bits: [u64], block: Int, k: Int) {
+  require 0 <= block < bits.size and 0 <= k < 64
+  decreases k
+  claim marks_before(bits, block * block_size + k)
+    == marks_before(bits, block * block_size) + ones_below(bits[block], k)
+
+  if k > 0 {
+    count_in_block(bits, block, k - 1)
+    one_more_bit(bits[block], k - 1)
+  }
+}
+
+proof fn count_of_block(bits: [u64], block: Int) {
+  require 0 <= block < bits.size
+  claim marks_before(bits, (block + 1) * block_size)
+    == marks_before(bits, block * block_size) + bits[block].count_ones()
+
+  count_in_block(bits, block, 63)
+  word = bits[block]
+  prove word.count_ones() == ones_below(word, 63) + Int(has_bit(word, 63)) by bits
+}
