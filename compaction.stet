@@ -3,13 +3,21 @@
 
 import ./layout { Cursor, Phase, Status, cursor_at, next_epoch, root_at, status_at }
 import ./marks { Marks }
-import ./memory { write_if_changed }
+import ./memory { Memory, write_if_changed }
 import ./records
 import ./relink { relink }
 import ./slide { slide }
 
 // Compacts an idle heap, or finishes a compaction that was cut short. Returns the new status.
 pub fn finish(status: Status) -> Status {
+  proved require root_at <= status.top
+  claim before Memory.read(at) { at <= root_at or at < status.top }
+  claim before Memory.write(at, _) { at <= root_at or at < status.top }
+  claim if succeeds { root_at <= result.top <= status.top }
+  claim if succeeds {
+    result.phase is :idle and result.epoch == next_epoch(status.epoch)
+  }
+
   if status.phase is not :sliding {
     // This checks every header and every reachable link, so damage is found before any write.
     marks = Marks.find(status, records.find_starts(status))

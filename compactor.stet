@@ -12,6 +12,9 @@ import ./layout { Epoch, Header, Status, max_words, nowhere, root_at, status_at 
 import ./memory { Memory, PowerCut }
 import ./records
 
+// A panic in recovery would come back at every start. This covers the modules imported here too.
+must only panic explicitly
+
 pub type Address = layout.Address
 pub type Damaged = layout.Damaged
 
@@ -80,6 +83,11 @@ pub fn PersistentHeap.format(root_links: Size) -> PersistentHeap fails Refusal |
 
 // Returns the heap that the memory holds. If a compaction was cut short, it's finished first.
 pub fn PersistentHeap.open() -> PersistentHeap fails Refusal | Damaged | PowerCut uses Memory {
+  // Whatever the memory holds, this comes to an end, and stays inside it.
+  claim terminates
+  claim before Memory.read(at) { is_inside_memory(at) }
+  claim before Memory.write(at, _) { is_inside_memory(at) }
+
   size = memory_size()
   if size <= root_at or Memory.read(layout.signature_at) != layout.signature {
     fail Refusal.not_formatted
@@ -96,7 +104,11 @@ pub fn PersistentHeap.open() -> PersistentHeap fails Refusal | Damaged | PowerCu
 // many words that freed. Every handle is stale afterward, so start again from `root`.
 pub fn PersistentHeap.compact(edit self) -> ignorable Int fails Refusal | Damaged | PowerCut
     uses Memory {
-  claim before Memory.write(_, _) { found_status(old @status) }
+  claim terminates
+  claim before Memory.read(at) { at <= root_at or at < old @status.top }
+  claim before Memory.write(at, _) {
+    (at <= root_at or at < old @status.top) and found_status(old @status)
+  }
 
   // No handle that was good before is good afterward.
   claim if succeeds {
@@ -300,6 +312,10 @@ spec fn PersistentHeap.accepts(self, target: Record?) -> Bool {
   if target is some(record) {
     record.epoch == @status.epoch and @starts.has(record.address)
   }
+}
+
+spec fn is_inside_memory(at: Int) -> Bool {
+  any Memory.size() returned size { at < size }
 }
 
 // This call has read the memory's status, and found it to be this one.

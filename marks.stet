@@ -33,6 +33,8 @@ pub fn Marks.find(status: Status, starts: BitSet) -> Marks {
     if starts.has(at) { at < status.top }
   }
 
+  claim terminates
+  claim before Memory.read(at) { at <= root_at or at < status.top }
   claim if succeeds { result.covers(status.top) }
 
   block_count = status.top / block_size + 1
@@ -43,15 +45,47 @@ pub fn Marks.find(status: Status, starts: BitSet) -> Marks {
   var batch: [Address; batch_size] = [nowhere; batch_size]
   while not pending.blocks.is_empty() {
     invariant live.size == block_count and pending.bits.size == block_count
+    invariant are_marked(pending, live, status.top)
+    decreases block_count * block_size - taken_before(live, pending, block_count * block_size)
 
+    spec live_at_start = live
+    spec pending_at_start = pending
     var count = 0
     while count < batch_size and pending.take_one() is some(record) {
+      invariant pending.bits.size == block_count
+      invariant every index in 0..count { pending_at_start.has(batch[index]) }
+      invariant every at in 0..block_count * block_size {
+        if pending.has(at) { pending_at_start.has(at) }
+      }
+
+      invariant if count == 0 {
+        not pending.blocks.is_empty()
+      } else {
+        pending_at_start.has(batch[0]) and not pending.has(batch[0])
+      }
+
       Memory.prefetch(record)
       batch[count] = record
       count += 1
     }
 
-    for record in batch[..count] { mark_record(record, status, starts, edit live, edit pending) }
+    for record in batch[..count] {
+      invariant live.size == block_count and pending.bits.size == block_count
+      invariant are_marked(pending, live, status.top)
+        and has_taken_all(live, pending, live_at_start, pending_at_start)
+      invariant is_taken(live, pending, batch[0])
+
+      mark_record(record, status, starts, edit live, edit pending)
+    }
+
+    proof more_are_taken(
+      live,
+      pending,
+      live_at_start,
+      pending_at_start,
+      batch[0],
+      block_count * block_size,
+    )
   }
 
   Marks { live_before: running_counts(live), live }
@@ -61,7 +95,7 @@ pub fn Marks.is_live(self, at: Address) -> Bool {
   proved require @covers(at)
   claim result == @has(at)
 
-  (@live[at / block_size] & bit(at)) != 0
+  is_set(@live, at)
 }
 
 // Returns the first live word after the dead one at `from`, if there is one.
@@ -112,22 +146,47 @@ fn mark_record(
     if starts.has(at) { at < status.top }
   }
 
+  proved require are_marked(pending, live, status.top)
   claim pending.bits.size == live.size
+  claim if succeeds {
+    are_marked(pending, live, status.top) and has_taken_all(live, pending, old live, old pending)
+  }
 
   header = records.read_header(record, status.top)
   set_bits(edit live, record, record + header.size())
   for at in record + 1..record + 1 + header.links {
+    invariant pending.bits.size == live.size
+    invariant are_marked(pending, live, status.top)
+      and has_taken_all(live, pending, old live, old pending)
+
     target = layout.link_target(Memory.read(at), status.epoch)
     if target == nowhere { continue }
     if not starts.has(target) { fail Damaged { at } }
-    if (live[target / block_size] & bit(target)) == 0 {
-      live[target / block_size] |= bit(target)
+    if not is_set(live, target) {
+      set_bit(edit live, target)
       pending.add(target)
     }
   }
 }
 
 fn bit(at: Address) -> u64 { u64(1) << (at % block_size) }
+
+inline fn is_set(bits: [u64], at: Address) -> Bool {
+  proved require at < bits.size * block_size
+  claim result == has_mark(bits, at)
+
+  (bits[at / block_size] & bit(at)) != 0
+}
+
+inline fn set_bit(edit bits: [u64], at: Address) {
+  proved require at < bits.size * block_size
+  claim every other in 0..bits.size * block_size {
+    has_mark(bits, other) == (other == at or has_mark(old bits, other))
+  }
+
+  proof one_bit(bits[at / block_size], at)
+  bits[at / block_size] |= bit(at)
+}
 
 fn set_bits(edit bits: [u64], from: Address, to: Address) {
   require from < to

@@ -34,6 +34,9 @@ pub fn slide(top: Address) -> Address {
 // A cursor may be in the middle of a record, whose header has then been moved already. Returns how
 // many of that record's words are left.
 fn unmoved_tail(cursor: Cursor, top: Address) -> Size {
+  proved require cursor.from <= top
+  claim if succeeds { cursor.from + result <= top }
+
   var at: Address = root_at
   while at < cursor.to {
     header = records.read_next_header(at, cursor.to + (top - cursor.from))
@@ -50,6 +53,8 @@ type Slider { from: Address, to: Address, saved_from: Address }
 
 // Moves the next `count` words.
 fn Slider.move(edit self, count: Size) {
+  proved require @from + count <= layout.max_words
+  claim if succeeds { @from == old @from + count }
   claim before Memory.write(at, _) {
     at == cursor_at or root_at <= at and (at < old @saved_from or saved_cursor_above(at))
   }
@@ -63,7 +68,7 @@ fn Slider.move(edit self, count: Size) {
   }
 
   while @from < end {
-    invariant root_at <= @to < @from and @saved_from <= @from
+    invariant root_at <= @to < @from <= end and @saved_from <= @from
     invariant @saved_from == old @saved_from or saved_cursor_above(@saved_from - 1)
 
     if @to >= @saved_from {

@@ -1,4 +1,4 @@
-// What the masks and counts in marks.stet do, bit by bit.
+// What the masks and counts in marks.stet do, bit by bit, and why marking ends.
 
 part of marks
 
@@ -73,4 +73,55 @@ proof fn count_of_block(bits: [u64], block: Int) {
   count_in_block(bits, block, 63)
   word = bits[block]
   prove word.count_ones() == ones_below(word, 63) + Int(has_bit(word, 63)) by bits
+}
+
+spec fn are_marked(pending: Pending, live: [u64], top: Int) -> Bool {
+  every at in 0..live.size * block_size {
+    if pending.has(at) { has_mark(live, at) and (at == root_at or at < top) }
+  }
+}
+
+// Marking ends because a word never stops being taken, and each batch takes at least one more.
+spec fn is_taken(live: [u64], pending: Pending, at: Int) -> Bool {
+  has_mark(live, at) and not pending.has(at)
+}
+
+spec fn has_taken_all(
+  live: [u64],
+  pending: Pending,
+  old_live: [u64],
+  old_pending: Pending,
+) -> Bool {
+  every at in 0..live.size * block_size {
+    if is_taken(old_live, old_pending, at) { is_taken(live, pending, at) }
+  }
+}
+
+spec fn taken_before(live: [u64], pending: Pending, end: Int) -> Int {
+  claim 0 <= result <= max(end, 0)
+
+  if end <= 0 {
+    0
+  } else {
+    taken_before(live, pending, end - 1) + Int(is_taken(live, pending, end - 1))
+  }
+}
+
+proof fn more_are_taken(
+  live: [u64],
+  pending: Pending,
+  old_live: [u64],
+  old_pending: Pending,
+  new: Int,
+  end: Int,
+) {
+  require has_taken_all(live, pending, old_live, old_pending) and 0 <= end <= live.size * block_size
+  require is_taken(live, pending, new) and not is_taken(old_live, old_pending, new)
+  decreases end
+  claim taken_before(live, pending, end)
+    >= taken_before(old_live, old_pending, end) + Int(new < end)
+
+  if end > 0 {
+    more_are_taken(live, pending, old_live, old_pending, new, end - 1)
+  }
 }
