@@ -17,7 +17,8 @@ pub fn slide(top: Address) -> Address {
   }
 
   saved = Cursor.decode(Memory.read(cursor_at)) else fail Damaged { at: cursor_at }
-  if saved.from > top { fail Damaged { at: cursor_at } }
+  is_over_root = saved.to == root_at and saved.from > root_at  // The root never moves.
+  if saved.from > top or is_over_root { fail Damaged { at: cursor_at } }
 
   var slider = Slider { from: saved.from, to: saved.to, saved_from: saved.from }
   slider.move(unmoved_tail(saved, top))

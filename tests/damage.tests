@@ -54,6 +54,15 @@ test "recovery doesn't discard a root that looks like a gap" with Memory = sampl
   expect PersistentHeap.open() fails Damaged { at: 3 }
 }
 
+test "recovery doesn't follow a cursor that would slide over the root" with Memory = sample() {
+  (status_at, cursor_at, sliding) = (1, 2, u64(0x8000_0000_0000_0012))
+  Memory.write(status_at, sliding)
+  Memory.write(cursor_at, (u64(each(8, 18)) << 32) | 3)
+  before = copy Memory.words
+  expect PersistentHeap.open() fails Damaged { at: 2 }
+  expect Memory.words == before
+}
+
 test "with any word damaged at any point of a compaction, a call works or reports it" {
   set_time_limit(120s)
   var chip = sample()
