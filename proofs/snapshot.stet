@@ -1,0 +1,80 @@
+// What follows from the definitions in snapshot.stet.
+
+part of snapshot
+
+// All of a record's words are kept, or none are.
+pub proof fn whole_record(heap: Snapshot, record: Int) {
+  require heap.is_sound() and heap.is_record(record)
+  claim not heap.header(record).is_gap and heap.end_of(record) <= heap.top
+  claim heap.end_of(record) == heap.top or heap.is_record(heap.end_of(record))
+  claim every at in record..heap.end_of(record) { heap.record_of(at) == record }
+  claim every at in record..heap.end_of(record) { heap.is_kept(at) == heap.is_kept(record) }
+
+  unfold heap.is_sound()
+  prove every at in record..heap.end_of(record) { heap.record_of(at) == record }
+  prove heap.record_of(heap.end_of(record) - 1) == record
+}
+
+pub proof fn word_has_record(heap: Snapshot, at: Int) {
+  require root_at <= at < heap.top
+  claim heap.is_record(heap.record_of(at))
+  claim heap.is_kept(at) == heap.is_kept(heap.record_of(at))
+
+  if at > root_at { word_has_record(heap, at - 1) }
+}
+
+pub proof fn root_is_kept(heap: Snapshot) {
+  require heap.is_sound()
+  claim heap.is_record(root_at)
+  claim every at in 0..=root_at { heap.is_kept(at) and heap.destination(at) == at }
+
+  unfold heap.is_sound()
+  is_reachable_within(heap, root_at, Steps { count: 0 })
+}
+
+proof fn is_reachable_within(heap: Snapshot, record: Int, steps: Steps) {
+  require heap.is_within(record, steps.count)
+  claim heap.is_reachable(record)
+
+  unfold heap.is_reachable(record)
+}
+
+pub proof fn target_is_kept(heap: Snapshot, link: Int) {
+  require heap.is_sound() and heap.is_link(link) and heap.is_kept(link)
+  claim heap.target(link) == nowhere or heap.is_record(heap.target(link))
+  claim heap.is_kept(heap.target(link))
+
+  unfold heap.is_sound()
+  unfold heap.is_reachable(heap.record_of(link))
+  prove every steps: Steps {
+    if heap.is_within(heap.record_of(link), steps.count) { heap.is_reachable(heap.target(link)) }
+  } by {
+    more_steps(heap, heap.record_of(link), steps.count)
+    is_reachable_within(heap, heap.target(link), Steps { count: max(steps.count, 0) + 1 })
+  }
+}
+
+proof fn more_steps(heap: Snapshot, record: Int, steps: Int) {
+  require heap.is_within(record, steps)
+  claim heap.is_within(record, max(steps, 0))
+}
+
+pub proof fn kept_run(heap: Snapshot, from: Int, to: Int) {
+  require 0 <= from <= to and every at in from..to { heap.is_kept(at) }
+  claim heap.destination(to) == heap.destination(from) + to - from
+}
+
+pub proof fn dead_run(heap: Snapshot, from: Int, to: Int) {
+  require 0 <= from <= to and every at in from..to { not heap.is_kept(at) }
+  claim heap.destination(to) == heap.destination(from)
+}
+
+// No two words that are kept have the same destination.
+pub proof fn order_is_kept(heap: Snapshot, low: Int, high: Int) {
+  require 0 <= low < high
+  decreases high
+  claim heap.destination(low) + Int(heap.is_kept(low)) <= heap.destination(high)
+  claim heap.destination(high) - heap.destination(low) <= high - low
+
+  if low < high - 1 { order_is_kept(heap, low, high - 1) }
+}

@@ -1,0 +1,81 @@
+// What a heap is, and what compacting it has to give. Only claims use this, so it's written to be
+// plain and not fast.
+
+part proofs/snapshot
+
+import ./layout { Address, Epoch, Header, link_target, nowhere, root_at }
+
+// All the words of a memory at one moment.
+pub spec data Image { words: SpecMap<Int, u64> }
+
+pub spec fn Image.word(self, at: Int) -> u64 { @words.get(at) else 0 }
+
+pub spec fn Image.after_write(self, at: Size, word: u64) -> Image {
+  Image { words: @words.with_entry(at, word) }
+}
+
+// A heap as it is between compactions.
+pub spec data Snapshot { image: Image, epoch: Epoch, top: Address }
+
+pub spec fn Snapshot.header(self, record: Int) -> Header { Header.decode(@image.word(record)) }
+
+pub spec fn Snapshot.end_of(self, record: Int) -> Int { record + @header(record).size() }
+
+// The record that a word is part of. Each one starts where the last has ended.
+pub spec fn Snapshot.record_of(self, at: Int) -> Int {
+  claim if root_at <= at { root_at <= result <= at < @end_of(result) }
+
+  if at <= root_at { return root_at }
+  earlier = @record_of(at - 1)
+  if at < @end_of(earlier) { earlier } else { at }
+}
+
+pub spec fn Snapshot.is_record(self, at: Int) -> Bool {
+  root_at <= at < @top and @record_of(at) == at
+}
+
+pub spec fn Snapshot.is_link(self, at: Int) -> Bool {
+  record = @record_of(at)
+  at < @top and record < at <= record + @header(record).links
+}
+
+pub spec fn Snapshot.target(self, link: Int) -> Address { link_target(@image.word(link), @epoch) }
+
+// The records fill the heap exactly, and each link leads to one of them or nowhere.
+pub spec fn Snapshot.is_sound(self) -> Bool {
+  opaque
+  root_at < @top and every at in root_at..@top {
+    (if @is_record(at) { not @header(at).is_gap and @end_of(at) <= @top })
+      and (if @is_link(at) { @target(at) == nowhere or @is_record(@target(at)) })
+  }
+}
+
+// No more than this many links lead from the root to the record.
+pub spec fn Snapshot.is_within(self, record: Int, steps: Int) -> Bool {
+  decreases steps
+
+  record == root_at
+    or steps > 0 and any link in root_at..@top {
+      @is_link(link) and @target(link) == record and @is_within(@record_of(link), steps - 1)
+    }
+}
+
+pub spec data Steps { count: Int }
+
+pub spec fn Snapshot.is_reachable(self, record: Int) -> Bool {
+  opaque
+  any steps: Steps { @is_within(record, steps.count) }
+}
+
+// A compaction keeps the words before the root, and those of every record that can be reached.
+pub spec fn Snapshot.is_kept(self, at: Int) -> Bool {
+  opaque
+  0 <= at < root_at or root_at <= at < @top and @is_reachable(@record_of(at))
+}
+
+// The words that are kept end up in the same order, with nothing between them.
+pub spec fn Snapshot.destination(self, at: Int) -> Int {
+  claim 0 <= result <= max(at, 0)
+
+  if at <= 0 { 0 } else { @destination(at - 1) + Int(@is_kept(at - 1)) }
+}
