@@ -3,7 +3,7 @@
 
 part proofs/snapshot
 
-import ./layout { Address, Epoch, Header, link_target, nowhere, root_at }
+import ./layout { Address, Epoch, Header, link_target, next_epoch, nowhere, root_at }
 
 // All the words of a memory at one moment.
 pub spec data Image { words: SpecMap<Int, u64> }
@@ -44,10 +44,12 @@ pub spec fn Snapshot.target(self, link: Int) -> Address { link_target(@image.wor
 // The records fill the heap exactly, and each link leads to one of them or nowhere.
 pub spec fn Snapshot.is_sound(self) -> Bool {
   opaque
-  root_at < @top and every at in root_at..@top {
-    (if @is_record(at) { not @header(at).is_gap and @end_of(at) <= @top })
-      and (if @is_link(at) { @target(at) == nowhere or @is_record(@target(at)) })
-  }
+  root_at < @top and every at in root_at..@top { @is_sound_at(at) }
+}
+
+pub spec fn Snapshot.is_sound_at(self, at: Int) -> Bool {
+  (if @is_record(at) { not @header(at).is_gap and @end_of(at) <= @top })
+    and (if @is_link(at) { @target(at) == nowhere or @is_record(@target(at)) })
 }
 
 // No more than this many links lead from the root to the record.
@@ -78,4 +80,29 @@ pub spec fn Snapshot.destination(self, at: Int) -> Int {
   claim 0 <= result <= max(at, 0)
 
   if at <= 0 { 0 } else { @destination(at - 1) + Int(@is_kept(at - 1)) }
+}
+
+// The main promise. Every reachable record has survived, and no other word takes any space.
+pub spec fn Snapshot.compacts_to(self, after: Snapshot) -> Bool {
+  opaque
+  after.is_sound()
+    and after.epoch == next_epoch(@epoch)
+    and after.top == @destination(@top)
+    and every record in root_at..@top {
+      if @is_record(record) and @is_reachable(record) { @has_survived(record, after) }
+    }
+}
+
+// The record has the same shape and data, and its links lead to where their targets went.
+pub spec fn Snapshot.has_survived(self, record: Int, after: Snapshot) -> Bool {
+  moved = @destination(record)
+  after.is_record(moved)
+    and after.header(moved) == @header(record)
+    and every at in record + 1..@end_of(record) {
+      if at <= record + @header(record).links {
+        after.target(at - record + moved) == @destination(@target(at))
+      } else {
+        after.image.word(at - record + moved) == @image.word(at)
+      }
+    }
 }

@@ -11,6 +11,14 @@ pub proof fn whole_record(heap: Snapshot, record: Int) {
   claim every at in record..heap.end_of(record) { heap.is_kept(at) == heap.is_kept(record) }
 
   unfold heap.is_sound()
+  record_span(heap, record)
+}
+
+pub proof fn record_span(heap: Snapshot, record: Int) {
+  require root_at <= record and heap.record_of(record) == record
+  claim every at in record..heap.end_of(record) { heap.record_of(at) == record }
+  claim heap.record_of(heap.end_of(record)) == heap.end_of(record)
+
   prove every at in record..heap.end_of(record) { heap.record_of(at) == record }
   prove heap.record_of(heap.end_of(record) - 1) == record
 }

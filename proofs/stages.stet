@@ -1,0 +1,95 @@
+// Why the stages in stages.stet keep every reachable record.
+
+part of stages
+
+// Moving every word that's kept gives the heap that's promised.
+pub proof fn moving_all_compacts(heap: Snapshot, image: Image) {
+  require heap.is_sound() and is_moved_before(heap, image, heap.top)
+  claim heap.compacts_to(finished(heap, image))
+
+  after = finished(heap, image)
+  snapshot.root_is_kept(heap)
+  snapshot.order_is_kept(heap, root_at, heap.top)
+  moved_words_are_sound(heap, image, heap.top)
+  prove after.is_sound() by { unfold after.is_sound() }
+  prove every record in root_at..heap.top {
+    if heap.is_record(record) and heap.is_reachable(record) { heap.has_survived(record, after) }
+  } by {
+    record_survives(heap, image, record)
+  }
+
+  unfold heap.compacts_to(after)
+}
+
+proof fn record_stays_a_record(heap: Snapshot, image: Image, at: Int) {
+  require heap.is_sound() and is_moved_before(heap, image, heap.top)
+  require heap.is_record(at) or at == heap.top
+  decreases at
+  claim root_at <= heap.destination(at)
+  claim finished(heap, image).record_of(heap.destination(at)) == heap.destination(at)
+
+  snapshot.root_is_kept(heap)
+  if at > root_at {
+    earlier = heap.record_of(at - 1)
+    snapshot.word_has_record(heap, at - 1)
+    snapshot.whole_record(heap, earlier)
+    prove heap.end_of(earlier) == at
+    record_stays_a_record(heap, image, earlier)
+    if heap.is_kept(earlier) {
+      snapshot.kept_run(heap, earlier, at)
+      prove image.word(heap.destination(earlier)) == heap.image.word(earlier)
+      snapshot.record_span(finished(heap, image), heap.destination(earlier))
+    } else {
+      snapshot.dead_run(heap, earlier, at)
+    }
+  }
+}
+
+proof fn record_survives(heap: Snapshot, image: Image, record: Int) {
+  require heap.is_sound() and is_moved_before(heap, image, heap.top)
+  require heap.is_record(record) and heap.is_kept(record)
+  claim heap.has_survived(record, finished(heap, image))
+
+  snapshot.whole_record(heap, record)
+  record_stays_a_record(heap, image, record)
+  snapshot.order_is_kept(heap, record, heap.top)
+  prove image.word(heap.destination(record)) == heap.image.word(record)
+  prove every at in record..heap.end_of(record) {
+    image.word(at - record + heap.destination(record)) == relinked(heap, at)
+  } by {
+    snapshot.kept_run(heap, record, at)
+  }
+}
+
+proof fn moved_word_is_sound(heap: Snapshot, image: Image, at: Int) {
+  require heap.is_sound() and is_moved_before(heap, image, heap.top)
+  require root_at <= at < heap.top and heap.is_kept(at)
+  claim finished(heap, image).is_sound_at(heap.destination(at))
+
+  after = finished(heap, image)
+  record = heap.record_of(at)
+  snapshot.word_has_record(heap, at)
+  snapshot.whole_record(heap, record)
+  record_survives(heap, image, record)
+  snapshot.kept_run(heap, record, at)
+  snapshot.kept_run(heap, record, heap.end_of(record))
+  snapshot.record_span(after, heap.destination(record))
+  prove after.record_of(heap.destination(at)) == heap.destination(record)
+  if heap.end_of(record) < heap.top { snapshot.order_is_kept(heap, heap.end_of(record), heap.top) }
+  if heap.is_link(at) {
+    snapshot.target_is_kept(heap, at)
+    prove after.target(heap.destination(at)) == heap.destination(heap.target(at))
+    if heap.target(at) != layout.nowhere { record_survives(heap, image, heap.target(at)) }
+  }
+}
+
+proof fn moved_words_are_sound(heap: Snapshot, image: Image, end: Int) {
+  require heap.is_sound() and is_moved_before(heap, image, heap.top) and root_at <= end <= heap.top
+  decreases end
+  claim every at in root_at..heap.destination(end) { finished(heap, image).is_sound_at(at) }
+
+  if end > root_at {
+    moved_words_are_sound(heap, image, end - 1)
+    if heap.is_kept(end - 1) { moved_word_is_sound(heap, image, end - 1) }
+  }
+}

@@ -1,0 +1,47 @@
+// What the memory may hold at each stage of compacting a heap. Only claims use this.
+
+part proofs/stages
+
+import ./layout { Address, Header, Status, next_epoch, root_at, status_at, with_next_target }
+import ./snapshot { Image, Snapshot }
+
+// The first word from `at` on that's kept, or else the end of the heap.
+pub spec fn next_kept(heap: Snapshot, at: Int) -> Int {
+  decreases heap.top - at
+  claim if at <= heap.top {
+    at <= result <= heap.top and (result == heap.top or heap.is_kept(result))
+  }
+
+  claim every skipped in at..result { not heap.is_kept(skipped) }
+
+  if at >= heap.top or heap.is_kept(at) { at } else { next_kept(heap, at + 1) }
+}
+
+// What relinking leaves in a word. It only depends on the original heap, however often it's redone.
+pub spec fn relinked(heap: Snapshot, at: Int) -> u64 {
+  opaque
+  word = heap.image.word(at)
+  if heap.is_kept(at) and heap.is_link(at) {
+    with_next_target(word, heap.epoch, heap.destination(heap.target(at)))
+  } else if starts_gap(heap, at) {
+    Header { is_gap: true, links: 0, words: next_kept(heap, at) - at - 1 }.encode()
+  } else {
+    word
+  }
+}
+
+pub spec fn starts_gap(heap: Snapshot, at: Int) -> Bool {
+  root_at <= at < heap.top and heap.is_kept(at - 1) and not heap.is_kept(at)
+}
+
+// The words that were kept before `end` are at their destinations.
+pub spec fn is_moved_before(heap: Snapshot, image: Image, end: Int) -> Bool {
+  every at in root_at..end {
+    if heap.is_kept(at) { image.word(heap.destination(at)) == relinked(heap, at) }
+  }
+}
+
+// The heap that the image holds once the compaction has finished.
+pub spec fn finished(heap: Snapshot, image: Image) -> Snapshot {
+  Snapshot { image, epoch: next_epoch(heap.epoch), top: heap.destination(heap.top) }
+}
