@@ -3,13 +3,14 @@
 
 import ./layout { Cursor, Phase, Status, cursor_at, next_epoch, root_at, status_at }
 import ./marks { Marks }
-import ./memory { Memory, write_if_changed }
+import ./memory { Memory }
 import ./records
 import ./relink { relink }
+import ./shadow { Shadow }
 import ./slide { slide }
 
 // Compacts an idle heap, or finishes a compaction that was cut short. Returns the new status.
-pub fn finish(status: Status) -> Status {
+pub fn finish(edit shadow: Shadow, status: Status) -> Status {
   proved require root_at <= status.top
   claim before Memory.read(at) { at <= root_at or at < status.top }
   claim before Memory.write(at, _) { at <= root_at or at < status.top }
@@ -18,21 +19,31 @@ pub fn finish(status: Status) -> Status {
     result.phase is :idle and result.epoch == next_epoch(status.epoch)
   }
 
+  // The shadow sees every read and write, and no write follows one that was cut.
+  claim never uses Memory except [Shadow.read, Shadow.write, Memory.prefetch]
+  claim never uses Shadow.new
+  claim before Memory.write(_, _) { Memory.write never failed }
+
   if status.phase is not :sliding {
     // This checks every header and every reachable link, so damage is found before any write.
-    marks = Marks.find(status, records.find_starts(status))
-    save_phase(status, :relinking)
-    relink(status, marks)
-    write_if_changed(cursor_at, Cursor { from: root_at, to: root_at }.encode())
-    save_phase(status, :sliding)
+    marks = Marks.find(shadow, status, records.find_starts(shadow, status))
+    save_phase(edit shadow, status, :relinking)
+    relink(edit shadow, status, marks)
+    shadow.write_if_changed(cursor_at, Cursor { from: root_at, to: root_at }.encode())
+    save_phase(edit shadow, status, :sliding)
   }
 
   // One write frees the space and switches every link to its new address.
-  finished = Status { phase: :idle, epoch: next_epoch(status.epoch), top: slide(status.top) }
-  write_if_changed(status_at, finished.encode())
+  finished = Status {
+    phase: :idle,
+    epoch: next_epoch(status.epoch),
+    top: slide(edit shadow, status.top),
+  }
+
+  shadow.write_if_changed(status_at, finished.encode())
   finished
 }
 
-fn save_phase(status: Status, phase: Phase) {
-  write_if_changed(status_at, Status { ..status, phase }.encode())
+fn save_phase(edit shadow: Shadow, status: Status, phase: Phase) {
+  shadow.write_if_changed(status_at, Status { ..status, phase }.encode())
 }

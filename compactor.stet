@@ -11,6 +11,7 @@ import ./compaction
 import ./layout { Epoch, Header, Status, max_words, nowhere, root_at, status_at }
 import ./memory { Memory, PowerCut }
 import ./records
+import ./shadow { Shadow }
 
 // A panic in recovery would come back at every start. This covers the modules imported here too.
 must only panic explicitly
@@ -46,7 +47,7 @@ pub type Record { pub readonly address: Address, epoch: Epoch }
 pub Record is Equal
 
 // This only holds what can be worked out from the memory, so a power cut loses nothing with it.
-pub unique type PersistentHeap { status: Status, starts: BitSet }
+pub unique type PersistentHeap { status: Status, starts: BitSet, shadow: Shadow }
   // It's never handed out in the middle of a compaction.
   claim @status.phase is :idle and root_at <= @status.top
 
@@ -78,7 +79,7 @@ pub fn PersistentHeap.format(root_links: Size) -> PersistentHeap fails Refusal |
   for at in root_at + 1..status.top { Memory.write(at, layout.link_to(nowhere)) }
   Memory.write(status_at, status.encode())
   Memory.write(layout.signature_at, layout.signature)
-  PersistentHeap { status, starts: BitSet.of([root_at]) }
+  PersistentHeap { status, starts: BitSet.of([root_at]), shadow: Shadow.new() }
 }
 
 // Returns the heap that the memory holds. If a compaction was cut short, it's finished first.
@@ -93,11 +94,12 @@ pub fn PersistentHeap.open() -> PersistentHeap fails Refusal | Damaged | PowerCu
     fail Refusal.not_formatted
   }
 
+  var shadow = Shadow.new()
   var status = Status.decode(Memory.read(status_at)) else fail Damaged { at: status_at }
   if not (root_at < status.top <= size) { fail Damaged { at: status_at } }
-  if records.read_header(root_at, status.top).is_gap { fail Damaged { at: root_at } }
-  if status.phase is not :idle { status = compaction.finish(status) }
-  PersistentHeap { status, starts: records.find_starts(status) }
+  if records.read_header(shadow, root_at, status.top).is_gap { fail Damaged { at: root_at } }
+  if status.phase is not :idle { status = compaction.finish(edit shadow, status) }
+  PersistentHeap { status, starts: records.find_starts(shadow, status), shadow }
 }
 
 // Discards the records that the root doesn't lead to, and slides the rest together. Returns how
@@ -118,9 +120,9 @@ pub fn PersistentHeap.compact(edit self) -> ignorable Int fails Refusal | Damage
   claim if succeeds { @status.epoch == layout.next_epoch(old @status.epoch) }
 
   @check_current()
-  status = compaction.finish(@status)
+  status = compaction.finish(edit @shadow, @status)
   freed = @status.top - status.top
-  @starts = records.find_starts(status)
+  @starts = records.find_starts(@shadow, status)
   @status = status
   freed
 }
@@ -293,7 +295,7 @@ fn PersistentHeap.address_of(self, target: Record?) -> Address {
 
 fn PersistentHeap.header(self, record: Record) -> Header {
   @check_current()
-  records.read_header(@address_of(record), @status.top)
+  records.read_header(@shadow, @address_of(record), @status.top)
 }
 
 fn PersistentHeap.link_address(self, record: Record, index: Int) -> Size {

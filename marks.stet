@@ -9,6 +9,7 @@ import bitset { BitSet }
 import ./layout { Address, Damaged, Status, nowhere, root_at }
 import ./memory { Memory }
 import ./records
+import ./shadow { Shadow }
 
 const block_size = 64
 const max_blocks = layout.max_words / block_size + 1
@@ -28,7 +29,7 @@ pub spec fn Marks.count_before(self, at: Int) -> Int { marks_before(@live, at) }
 pub spec fn Marks.covers(self, at: Int) -> Bool { at < @live.size * block_size }
 
 // Marks every record that links lead to from the root. `starts` has the address of each record.
-pub fn Marks.find(status: Status, starts: BitSet) -> Marks {
+pub fn Marks.find(shadow: Shadow, status: Status, starts: BitSet) -> Marks {
   proved require every at: Int {
     if starts.has(at) { at < status.top }
   }
@@ -75,7 +76,7 @@ pub fn Marks.find(status: Status, starts: BitSet) -> Marks {
         and has_taken_all(live, pending, live_at_start, pending_at_start)
       invariant is_taken(live, pending, batch[0])
 
-      mark_record(record, status, starts, edit live, edit pending)
+      mark_record(shadow, record, status, starts, edit live, edit pending)
     }
 
     proof more_are_taken(
@@ -135,6 +136,7 @@ pub fn Marks.destination(self, at: Address) -> Address {
 
 // Marks all of a record's words, and the first word of each record that it links to.
 fn mark_record(
+  shadow: Shadow,
   record: Address,
   status: Status,
   starts: BitSet,
@@ -152,14 +154,14 @@ fn mark_record(
     are_marked(pending, live, status.top) and has_taken_all(live, pending, old live, old pending)
   }
 
-  header = records.read_header(record, status.top)
+  header = records.read_header(shadow, record, status.top)
   set_bits(edit live, record, record + header.size())
   for at in record + 1..record + 1 + header.links {
     invariant pending.bits.size == live.size
     invariant are_marked(pending, live, status.top)
       and has_taken_all(live, pending, old live, old pending)
 
-    target = layout.link_target(Memory.read(at), status.epoch)
+    target = layout.link_target(shadow.read(at), status.epoch)
     if target == nowhere { continue }
     if not starts.has(target) { fail Damaged { at } }
     if not is_set(live, target) {

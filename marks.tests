@@ -6,7 +6,8 @@ with Memory = SimulatedMemory.new(1000)
 
 fn find_marks() -> Marks {
   status = Status.decode(Memory.read(status_at)) else panic("the test formatted the memory")
-  Marks.find(status, records.find_starts(status))
+  shadow = Shadow.new()
+  Marks.find(shadow, status, records.find_starts(shadow, status))
 }
 
 test "a cycle is kept if the root leads to it, and not otherwise" {

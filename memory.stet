@@ -20,12 +20,6 @@ pub port Memory {
   prefetch(at: Int) readonly
 }
 
-// Skips a write that has already landed. Work that's repeated after a cut then costs no writes, so
-// even a start that lasts for just one write gets further than the last.
-internal fn write_if_changed(at: Size, word: u64) {
-  if Memory.read(at) != word { Memory.write(at, word) }
-}
-
 pub type SimulatedMemory {
   pub readonly words: List<u64>,
   pub readonly writes: Size = 0,  // How many writes have landed.

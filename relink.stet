@@ -6,28 +6,28 @@
 
 import ./layout { Address, Damaged, Epoch, Header, Status, link_target, next_epoch, root_at }
 import ./marks { Marks }
-import ./memory { Memory, write_if_changed }
 import ./records
+import ./shadow { Shadow }
 
-pub fn relink(status: Status, marks: Marks) {
+pub fn relink(edit shadow: Shadow, status: Status, marks: Marks) {
   proved require marks.covers(status.top)
 
   var at: Address = root_at
   while at < status.top {
     if marks.is_live(at) {
-      header = records.read_next_header(at, status.top)
+      header = records.read_next_header(shadow, at, status.top)
       for link_at in at + 1..at + 1 + header.links {
-        link = Memory.read(link_at)
+        link = shadow.read(link_at)
 
         // Marking has checked this link, but a faulty memory may not give the same word twice.
         if link_target(link, status.epoch) >= status.top { fail Damaged { at: link_at } }
-        write_if_changed(link_at, adjusted(link, status.epoch, marks))
+        shadow.write_if_changed(link_at, adjusted(link, status.epoch, marks))
       }
 
       at += header.size()
     } else {
       end = marks.next_live(at) else status.top
-      write_if_changed(at, Header { is_gap: true, links: 0, words: end - at - 1 }.encode())
+      shadow.write_if_changed(at, Header { is_gap: true, links: 0, words: end - at - 1 }.encode())
       at = end
     }
   }

@@ -1,6 +1,6 @@
 import ./compactor { PersistentHeap }
 import ./layout { status_at }
-import ./memory { SimulatedMemory }
+import ./memory { Memory, SimulatedMemory }
 
 with Memory = SimulatedMemory.new(16)
 
@@ -14,7 +14,8 @@ test "links get their new addresses and dead runs become gaps, just once" {
   heap.set_link(heap.root(), 1, heap.root())
 
   status = Status.decode(Memory.read(status_at)) else panic("the test formatted the memory")
-  marks = Marks.find(status, records.find_starts(status))
+  var shadow = Shadow.new()
+  marks = Marks.find(shadow, status, records.find_starts(shadow, status))
   var expected = copy Memory.words
   expected[4] = 0x0000_0007_0000_000a  // The record at 10 is bound for 7.
   expected[7] = 0xffff_ffff_0000_0002
@@ -22,7 +23,7 @@ test "links get their new addresses and dead runs become gaps, just once" {
 
   writes_before = Memory.writes
   for _ in 0..2 {
-    relink(status, marks)
+    relink(edit shadow, status, marks)
     expect Memory.words == expected and Memory.writes == writes_before + 3
   }
 }

@@ -20,6 +20,11 @@ fn ready_to_slide(heap: [u64]) -> SimulatedMemory {
   SimulatedMemory.of(words)
 }
 
+fn slide_all() -> Address {
+  var shadow = Shadow.new()
+  slide(edit shadow, Memory.size())
+}
+
 test "records that overlap their destinations survive a cut at any write" {
   (root, first, second) = (record(2, 100), record(each(1..8), 200), record(each(1, 4, 9), 300))
   heap = root + gap(each(1..5)) + first + gap(each(1..3)) + second + gap(2)
@@ -29,14 +34,14 @@ test "records that overlap their destinations survive a cut at any write" {
     with Memory = ready_to_slide(heap) {
       Memory.cut_power_after(writes)
       was_cut = {
-        _ = slide(Memory.size())
+        _ = slide_all()
         false
       } catch PowerCut(_) {
         true
       }
 
       Memory.restore_power()
-      top = slide(Memory.size())
+      top = slide_all()
       expect Memory.words[root_at..top] == packed
       if not was_cut { return }
     }
@@ -46,13 +51,13 @@ test "records that overlap their destinations survive a cut at any write" {
 test "the cursor is saved once for each gap's width of words" {
   gap_size = each(1, 2, 7, 59, 60, 61)
   with Memory = ready_to_slide(record(1, 0) + gap(gap_size) + record(60, 100)) {
-    expect slide(Memory.size()) == root_at + 61
+    expect slide_all() == root_at + 61
     expect Memory.writes == 60 + 60.ceil_div(gap_size)
   }
 }
 
 test "records with no gap before them aren't touched" {
   with Memory = ready_to_slide(record(3, 100) + record(4, 200) + gap(2)) {
-    expect slide(Memory.size()) == root_at + 7 and Memory.writes == 0
+    expect slide_all() == root_at + 7 and Memory.writes == 0
   }
 }

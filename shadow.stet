@@ -1,0 +1,52 @@
+// Lets claims say what the memory holds. The prover knows nothing about the words behind a port, so
+// compaction reads and writes through a Shadow, which follows each write in a copy of the memory.
+//
+// That copy is only for proofs, and a Shadow has no size at run time. A function's claims are
+// proved for every Shadow that it could be given, and so for the one that matches the real memory.
+
+import ./memory { Memory }
+import ./snapshot { Image, Snapshot }
+
+pub unique type Shadow {
+  pub readonly image: ProofOnly<Image>,        // What the memory holds now.
+  pub readonly original: ProofOnly<Snapshot>,  // The heap as it was before this compaction.
+  cut_write_lands: ProofOnly<Bool>,            // A write that's cut may have landed or not.
+}
+
+// All that the proofs assume of a memory: each read gives the last word that was written there.
+pub spec fn reads_agree() -> Bool {
+  every Shadow.read(shadow, at) returned word { word == shadow.image.word(at) }
+}
+
+// Any value would do here, since none of it is built.
+pub fn Shadow.new() -> Shadow {
+  spec image = Image { words: SpecMap<Int, u64>() }
+  Shadow {
+    image: proof_only(image),
+    original: proof_only(Snapshot { image, epoch: 0, top: 0 }),
+    cut_write_lands: proof_only(false),
+  }
+}
+
+pub fn Shadow.read(self, at: Size) -> u64 {
+  claim Memory.read(at) returned result
+
+  Memory.read(at)
+}
+
+pub fn Shadow.write(edit self, at: Size, word: u64) {
+  claim Memory.write(at, word) called and Memory.write.calls.size == 1
+  claim succeeds == Memory.write returned _
+  claim @image
+    == if succeeds or @cut_write_lands { (old @image).after_write(at, word) } else { old @image }
+
+  @image = proof_only(if @cut_write_lands { @image.after_write(at, word) } else { @image })
+  Memory.write(at, word)
+  @image = proof_only(if @cut_write_lands { @image } else { @image.after_write(at, word) })
+}
+
+// Skips a write that has already landed. Work that's repeated after a cut then costs no writes, so
+// even a start that lasts for just one write gets further than the last.
+pub fn Shadow.write_if_changed(edit self, at: Size, word: u64) {
+  if @read(at) != word { @write(at, word) }
+}
