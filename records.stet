@@ -3,7 +3,9 @@
 import bitset { BitSet }
 import ./layout { Address, Damaged, Header, Status, root_at }
 import ./memory { Memory }
-import ./shadow { Shadow }
+import ./shadow { Shadow, reads_agree }
+import ./snapshot { Snapshot }
+import ./stages { is_in_place }
 
 must only panic explicitly
 
@@ -36,8 +38,26 @@ pub fn find_starts(shadow: Shadow, status: Status) -> BitSet {
     }
   }
 
+  spec heap = shadow.original
+  spec is_sound = is_in_place(heap, shadow.image, status)
+  claim if reads_agree() and is_sound { succeeds and are_starts(result, heap, status, heap.top) }
+
   var starts = BitSet.new(), at: Address = root_at
+  proof if is_sound { snapshot.root_is_kept(heap) }
   while at < status.top {
+    invariant root_at <= at and every start: Int {
+      if starts.has(start) { root_at <= start < min(at, status.top) }
+    }
+
+    invariant if reads_agree() and is_sound {
+      (at == heap.top or heap.is_record(at)) and are_starts(starts, heap, status, at)
+    }
+
+    proof if reads_agree() and is_sound {
+      snapshot.whole_record(heap, at)
+      stages.header_after_relinking(heap, at)
+    }
+
     header = read_next_header(shadow, at, status.top)
     if not header.is_gap {
       starts.add(at)
@@ -49,4 +69,11 @@ pub fn find_starts(shadow: Shadow, status: Status) -> BitSet {
   }
 
   starts
+}
+
+// The set has just the records before `end`, but may lack a dead one that's now part of a gap.
+pub spec fn are_starts(starts: BitSet, heap: Snapshot, status: Status, end: Int) -> Bool {
+  every at in root_at..end {
+    starts.has(at) == heap.is_record(at) or status.phase is :relinking and not heap.is_kept(at)
+  }
 }

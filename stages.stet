@@ -34,6 +34,26 @@ pub spec fn starts_gap(heap: Snapshot, at: Int) -> Bool {
   root_at <= at < heap.top and heap.is_kept(at - 1) and not heap.is_kept(at)
 }
 
+pub spec fn is_unchanged(heap: Snapshot, image: Image) -> Bool {
+  every at in root_at..heap.top { image.word(at) == heap.image.word(at) }
+}
+
+// Each word has been relinked just once, or not yet.
+pub spec fn is_relinking(heap: Snapshot, image: Image) -> Bool {
+  every at in root_at..heap.top {
+    image.word(at) == heap.image.word(at) or image.word(at) == relinked(heap, at)
+  }
+}
+
+// The status is the sound heap's own, and nothing has moved yet.
+pub spec fn is_in_place(heap: Snapshot, image: Image, status: Status) -> Bool {
+  heap.is_sound()
+    and status.epoch == heap.epoch
+    and status.top == heap.top
+    and is_relinking(heap, image)
+    and (status.phase is :relinking or is_unchanged(heap, image))
+}
+
 // The words that were kept before `end` are at their destinations.
 pub spec fn is_moved_before(heap: Snapshot, image: Image, end: Int) -> Bool {
   every at in root_at..end {

@@ -2,6 +2,44 @@
 
 part of stages
 
+// Relinking leaves a live record's header alone, and turns a dead one's into a gap or leaves it.
+pub proof fn header_after_relinking(heap: Snapshot, at: Int) {
+  require heap.is_sound() and heap.is_record(at)
+
+  spec header = Header.decode(relinked(heap, at))
+  spec end = at + header.size()
+  claim end == heap.top or heap.is_record(end)
+  claim if starts_gap(heap, at) {
+    header.is_gap and end == next_kept(heap, at)
+  } else {
+    relinked(heap, at) == heap.image.word(at)
+  }
+
+  snapshot.whole_record(heap, at)
+  unfold relinked(heap, at)
+  if starts_gap(heap, at) { gap_ends_at_a_record(heap, at) }
+}
+
+pub proof fn gap_ends_at_a_record(heap: Snapshot, at: Int) {
+  require root_at <= at < heap.top and not heap.is_kept(at)
+
+  spec end = next_kept(heap, at)
+  claim end == heap.top or heap.is_record(end)
+
+  if end < heap.top {
+    snapshot.word_has_record(heap, end - 1)
+    snapshot.word_has_record(heap, end)
+  }
+}
+
+// Relinking doesn't change where a live link leads.
+pub proof fn link_after_relinking(heap: Snapshot, at: Int) {
+  require heap.is_link(at) and heap.is_kept(at)
+  claim layout.link_target(relinked(heap, at), heap.epoch) == heap.target(at)
+
+  unfold relinked(heap, at)
+}
+
 // Moving every word that's kept gives the heap that's promised.
 pub proof fn moving_all_compacts(heap: Snapshot, image: Image) {
   require heap.is_sound() and is_moved_before(heap, image, heap.top)
