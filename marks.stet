@@ -9,7 +9,9 @@ import bitset { BitSet }
 import ./layout { Address, Damaged, Status, nowhere, root_at }
 import ./memory { Memory }
 import ./records
-import ./shadow { Shadow }
+import ./shadow { Shadow, reads_agree }
+import ./snapshot { Snapshot }
+import ./stages { is_in_place }
 
 const block_size = 64
 const max_blocks = layout.max_words / block_size + 1
@@ -28,6 +30,13 @@ pub spec fn Marks.has(self, at: Int) -> Bool { has_mark(@live, at) }
 pub spec fn Marks.count_before(self, at: Int) -> Int { marks_before(@live, at) }
 pub spec fn Marks.covers(self, at: Int) -> Bool { at < @live.size * block_size }
 
+// Just the words that have to be kept are marked, and each is given its destination.
+pub spec fn Marks.are_right(self, heap: Snapshot) -> Bool {
+  @covers(heap.top) and every at in 0..@live.size * block_size {
+    @has(at) == heap.is_kept(at) and @count_before(at) == heap.destination(at)
+  }
+}
+
 // Marks every record that links lead to from the root. `starts` has the address of each record.
 pub fn Marks.find(shadow: Shadow, status: Status, starts: BitSet) -> Marks {
   proved require every at: Int {
@@ -38,13 +47,23 @@ pub fn Marks.find(shadow: Shadow, status: Status, starts: BitSet) -> Marks {
   claim before Memory.read(at) { at <= root_at or at < status.top }
   claim if succeeds { result.covers(status.top) }
 
+  spec heap = shadow.original
+  spec is_sound = can_mark(shadow, status, starts)
+  claim if reads_agree() and is_sound { succeeds and result.are_right(heap) }
+
   block_count = status.top / block_size + 1
   var live = List.filled(block_count, u64(0)), pending = Pending.new(block_count)
+  proof zero_has_no_bits()
   set_bits(edit live, 0, root_at + 1)
   pending.add(root_at)
 
   var batch: [Address; batch_size] = [nowhere; batch_size]
+  proof if is_sound { snapshot.root_is_kept(heap) }
   while not pending.blocks.is_empty() {
+    invariant if reads_agree() and is_sound {
+      are_kept(heap, live, pending) and are_followed(heap, live, pending, batch, 0, 0)
+    }
+
     invariant live.size == block_count and pending.bits.size == block_count
     invariant are_marked(pending, live, status.top)
     decreases block_count * block_size - taken_before(live, pending, block_count * block_size)
@@ -54,6 +73,7 @@ pub fn Marks.find(shadow: Shadow, status: Status, starts: BitSet) -> Marks {
     var count = 0
     while count < batch_size and pending.take_one() is some(record) {
       invariant pending.bits.size == block_count
+      invariant if reads_agree() and is_sound { are_followed(heap, live, pending, batch, 0, count) }
       invariant every index in 0..count { pending_at_start.has(batch[index]) }
       invariant every at in 0..block_count * block_size {
         if pending.has(at) { pending_at_start.has(at) }
@@ -70,13 +90,22 @@ pub fn Marks.find(shadow: Shadow, status: Status, starts: BitSet) -> Marks {
       count += 1
     }
 
-    for record in batch[..count] {
+    for index, record in batch[..count] {
+      invariant if reads_agree() and is_sound {
+        are_kept(heap, live, pending) and are_followed(heap, live, pending, batch, index, count)
+      }
+
       invariant live.size == block_count and pending.bits.size == block_count
       invariant are_marked(pending, live, status.top)
         and has_taken_all(live, pending, live_at_start, pending_at_start)
       invariant is_taken(live, pending, batch[0])
 
+      spec live_before = live
+      spec pending_before = pending
       mark_record(shadow, record, status, starts, edit live, edit pending)
+      proof if reads_agree() and is_sound {
+        one_more_is_followed(heap, live, pending, live_before, pending_before, batch, index, count)
+      }
     }
 
     proof more_are_taken(
@@ -87,6 +116,12 @@ pub fn Marks.find(shadow: Shadow, status: Status, starts: BitSet) -> Marks {
       batch[0],
       block_count * block_size,
     )
+  }
+
+  proof if reads_agree() and is_sound {
+    prove every at in 0..block_count * block_size { not pending.has(at) }
+    all_kept_are_marked(heap, live)
+    counts_are_destinations(heap, live, block_count * block_size)
   }
 
   Marks { live_before: running_counts(live), live }
@@ -154,12 +189,40 @@ fn mark_record(
     are_marked(pending, live, status.top) and has_taken_all(live, pending, old live, old pending)
   }
 
+  spec heap = shadow.original
+  spec is_sound = can_mark(shadow, status, starts)
+    and are_kept(heap, old live, old pending)
+    and heap.is_record(record)
+    and heap.is_kept(record)
+  claim if reads_agree() and is_sound {
+    succeeds
+      and are_kept(heap, live, pending)
+      and adds_only_pending(heap, live, pending, old live, old pending, record)
+      and every at in record..heap.end_of(record) { is_followed(heap, live, at) }
+  }
+
+  proof if is_sound {
+    snapshot.whole_record(heap, record)
+    stages.header_after_relinking(heap, record)
+  }
+
   header = records.read_header(shadow, record, status.top)
   set_bits(edit live, record, record + header.size())
   for at in record + 1..record + 1 + header.links {
     invariant pending.bits.size == live.size
     invariant are_marked(pending, live, status.top)
       and has_taken_all(live, pending, old live, old pending)
+    invariant if reads_agree() and is_sound {
+      are_kept(heap, live, pending)
+        and adds_only_pending(heap, live, pending, old live, old pending, record)
+        and (every word in record..heap.end_of(record) { has_mark(live, word) })
+        and every link in record + 1..at { has_mark(live, heap.target(link)) }
+    }
+
+    proof if reads_agree() and is_sound {
+      snapshot.target_is_kept(heap, at)
+      stages.link_after_relinking(heap, at)
+    }
 
     target = layout.link_target(shadow.read(at), status.epoch)
     if target == nowhere { continue }
@@ -286,6 +349,11 @@ fn Pending.take_one(edit self) -> Address? {
   @bits[block] = bits & (bits - 1)
   if @bits[block] == 0 { _ = @blocks.pop() }
   block * block_size + bits.trailing_zeros()
+}
+
+pub spec fn can_mark(shadow: Shadow, status: Status, starts: BitSet) -> Bool {
+  is_in_place(shadow.original, shadow.image, status)
+    and records.are_starts(starts, shadow.original, status, status.top)
 }
 
 spec fn has_mark(bits: [u64], at: Int) -> Bool {

@@ -1,4 +1,4 @@
-// What the masks and counts in marks.stet do, bit by bit, and why marking ends.
+// What the masks and counts in marks.stet do, why marking ends, and why its marks are right.
 
 part of marks
 
@@ -124,4 +124,118 @@ proof fn more_are_taken(
   if end > 0 {
     more_are_taken(live, pending, old_live, old_pending, new, end - 1)
   }
+}
+
+// Nothing has been marked that shouldn't be, and the root has.
+spec fn are_kept(heap: Snapshot, live: [u64], pending: Pending) -> Bool {
+  (every at in 0..=root_at { has_mark(live, at) }) and every at in 0..live.size * block_size {
+    (if has_mark(live, at) { heap.is_kept(at) }) and (if pending.has(at) { heap.is_record(at) })
+  }
+}
+
+spec fn is_followed(heap: Snapshot, live: [u64], at: Int) -> Bool {
+  has_mark(live, at) and if heap.is_link(at) { has_mark(live, heap.target(at)) }
+}
+
+// Each record that's been taken has been followed, unless it's still in `batch[from..to]`.
+spec fn are_followed(
+  heap: Snapshot,
+  live: [u64],
+  pending: Pending,
+  batch: [Address],
+  from: Int,
+  to: Int,
+) -> Bool {
+  every at in root_at..heap.top {
+    if is_taken(live, pending, heap.record_of(at)) {
+      is_followed(heap, live, at)
+        or any index in from..to { batch.get(index) == heap.record_of(at) }
+    }
+  }
+}
+
+// No mark is lost, and no record but this one has been taken since.
+spec fn adds_only_pending(
+  heap: Snapshot,
+  live: [u64],
+  pending: Pending,
+  old_live: [u64],
+  old_pending: Pending,
+  record: Int,
+) -> Bool {
+  every at in 0..live.size * block_size {
+    (if has_mark(old_live, at) { has_mark(live, at) })
+      and if is_taken(live, pending, at) {
+        is_taken(old_live, old_pending, at) or heap.record_of(at) == record
+      }
+  }
+}
+
+proof fn one_more_is_followed(
+  heap: Snapshot,
+  live: [u64],
+  pending: Pending,
+  old_live: [u64],
+  old_pending: Pending,
+  batch: [Address],
+  index: Int,
+  count: Int,
+) {
+  require 0 <= index < count <= batch.size and live.size == old_live.size
+  require are_followed(heap, old_live, old_pending, batch, index, count)
+  require adds_only_pending(heap, live, pending, old_live, old_pending, batch[index])
+  require every at in batch[index]..heap.end_of(batch[index]) { is_followed(heap, live, at) }
+  claim are_followed(heap, live, pending, batch, index + 1, count)
+
+  prove every at in root_at..heap.top {
+    heap.record_of(heap.record_of(at)) == heap.record_of(at)
+  } by {
+    snapshot.word_has_record(heap, at)
+  }
+}
+
+spec fn is_closed(heap: Snapshot, live: [u64]) -> Bool {
+  (every at in 0..=root_at { has_mark(live, at) }) and every at in root_at..heap.top {
+    if has_mark(live, heap.record_of(at)) { is_followed(heap, live, at) }
+  }
+}
+
+proof fn near_records_are_marked(heap: Snapshot, live: [u64], record: Int, steps: Int) {
+  require is_closed(heap, live)
+  decreases steps
+  claim if heap.is_within(record, steps) { has_mark(live, record) }
+
+  if steps > 0 {
+    prove every link in root_at..heap.top {
+      if heap.is_within(heap.record_of(link), steps - 1) { has_mark(live, heap.record_of(link)) }
+    } by {
+      near_records_are_marked(heap, live, heap.record_of(link), steps - 1)
+    }
+  }
+}
+
+proof fn all_kept_are_marked(heap: Snapshot, live: [u64]) {
+  require is_closed(heap, live)
+  claim every at in 0..live.size * block_size {
+    if heap.is_kept(at) { has_mark(live, at) }
+  }
+
+  prove every at in root_at..heap.top {
+    if heap.is_kept(at) { has_mark(live, at) }
+  } by {
+    unfold heap.is_reachable(heap.record_of(at))
+    prove every steps: snapshot.Steps {
+      if heap.is_within(heap.record_of(at), steps.count) { has_mark(live, heap.record_of(at)) }
+    } by {
+      near_records_are_marked(heap, live, heap.record_of(at), steps.count)
+    }
+  }
+}
+
+proof fn counts_are_destinations(heap: Snapshot, live: [u64], end: Int) {
+  require every at in 0..end { has_mark(live, at) == heap.is_kept(at) }
+  decreases end
+  claim every at in 0..=end { marks_before(live, at) == heap.destination(at) }
+
+  if end > 0 { counts_are_destinations(heap, live, end - 1) }
 }
