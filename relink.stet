@@ -7,16 +7,53 @@
 import ./layout { Address, Damaged, Epoch, Header, Status, link_target, next_epoch, root_at }
 import ./marks { Marks }
 import ./records
-import ./shadow { Shadow }
+import ./shadow { Shadow, reads_agree }
+import ./snapshot
+import ./stages { is_in_place, is_relinked, is_relinking, relinked }
 
 pub fn relink(edit shadow: Shadow, status: Status, marks: Marks) {
   proved require marks.covers(status.top)
 
+  // Wherever it's cut, each word has been relinked just once or not yet, and the journal is
+  // untouched.
+  spec heap = old shadow.original
+  spec is_sound = is_in_place(heap, old shadow.image, status) and marks.are_right(heap)
+  claim if reads_agree() and is_sound { is_relinking(heap, shadow.image) and not fails Damaged(_) }
+  claim if reads_agree() and is_sound and succeeds {
+    is_relinked(heap, shadow.image, root_at, heap.top)
+  }
+
+  claim stages.has_same_journal(shadow.image, old shadow.image)
+
   var at: Address = root_at
+  proof if is_sound { snapshot.root_is_kept(heap) }
   while at < status.top {
+    invariant root_at <= at and stages.has_same_journal(shadow.image, old shadow.image)
+    invariant if reads_agree() and is_sound {
+      stages.is_boundary(heap, at)
+        and is_relinking(heap, shadow.image)
+        and is_relinked(heap, shadow.image, root_at, at)
+    }
+
+    proof if reads_agree() and is_sound {
+      snapshot.whole_record(heap, at)
+      stages.header_after_relinking(heap, at)
+    }
+
     if marks.is_live(at) {
       header = records.read_next_header(shadow, at, status.top)
       for link_at in at + 1..at + 1 + header.links {
+        invariant stages.has_same_journal(shadow.image, old shadow.image)
+        invariant if reads_agree() and is_sound {
+          is_relinking(heap, shadow.image) and is_relinked(heap, shadow.image, root_at, link_at)
+        }
+
+        proof if reads_agree() and is_sound {
+          snapshot.target_is_kept(heap, link_at)
+          stages.link_after_relinking(heap, link_at)
+          unfold relinked(heap, link_at)
+        }
+
         link = shadow.read(link_at)
 
         // Marking has checked this link, but a faulty memory may not give the same word twice.
@@ -24,9 +61,20 @@ pub fn relink(edit shadow: Shadow, status: Status, marks: Marks) {
         shadow.write_if_changed(link_at, adjusted(link, status.epoch, marks))
       }
 
+      prove if reads_agree() and is_sound {
+        every data_at in at + 1 + header.links..at + header.size() {
+          relinked(heap, data_at) == heap.image.word(data_at)
+        }
+      }
+
       at += header.size()
     } else {
       end = marks.next_live(at) else status.top
+      prove if reads_agree() and is_sound { end == stages.next_kept(heap, at) }
+      prove if reads_agree() and is_sound {
+        every dead_at in at + 1..end { relinked(heap, dead_at) == heap.image.word(dead_at) }
+      }
+
       shadow.write_if_changed(at, Header { is_gap: true, links: 0, words: end - at - 1 }.encode())
       at = end
     }

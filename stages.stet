@@ -34,6 +34,10 @@ pub spec fn starts_gap(heap: Snapshot, at: Int) -> Bool {
   root_at <= at < heap.top and heap.is_kept(at - 1) and not heap.is_kept(at)
 }
 
+pub spec fn has_same_journal(image: Image, other: Image) -> Bool {
+  every at in 0..root_at { image.word(at) == other.word(at) }
+}
+
 pub spec fn is_unchanged(heap: Snapshot, image: Image) -> Bool {
   every at in root_at..heap.top { image.word(at) == heap.image.word(at) }
 }
@@ -52,6 +56,15 @@ pub spec fn is_in_place(heap: Snapshot, image: Image, status: Status) -> Bool {
     and status.top == heap.top
     and is_relinking(heap, image)
     and (status.phase is :relinking or is_unchanged(heap, image))
+}
+
+pub spec fn is_relinked(heap: Snapshot, image: Image, from: Int, to: Int) -> Bool {
+  every at in from..to { image.word(at) == relinked(heap, at) }
+}
+
+// A walk that steps over whole records and whole gaps may stop here.
+pub spec fn is_boundary(heap: Snapshot, at: Int) -> Bool {
+  at == heap.top or heap.is_record(at) and (heap.is_kept(at) or heap.is_kept(at - 1))
 }
 
 // The words that were kept before `end` are at their destinations.

@@ -32,10 +32,12 @@ pub proof fn gap_ends_at_a_record(heap: Snapshot, at: Int) {
   }
 }
 
-// Relinking doesn't change where a live link leads.
+// Relinking doesn't change where a live link leads, and doing it again changes nothing.
 pub proof fn link_after_relinking(heap: Snapshot, at: Int) {
   require heap.is_link(at) and heap.is_kept(at)
   claim layout.link_target(relinked(heap, at), heap.epoch) == heap.target(at)
+  claim with_next_target(relinked(heap, at), heap.epoch, heap.destination(heap.target(at)))
+    == relinked(heap, at)
 
   unfold relinked(heap, at)
 }
