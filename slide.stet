@@ -5,10 +5,14 @@
 // same writes. When the writes catch up with that address, the cursor is saved again, which frees
 // as many words as the gap is wide. A record that overlaps its destination thus moves in steps.
 
+part proofs/slide
+
 import ./layout { Address, Cursor, Damaged, cursor_at, root_at }
 import ./memory { Memory }
 import ./records
-import ./shadow { Shadow }
+import ./shadow { Shadow, reads_agree }
+import ./snapshot { Image, Snapshot }
+import ./stages { has_same_status, is_boundary, is_moved_before, is_sliding, relinked }
 
 // Returns where the records end once they've all been moved. They ended at `top` before.
 pub fn slide(edit shadow: Shadow, top: Address) -> Address {
@@ -17,7 +21,22 @@ pub fn slide(edit shadow: Shadow, top: Address) -> Address {
     at == cursor_at or root_at <= at and (found_cursor_above(at) or saved_cursor_above(at))
   }
 
+  // Wherever it's cut, it can start again. If it isn't, every word that's kept has been moved.
+  spec heap = old shadow.original
+  spec is_sound = heap.is_sound() and top == heap.top and is_sliding(heap, old shadow.image)
+  claim if reads_agree() and is_sound { is_sliding(heap, shadow.image) and not fails Damaged(_) }
+  claim if reads_agree() and is_sound and succeeds {
+    is_moved_before(heap, shadow.image, top) and result == heap.destination(top)
+  }
+
+  claim has_same_status(shadow.image, old shadow.image)
+
   saved = Cursor.decode(shadow.read(cursor_at)) else fail Damaged { at: cursor_at }
+  proof if is_sound {
+    snapshot.root_is_kept(heap)
+    if saved.from > root_at { snapshot.order_is_kept(heap, root_at, saved.from) }
+  }
+
   is_over_root = saved.to == root_at and saved.from > root_at  // The root never moves.
   if saved.from > top or is_over_root { fail Damaged { at: cursor_at } }
 
@@ -25,7 +44,12 @@ pub fn slide(edit shadow: Shadow, top: Address) -> Address {
   slider.move(edit shadow, unmoved_tail(shadow, saved, top))
   while slider.from < top {
     invariant found_cursor_above(slider.saved_from - 1) or saved_cursor_above(slider.saved_from - 1)
+    invariant slider.from <= top and has_same_status(shadow.image, old shadow.image)
+    invariant if reads_agree() and is_sound {
+      slider.is_right(heap, shadow.image) and is_boundary(heap, slider.from)
+    }
 
+    proof if reads_agree() and is_sound { next_record(heap, slider.from) }
     header = records.read_next_header(shadow, slider.from, top)
     if header.is_gap {
       slider.from += header.size()
@@ -43,13 +67,32 @@ fn unmoved_tail(shadow: Shadow, cursor: Cursor, top: Address) -> Size {
   proved require cursor.from <= top
   claim if succeeds { cursor.from + result <= top }
 
+  spec heap = shadow.original
+  spec is_sound =
+    heap.is_sound() and top == heap.top and stages.is_split_at(heap, shadow.image, cursor)
+  claim if reads_agree() and is_sound {
+    succeeds
+      and is_boundary(heap, cursor.from + result)
+      and are_kept(heap, cursor.from, cursor.from + result)
+  }
+
   var at: Address = root_at
+  spec var source: Int = root_at  // Where `at` was before anything moved.
+  proof if is_sound { snapshot.root_is_kept(heap) }
   while at < cursor.to {
+    invariant at <= cursor.to + (top - cursor.from)
+    invariant if reads_agree() and is_sound {
+      at == heap.destination(source) and is_walked(heap, cursor.from, source)
+    }
+
+    proof if reads_agree() and is_sound { next_moved_record(heap, shadow.image, cursor, source) }
+    spec source = heap.end_of(stages.next_kept(heap, source))
     header = records.read_next_header(shadow, at, cursor.to + (top - cursor.from))
     if header.is_gap { fail Damaged { at } }
     at += header.size()
   }
 
+  proof if reads_agree() and is_sound { walk_ends(heap, cursor, source) }
   at - cursor.to
 }
 
@@ -66,8 +109,19 @@ fn Slider.move(edit self, edit shadow: Shadow, count: Size) {
   }
 
   claim @saved_from == old @saved_from or saved_cursor_above(@saved_from - 1)
+  claim before Memory.write(at, _) { at < old @from + count and Memory.write never failed }
+  claim if succeeds { Memory.write never failed }
+
+  spec heap = old shadow.original
+  spec is_sound = (old self).is_right(heap, old shadow.image)
+    and old @from + count <= heap.top
+    and are_kept(heap, old @from, old @from + count)
+  claim if reads_agree() and is_sound { is_sliding(heap, shadow.image) }
+  claim if reads_agree() and is_sound and succeeds { @is_right(heap, shadow.image) }
+  claim has_same_status(shadow.image, old shadow.image)
 
   end = @from + count
+  proof if is_sound { destinations_of_run(heap, @from, end) }
   if @from == @to {
     (@from, @to) = (end, end)
     return
@@ -76,14 +130,26 @@ fn Slider.move(edit self, edit shadow: Shadow, count: Size) {
   while @from < end {
     invariant root_at <= @to < @from <= end and @saved_from <= @from
     invariant @saved_from == old @saved_from or saved_cursor_above(@saved_from - 1)
+    invariant old @from <= @from and has_same_status(shadow.image, old shadow.image)
+    invariant if reads_agree() and is_sound { @is_right(heap, shadow.image) }
 
     if @to >= @saved_from {
+      proof if reads_agree() and is_sound { saving_is_safe(heap, shadow.image, self) }
       shadow.write(cursor_at, Cursor { from: @from, to: @to }.encode())
       @saved_from = @from
     }
 
     step = min(end - @from, @saved_from - @to)
     for offset in 0..step {
+      invariant has_same_status(shadow.image, old shadow.image)
+      invariant if reads_agree() and is_sound {
+        has_moved(heap, shadow.image, @saved_from, @from + offset)
+      }
+
+      proof if reads_agree() and is_sound {
+        moving_is_safe(heap, shadow.image, @saved_from, @from + offset)
+      }
+
       shadow.write_if_changed(@to + offset, shadow.read(@from + offset))
     }
 

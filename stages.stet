@@ -2,7 +2,9 @@
 
 part proofs/stages
 
-import ./layout { Address, Header, Status, next_epoch, root_at, status_at, with_next_target }
+import ./layout {
+  Address, Cursor, Header, cursor_at, Status, next_epoch, root_at, status_at, with_next_target,
+}
 import ./snapshot { Image, Snapshot }
 
 // The first word from `at` on that's kept, or else the end of the heap.
@@ -36,6 +38,11 @@ pub spec fn starts_gap(heap: Snapshot, at: Int) -> Bool {
 
 pub spec fn has_same_journal(image: Image, other: Image) -> Bool {
   every at in 0..root_at { image.word(at) == other.word(at) }
+}
+
+pub spec fn has_same_status(image: Image, other: Image) -> Bool {
+  image.word(layout.signature_at) == other.word(layout.signature_at)
+    and image.word(status_at) == other.word(status_at)
 }
 
 pub spec fn is_unchanged(heap: Snapshot, image: Image) -> Bool {
@@ -72,6 +79,19 @@ pub spec fn is_moved_before(heap: Snapshot, image: Image, end: Int) -> Bool {
   every at in root_at..end {
     if heap.is_kept(at) { image.word(heap.destination(at)) == relinked(heap, at) }
   }
+}
+
+// The saved cursor has only passed words that were really moved, and the others are all intact.
+pub spec fn is_sliding(heap: Snapshot, image: Image) -> Bool {
+  Cursor.decode(image.word(cursor_at)) is some(cursor) and is_split_at(heap, image, cursor)
+}
+
+pub spec fn is_split_at(heap: Snapshot, image: Image, cursor: Cursor) -> Bool {
+  cursor.from < heap.top
+    and heap.is_kept(cursor.from)
+    and cursor.to == heap.destination(cursor.from)
+    and is_moved_before(heap, image, cursor.from)
+    and is_relinked(heap, image, cursor.from, heap.top)
 }
 
 // The heap that the image holds once the compaction has finished.

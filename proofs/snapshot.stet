@@ -86,3 +86,13 @@ pub proof fn order_is_kept(heap: Snapshot, low: Int, high: Int) {
 
   if low < high - 1 { order_is_kept(heap, low, high - 1) }
 }
+
+pub proof fn stays_in_heap(heap: Snapshot, at: Int) {
+  require root_at <= at
+  claim root_at <= heap.destination(at)
+
+  prove every early in 0..root_at { heap.is_kept(early) }
+
+  kept_run(heap, 0, root_at)
+  if at > root_at { order_is_kept(heap, root_at, at) }
+}

@@ -42,6 +42,15 @@ pub proof fn link_after_relinking(heap: Snapshot, at: Int) {
   unfold relinked(heap, at)
 }
 
+pub proof fn journal_is_apart(heap: Snapshot, image: Image, at: Size, word: u64, end: Int) {
+  require at < root_at and is_moved_before(heap, image, end)
+  claim is_moved_before(heap, image.after_write(at, word), end)
+
+  prove every moved in root_at..end { root_at <= heap.destination(moved) } by {
+    snapshot.stays_in_heap(heap, moved)
+  }
+}
+
 // Moving every word that's kept gives the heap that's promised.
 pub proof fn moving_all_compacts(heap: Snapshot, image: Image) {
   require heap.is_sound() and is_moved_before(heap, image, heap.top)
