@@ -1,13 +1,15 @@
 // Takes a heap through the phases of a compaction. Recovery is the same code, entered at the phase
 // that the status gives.
 
-import ./layout { Cursor, Phase, Status, cursor_at, next_epoch, root_at, status_at }
+import ./layout { Cursor, Damaged, Phase, Status, cursor_at, next_epoch, root_at, status_at }
 import ./marks { Marks }
 import ./memory { Memory }
 import ./records
 import ./relink { relink }
-import ./shadow { Shadow }
+import ./shadow { Shadow, reads_agree }
 import ./slide { slide }
+import ./snapshot
+import ./stages { is_finished, is_recoverable, is_under_way }
 
 // Compacts an idle heap, or finishes a compaction that was cut short. Returns the new status.
 pub fn finish(edit shadow: Shadow, status: Status) -> Status {
@@ -24,13 +26,32 @@ pub fn finish(edit shadow: Shadow, status: Status) -> Status {
   claim never uses Shadow.new
   claim before Memory.write(_, _) { Memory.write never failed }
 
+  // A cut at any write leaves a memory that this can finish. Without one, the heap is compacted.
+  spec heap = old shadow.original
+  spec is_sound = is_recoverable(heap, old shadow.image)
+    and status.epoch == heap.epoch
+    and Status.decode((old shadow.image).word(status_at)) == status
+  claim if reads_agree() and is_sound {
+    is_recoverable(heap, shadow.image) and not fails Damaged(_)
+  }
+
+  claim if reads_agree() and is_sound and succeeds {
+    is_finished(heap, shadow.image) and result.top == heap.destination(heap.top)
+  }
+
   if status.phase is not :sliding {
     // This checks every header and every reachable link, so damage is found before any write.
     marks = Marks.find(shadow, status, records.find_starts(shadow, status))
     save_phase(edit shadow, status, :relinking)
+    prove if reads_agree() and is_sound { stages.is_relinking(heap, shadow.image) }
     relink(edit shadow, status, marks)
     shadow.write_if_changed(cursor_at, Cursor { from: root_at, to: root_at }.encode())
+    proof if is_sound { snapshot.root_is_kept(heap) }
     save_phase(edit shadow, status, :sliding)
+  }
+
+  prove if reads_agree() and is_sound {
+    is_under_way(heap, shadow.image) and stages.is_sliding(heap, shadow.image)
   }
 
   // One write frees the space and switches every link to its new address.
@@ -38,6 +59,11 @@ pub fn finish(edit shadow: Shadow, status: Status) -> Status {
     phase: :idle,
     epoch: next_epoch(status.epoch),
     top: slide(edit shadow, status.top),
+  }
+
+  proof if reads_agree() and is_sound {
+    stages.journal_is_apart(heap, shadow.image, status_at, finished.encode(), heap.top)
+    stages.moving_all_compacts(heap, shadow.image.after_write(status_at, finished.encode()))
   }
 
   shadow.write_if_changed(status_at, finished.encode())

@@ -3,7 +3,7 @@
 
 part proofs/snapshot
 
-import ./layout { Address, Epoch, Header, link_target, next_epoch, nowhere, root_at }
+import ./layout { Address, Epoch, Header, Status, link_target, next_epoch, nowhere, root_at }
 
 // All the words of a memory at one moment.
 pub spec data Image { words: SpecMap<Int, u64> }
@@ -16,6 +16,13 @@ pub spec fn Image.after_write(self, at: Size, word: u64) -> Image {
 
 // A heap as it is between compactions.
 pub spec data Snapshot { image: Image, epoch: Epoch, top: Address }
+
+// The image says that it holds this heap, and that no compaction is under way.
+pub spec fn Snapshot.is_saved(self) -> Bool {
+  @image.word(layout.signature_at) == layout.signature
+    and Status.decode(@image.word(layout.status_at))
+      == Status { phase: :idle, epoch: @epoch, top: @top }
+}
 
 pub spec fn Snapshot.header(self, record: Int) -> Header { Header.decode(@image.word(record)) }
 

@@ -7,6 +7,29 @@ import ./layout {
 }
 import ./snapshot { Image, Snapshot }
 
+// All that a cut can leave: the heap as it was, a compaction that's under way, or the new heap.
+pub spec fn is_recoverable(heap: Snapshot, image: Image) -> Bool {
+  heap.is_sound()
+    and heap.is_saved()
+    and (identical(image, heap.image) or is_under_way(heap, image) or is_finished(heap, image))
+}
+
+pub spec fn is_under_way(heap: Snapshot, image: Image) -> Bool {
+  image.word(layout.signature_at) == layout.signature
+    and Status.decode(image.word(status_at)) is some(status)
+    and status.epoch == heap.epoch
+    and status.top == heap.top
+    and match status.phase {
+      :idle => false
+      :relinking => is_relinking(heap, image)
+      :sliding => is_sliding(heap, image)
+    }
+}
+
+pub spec fn is_finished(heap: Snapshot, image: Image) -> Bool {
+  finished(heap, image).is_saved() and heap.compacts_to(finished(heap, image))
+}
+
 // The first word from `at` on that's kept, or else the end of the heap.
 pub spec fn next_kept(heap: Snapshot, at: Int) -> Int {
   decreases heap.top - at
