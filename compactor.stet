@@ -11,7 +11,9 @@ import ./compaction
 import ./layout { Epoch, Header, Status, max_words, nowhere, root_at, status_at }
 import ./memory { Memory, PowerCut }
 import ./records
-import ./shadow { Shadow }
+import ./shadow { Shadow, reads_agree }
+import ./snapshot { Snapshot }
+import ./stages { is_recoverable }
 
 // A panic in recovery would come back at every start. This covers the modules imported here too.
 must only panic explicitly
@@ -89,17 +91,56 @@ pub fn PersistentHeap.open() -> PersistentHeap fails Refusal | Damaged | PowerCu
   claim before Memory.read(at) { is_inside_memory(at) }
   claim before Memory.write(at, _) { is_inside_memory(at) }
 
-  size = memory_size()
-  if size <= root_at or Memory.read(layout.signature_at) != layout.signature {
-    fail Refusal.not_formatted
+  // This is just `recover`, whose claims hold for any shadow, and so whatever the memory holds.
+  claim never uses Memory except [recover]
+  claim recover.calls.size == 1
+  claim succeeds == recover returned _
+  claim if succeeds {
+    last recover returned found and found.0 == result.status and identical(found.1, result.starts)
   }
 
   var shadow = Shadow.new()
-  var status = Status.decode(Memory.read(status_at)) else fail Damaged { at: status_at }
+  (status, starts) = recover(edit shadow)
+  PersistentHeap { status, starts, shadow }
+}
+
+fn recover(edit shadow: Shadow) -> (Status, BitSet) {
+  claim never uses Memory.read except [Shadow.read]
+  claim never uses Memory.write except [compaction.finish]
+  claim never uses Shadow.new
+
+  // Given a memory that cuts have left, this leaves another such, however it ends. Only a cut can
+  // make it fail. Otherwise it returns the compacted heap, or the old one if nothing was written.
+  spec heap = old shadow.original
+  spec is_sound = is_recoverable(heap, old shadow.image)
+  claim if reads_agree() and has_room(heap.top) and is_sound {
+    is_recoverable(heap, shadow.image)
+      and if succeeds {
+        found = shadow.snapshot(result.0)
+        is_intact(found, result.1)
+          and (heap.compacts_to(found)
+            or identical(found, heap) and identical(old shadow.image, heap.image))
+      } else {
+        fails PowerCut(_)
+      }
+  }
+
+  proof if is_sound { stages.root_stays(heap, shadow.image) }
+  size = memory_size()
+  if size <= root_at or shadow.read(layout.signature_at) != layout.signature {
+    fail Refusal.not_formatted
+  }
+
+  var status = Status.decode(shadow.read(status_at)) else fail Damaged { at: status_at }
   if not (root_at < status.top <= size) { fail Damaged { at: status_at } }
   if records.read_header(shadow, root_at, status.top).is_gap { fail Damaged { at: root_at } }
   if status.phase is not :idle { status = compaction.finish(edit shadow, status) }
-  PersistentHeap { status, starts: records.find_starts(shadow, status), shadow }
+  proof if reads_agree() and is_sound {
+    unfold heap.compacts_to(stages.finished(heap, shadow.image))
+  }
+
+  shadow.start_from(status)
+  (status, records.find_starts(shadow, status))
 }
 
 // Discards the records that the root doesn't lead to, and slides the rest together. Returns how
@@ -119,8 +160,25 @@ pub fn PersistentHeap.compact(edit self) -> ignorable Int fails Refusal | Damage
 
   claim if succeeds { @status.epoch == layout.next_epoch(old @status.epoch) }
 
+  // A cut at any write leaves a memory that `open` recovers. Otherwise the heap is compacted.
+  spec heap = (old self).snapshot()
+  claim if reads_agree() and (old self).is_intact() {
+    is_recoverable(heap, @shadow.image)
+      and if succeeds {
+        @is_intact() and heap.compacts_to(@snapshot()) and result == heap.top - @status.top
+      } else {
+        fails PowerCut(_)
+      }
+  }
+
   @check_current()
+  @shadow.start_from(@status)
   status = compaction.finish(edit @shadow, @status)
+  proof if reads_agree() and (old self).is_intact() {
+    unfold heap.compacts_to(@shadow.snapshot(status))
+  }
+
+  @shadow.start_from(status)
   freed = @status.top - status.top
   @starts = records.find_starts(@shadow, status)
   @status = status
@@ -278,7 +336,7 @@ fn memory_size() -> Address { Address.of(Memory.size()) else fail Refusal.memory
 
 // The status differs if a call was cut short, or if another PersistentHeap has changed it.
 fn PersistentHeap.check_current(self) {
-  if Memory.read(status_at) != @status.encode() { fail Refusal.stale_heap }
+  if @shadow.read(status_at) != @status.encode() { fail Refusal.stale_heap }
 }
 
 fn PersistentHeap.record_at(self, address: Address) -> Record {
@@ -307,6 +365,20 @@ fn PersistentHeap.word_address(self, record: Record, index: Int) -> Size {
   header = @header(record)
   if not (0 <= index < header.words) { fail Refusal.out_of_range }
   record.address + 1 + header.links + index
+}
+
+spec fn PersistentHeap.snapshot(self) -> Snapshot { @shadow.snapshot(@status) }
+
+spec fn PersistentHeap.is_intact(self) -> Bool { is_intact(@snapshot(), @starts) }
+
+// The memory holds a sound heap, and these are its records.
+spec fn is_intact(heap: Snapshot, starts: BitSet) -> Bool {
+  heap.is_sound() and heap.is_saved() and every at: Int { starts.has(at) == heap.is_record(at) }
+}
+
+// The memory is still large enough for a heap that ends here.
+spec fn has_room(top: Int) -> Bool {
+  every Memory.size() returned size { top <= size <= max_words }
 }
 
 // The handle was made since the last compaction, and leads to the start of a record.

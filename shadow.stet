@@ -4,6 +4,7 @@
 // That copy is only for proofs, and a Shadow has no size at run time. A function's claims are
 // proved for every Shadow that it could be given, and so for the one that matches the real memory.
 
+import ./layout { Status }
 import ./memory { Memory }
 import ./snapshot { Image, Snapshot }
 
@@ -26,6 +27,18 @@ pub fn Shadow.new() -> Shadow {
     original: proof_only(Snapshot { image, epoch: 0, top: 0 }),
     cut_write_lands: proof_only(false),
   }
+}
+
+// The heap that the memory holds, if its status is this idle one.
+pub spec fn Shadow.snapshot(self, status: Status) -> Snapshot {
+  Snapshot { image: @image, epoch: status.epoch, top: status.top }
+}
+
+// Takes the heap that the memory holds now as the original.
+pub fn Shadow.start_from(edit self, status: Status) {
+  claim identical(@original, (old self).snapshot(status))
+
+  @original = proof_only(@snapshot(status))
 }
 
 pub fn Shadow.read(self, at: Size) -> u64 {

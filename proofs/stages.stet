@@ -142,3 +142,22 @@ proof fn moved_words_are_sound(heap: Snapshot, image: Image, end: Int) {
     if heap.is_kept(end - 1) { moved_word_is_sound(heap, image, end - 1) }
   }
 }
+
+// The root's header is the same at every stage.
+pub proof fn root_stays(heap: Snapshot, image: Image) {
+  require is_recoverable(heap, image)
+  claim image.word(layout.signature_at) == layout.signature
+  claim Header.decode(image.word(root_at)) == heap.header(root_at)
+    and not heap.header(root_at).is_gap
+  claim Status.decode(image.word(status_at)) is some(status)
+    and heap.end_of(root_at) <= status.top <= heap.top
+
+  snapshot.root_is_kept(heap)
+  snapshot.whole_record(heap, root_at)
+  header_after_relinking(heap, root_at)
+  if is_finished(heap, image) {
+    unfold heap.compacts_to(finished(heap, image))
+    prove heap.is_reachable(root_at) by { unfold heap.is_kept(root_at) }
+    snapshot.whole_record(finished(heap, image), root_at)
+  }
+}
