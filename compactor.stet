@@ -6,13 +6,15 @@
 
 pub module
 
+part terms
+
 import bitset { BitSet }
 import ./compaction
 import ./layout { Epoch, Header, Status, max_words, nowhere, root_at, status_at }
 import ./memory { Memory, PowerCut }
 import ./records
 import ./shadow { Shadow, reads_agree }
-import ./snapshot { Snapshot }
+import ./snapshot { Image, Snapshot }
 import ./stages { is_recoverable }
 
 // A panic in recovery would come back at every start. This covers the modules imported here too.
@@ -52,6 +54,12 @@ pub Record is Equal
 pub unique type PersistentHeap { status: Status, starts: BitSet, shadow: Shadow }
   // It's never handed out in the middle of a compaction.
   claim @status.phase is :idle and root_at <= @status.top
+  // A change leaves a sound heap even if it's cut, which is what compaction starts from.
+  claim every pub method except [compact] {
+    if reads_agree() and (old self).is_intact() {
+      @shadow.image.holds_a_heap() and if succeeds { @is_intact() }
+    }
+  }
 
 // Discards whatever the memory holds, and starts a heap whose root has the given number of links,
 // all empty. After a cut, the memory has the old heap, the new one, or none.
@@ -71,17 +79,39 @@ pub fn PersistentHeap.format(root_links: Size) -> PersistentHeap fails Refusal |
 
   // Both halves of each link are cleared.
   claim before Memory.write(at, word) { at <= root_at or word == 0 }
+  claim if succeeds { result.is_intact() }
+
+  var shadow = Shadow.new()
+  status = write_empty_heap(edit shadow, root_links)
+  PersistentHeap { status, starts: BitSet.of([root_at]), shadow }
+}
+
+fn write_empty_heap(edit shadow: Shadow, root_links: Size) -> Status {
+  claim if succeeds {
+    heap = shadow.snapshot(result)
+    heap.is_sound()
+      and heap.is_saved()
+      and heap.header(root_at).links == root_links
+      and every at: Int { heap.is_record(at) == (at == root_at) }
+  }
 
   if root_links >= memory_size() - root_at { fail Refusal.full }
   root = Header { is_gap: false, links: root_links, words: 0 }
   status = Status { phase: :idle, epoch: 0, top: root_at + root.size() }
 
-  Memory.write(layout.signature_at, 0)
-  Memory.write(root_at, root.encode())
-  for at in root_at + 1..status.top { Memory.write(at, layout.link_to(nowhere)) }
-  Memory.write(status_at, status.encode())
-  Memory.write(layout.signature_at, layout.signature)
-  PersistentHeap { status, starts: BitSet.of([root_at]), shadow: Shadow.new() }
+  shadow.write(layout.signature_at, 0)
+  shadow.write(root_at, root.encode())
+  for at in root_at + 1..status.top {
+    invariant shadow.image.word(root_at) == root.encode()
+    invariant every cleared in root_at + 1..at { shadow.image.word(cleared) == 0 }
+
+    shadow.write(at, layout.link_to(nowhere))
+  }
+
+  shadow.write(status_at, status.encode())
+  shadow.write(layout.signature_at, layout.signature)
+  proof snapshot.empty_heap_is_sound(shadow.snapshot(status))
+  status
 }
 
 // Returns the heap that the memory holds. If a compaction was cut short, it's finished first.
@@ -228,7 +258,7 @@ pub fn PersistentHeap.allocate(edit self, links: [Record?], words: [u64]) -> Rec
       and @accepts(result)
   }
 
-  claim if fails { identical(self, old self) }
+  claim if fails { @status == old @status and identical(@starts, old @starts) }
   claim if fails Refusal(_) { Memory.write never called }
   claim if fails Refusal.full { last Memory.size() returned size and end > size }
 
@@ -238,16 +268,43 @@ pub fn PersistentHeap.allocate(edit self, links: [Record?], words: [u64]) -> Rec
   if top > memory_size() { fail Refusal.full }
   for link in links { _ = @address_of(link) }
 
-  Memory.write(at, Header { is_gap: false, links: links.size, words: words.size }.encode())
+  spec heap = @snapshot()
+  spec was_intact = @is_intact()
+  header = Header { is_gap: false, links: links.size, words: words.size }
+  @write(at, header.encode())
   for index, link in links {
-    Memory.write(at + 1 + index, layout.link_to(@address_of(link)))
+    invariant @shadow.image.word(at) == header.encode()
+      and is_same_below(at, @shadow.image, heap.image)
+    invariant if was_intact {
+      @is_intact()
+        and every done in at + 1..at + 1 + index { heap.is_target(@snapshot().target(done)) }
+    }
+
+    @write(at + 1 + index, layout.link_to(@address_of(link)))
   }
 
-  for index, word in words { Memory.write(at + 1 + links.size + index, word) }
+  for index, word in words {
+    invariant @shadow.image.word(at) == header.encode()
+      and is_same_below(at, @shadow.image, heap.image)
+    invariant if was_intact {
+      @is_intact()
+        and every done in at + 1..=at + links.size { heap.is_target(@snapshot().target(done)) }
+    }
+
+    @write(at + 1 + links.size + index, word)
+  }
 
   // The record doesn't exist until this write has landed.
   status = Status { ..@status, top }
-  Memory.write(status_at, status.encode())
+  proof if was_intact {
+    snapshot.adding_keeps_it_sound(heap, Snapshot {
+      ..heap,
+      image: @shadow.image.after_write(status_at, status.encode()),
+      top,
+    })
+  }
+
+  @shadow.write(status_at, status.encode())
   @status = status
   @starts.add(at)
   @record_at(at)
@@ -297,7 +354,8 @@ pub fn PersistentHeap.set_link(edit self, record: Record, index: Int, target: Re
 
   claim if succeeds { Memory.write returned _ }
 
-  Memory.write(@link_address(record, index), layout.link_to(@address_of(target)))
+  proof if @is_intact() and @accepts(record) { snapshot.whole_record(@snapshot(), record.address) }
+  @write(@link_address(record, index), layout.link_to(@address_of(target)))
 }
 
 pub fn PersistentHeap.word(self, record: Record, index: Int) -> u64 fails Refusal | Damaged
@@ -329,7 +387,8 @@ pub fn PersistentHeap.set_word(edit self, record: Record, index: Int, word: u64)
   claim before Memory.write(at, written) { found_word(record, index, at) and written == word }
   claim if succeeds { Memory.write returned _ }
 
-  Memory.write(@word_address(record, index), word)
+  proof if @is_intact() and @accepts(record) { snapshot.whole_record(@snapshot(), record.address) }
+  @write(@word_address(record, index), word)
 }
 
 fn memory_size() -> Address { Address.of(Memory.size()) else fail Refusal.memory_too_large }
@@ -337,6 +396,23 @@ fn memory_size() -> Address { Address.of(Memory.size()) else fail Refusal.memory
 // The status differs if a call was cut short, or if another PersistentHeap has changed it.
 fn PersistentHeap.check_current(self) {
   if @shadow.read(status_at) != @status.encode() { fail Refusal.stale_heap }
+}
+
+// Writes a word that isn't part of the journal.
+fn PersistentHeap.write(edit self, at: Size, word: u64) {
+  spec heap = (old self).snapshot()
+  spec is_harmless = root_at <= at
+    and not heap.is_record(at)
+    and if heap.is_link(at) { heap.is_target(layout.link_target(word, heap.epoch)) }
+  claim if (old self).is_intact() and is_harmless { @is_intact() }
+  claim identical(@shadow.image, heap.image.after_write(at, word))
+    or fails and identical(@shadow.image, heap.image)
+
+  proof if @is_intact() and is_harmless {
+    snapshot.changing_keeps_it_sound(heap, heap.image.after_write(at, word))
+  }
+
+  @shadow.write(at, word)
 }
 
 fn PersistentHeap.record_at(self, address: Address) -> Record {
@@ -365,66 +441,4 @@ fn PersistentHeap.word_address(self, record: Record, index: Int) -> Size {
   header = @header(record)
   if not (0 <= index < header.words) { fail Refusal.out_of_range }
   record.address + 1 + header.links + index
-}
-
-spec fn PersistentHeap.snapshot(self) -> Snapshot { @shadow.snapshot(@status) }
-
-spec fn PersistentHeap.is_intact(self) -> Bool { is_intact(@snapshot(), @starts) }
-
-// The memory holds a sound heap, and these are its records.
-spec fn is_intact(heap: Snapshot, starts: BitSet) -> Bool {
-  heap.is_sound() and heap.is_saved() and every at: Int { starts.has(at) == heap.is_record(at) }
-}
-
-// The memory is still large enough for a heap that ends here.
-spec fn has_room(top: Int) -> Bool {
-  every Memory.size() returned size { top <= size <= max_words }
-}
-
-// The handle was made since the last compaction, and leads to the start of a record.
-spec fn PersistentHeap.accepts(self, target: Record?) -> Bool {
-  if target is some(record) {
-    record.epoch == @status.epoch and @starts.has(record.address)
-  }
-}
-
-spec fn is_inside_memory(at: Int) -> Bool {
-  any Memory.size() returned size { at < size }
-}
-
-// This call has read the memory's status, and found it to be this one.
-spec fn found_status(status: Status) -> Bool {
-  any Memory.read(at) returned word { at == status_at and word == status.encode() }
-}
-
-spec fn PersistentHeap.may_use(self, record: Record) -> Bool {
-  found_status(@status) and @accepts(record)
-}
-
-// This call has read the record's header, which puts the link with this index at `address`.
-spec fn found_link(record: Record, index: Int, address: Int) -> Bool {
-  any Memory.read(at) returned word {
-    at == record.address and 0 <= index < Header.decode(word).links and address == at + 1 + index
-  }
-}
-
-spec fn found_word(record: Record, index: Int, address: Int) -> Bool {
-  any Memory.read(at) returned word {
-    header = Header.decode(word)
-    at == record.address and 0 <= index < header.words and address == at + 1 + header.links + index
-  }
-}
-
-spec fn address_or_nowhere(target: Record?) -> Address { target?.address else nowhere }
-
-// A record with these links and words has `word` at this offset from its start.
-spec fn is_record_word(word: u64, offset: Int, links: [Record?], words: [u64]) -> Bool {
-  if offset <= 0 {
-    header = Header.decode(word)
-    not header.is_gap and header.links == links.size and header.words == words.size
-  } else if offset <= links.size {
-    word == layout.link_to(address_or_nowhere(links[offset - 1]))
-  } else {
-    words.get(offset - 1 - links.size) == word
-  }
 }

@@ -50,8 +50,10 @@ pub fn Shadow.read(self, at: Size) -> u64 {
 pub fn Shadow.write(edit self, at: Size, word: u64) {
   claim Memory.write(at, word) called and Memory.write.calls.size == 1
   claim succeeds == Memory.write returned _
-  claim @image
-    == if succeeds or @cut_write_lands { (old @image).after_write(at, word) } else { old @image }
+  claim identical(
+    @image,
+    if succeeds or @cut_write_lands { (old @image).after_write(at, word) } else { old @image },
+  )
 
   @image = proof_only(if @cut_write_lands { @image.after_write(at, word) } else { @image })
   Memory.write(at, word)

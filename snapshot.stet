@@ -48,6 +48,8 @@ pub spec fn Snapshot.is_link(self, at: Int) -> Bool {
 
 pub spec fn Snapshot.target(self, link: Int) -> Address { link_target(@image.word(link), @epoch) }
 
+pub spec fn Snapshot.is_target(self, at: Int) -> Bool { at == nowhere or @is_record(at) }
+
 // The records fill the heap exactly, and each link leads to one of them or nowhere.
 pub spec fn Snapshot.is_sound(self) -> Bool {
   opaque
@@ -56,7 +58,15 @@ pub spec fn Snapshot.is_sound(self) -> Bool {
 
 pub spec fn Snapshot.is_sound_at(self, at: Int) -> Bool {
   (if @is_record(at) { not @header(at).is_gap and @end_of(at) <= @top })
-    and (if @is_link(at) { @target(at) == nowhere or @is_record(@target(at)) })
+    and (if @is_link(at) { @is_target(@target(at)) })
+}
+
+// The image holds a sound heap, and no compaction is under way.
+pub spec fn Image.holds_a_heap(self) -> Bool {
+  Status.decode(@word(layout.status_at)) is some(status) and {
+    heap = Snapshot { image: self, epoch: status.epoch, top: status.top }
+    heap.is_sound() and heap.is_saved()
+  }
 }
 
 // No more than this many links lead from the root to the record.

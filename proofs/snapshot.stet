@@ -96,3 +96,75 @@ pub proof fn stays_in_heap(heap: Snapshot, at: Int) {
   kept_run(heap, 0, root_at)
   if at > root_at { order_is_kept(heap, root_at, at) }
 }
+
+// Only headers decide where the records are.
+proof fn same_records(heap: Snapshot, after: Snapshot, end: Int) {
+  require every at in root_at..end {
+    if heap.record_of(at) == at { after.header(at) == heap.header(at) }
+  }
+
+  require end <= heap.top
+  decreases end
+  claim every at in root_at..=end { after.record_of(at) == heap.record_of(at) }
+
+  if end > root_at {
+    same_records(heap, after, end - 1)
+    word_has_record(heap, end - 1)
+  }
+}
+
+// A change is safe if it leaves the headers alone, and each link leads to a record or nowhere.
+pub proof fn changing_keeps_it_sound(heap: Snapshot, image: Image) {
+  spec after = Snapshot { ..heap, image }
+
+  require heap.is_sound()
+  require every at in root_at..heap.top {
+    image.word(at) == heap.image.word(at)
+      or not heap.is_record(at) and if heap.is_link(at) { heap.is_target(after.target(at)) }
+  }
+
+  claim after.is_sound() and every at: Int { after.is_record(at) == heap.is_record(at) }
+
+  same_records(heap, after, heap.top)
+  unfold heap.is_sound()
+  prove every at in root_at..heap.top { after.is_sound_at(at) } by {
+    word_has_record(heap, at)
+    prove heap.is_sound_at(at)
+  }
+
+  unfold after.is_sound()
+}
+
+pub proof fn adding_keeps_it_sound(heap: Snapshot, after: Snapshot) {
+  require heap.is_sound() and after.epoch == heap.epoch
+  require every at in root_at..heap.top { after.image.word(at) == heap.image.word(at) }
+  require not after.header(heap.top).is_gap and after.end_of(heap.top) == after.top
+  require every at in heap.top + 1..=heap.top + after.header(heap.top).links {
+    heap.is_target(after.target(at))
+  }
+
+  claim after.is_sound() and every at: Int {
+    after.is_record(at) == (heap.is_record(at) or at == heap.top)
+  }
+
+  same_records(heap, after, heap.top)
+  unfold heap.is_sound()
+  word_has_record(heap, heap.top - 1)
+  whole_record(heap, heap.record_of(heap.top - 1))
+  record_span(after, heap.top)
+  prove every at in root_at..heap.top { after.is_sound_at(at) } by {
+    word_has_record(heap, at)
+    prove heap.is_sound_at(at)
+  }
+
+  unfold after.is_sound()
+}
+
+pub proof fn empty_heap_is_sound(heap: Snapshot) {
+  require not heap.header(root_at).is_gap and heap.end_of(root_at) == heap.top
+  require every at in root_at + 1..heap.top { heap.target(at) == nowhere }
+  claim heap.is_sound() and every at: Int { heap.is_record(at) == (at == root_at) }
+
+  record_span(heap, root_at)
+  unfold heap.is_sound()
+}

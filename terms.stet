@@ -1,0 +1,69 @@
+// The terms that the claims in compactor.stet use.
+
+part of compactor
+
+spec fn PersistentHeap.snapshot(self) -> Snapshot { @shadow.snapshot(@status) }
+
+spec fn PersistentHeap.is_intact(self) -> Bool { is_intact(@snapshot(), @starts) }
+
+// The memory holds a sound heap, and these are its records.
+spec fn is_intact(heap: Snapshot, starts: BitSet) -> Bool {
+  heap.is_sound() and heap.is_saved() and every at: Int { starts.has(at) == heap.is_record(at) }
+}
+
+spec fn is_same_below(end: Int, image: Image, other: Image) -> Bool {
+  every at in root_at..end { image.word(at) == other.word(at) }
+}
+
+// The memory is still large enough for a heap that ends here.
+spec fn has_room(top: Int) -> Bool {
+  every Memory.size() returned size { top <= size <= max_words }
+}
+
+// The handle was made since the last compaction, and leads to the start of a record.
+spec fn PersistentHeap.accepts(self, target: Record?) -> Bool {
+  if target is some(record) {
+    record.epoch == @status.epoch and @starts.has(record.address)
+  }
+}
+
+spec fn is_inside_memory(at: Int) -> Bool {
+  any Memory.size() returned size { at < size }
+}
+
+// This call has read the memory's status, and found it to be this one.
+spec fn found_status(status: Status) -> Bool {
+  any Memory.read(at) returned word { at == status_at and word == status.encode() }
+}
+
+spec fn PersistentHeap.may_use(self, record: Record) -> Bool {
+  found_status(@status) and @accepts(record)
+}
+
+// This call has read the record's header, which puts the link with this index at `address`.
+spec fn found_link(record: Record, index: Int, address: Int) -> Bool {
+  any Memory.read(at) returned word {
+    at == record.address and 0 <= index < Header.decode(word).links and address == at + 1 + index
+  }
+}
+
+spec fn found_word(record: Record, index: Int, address: Int) -> Bool {
+  any Memory.read(at) returned word {
+    header = Header.decode(word)
+    at == record.address and 0 <= index < header.words and address == at + 1 + header.links + index
+  }
+}
+
+spec fn address_or_nowhere(target: Record?) -> Address { target?.address else nowhere }
+
+// A record with these links and words has `word` at this offset from its start.
+spec fn is_record_word(word: u64, offset: Int, links: [Record?], words: [u64]) -> Bool {
+  if offset <= 0 {
+    header = Header.decode(word)
+    not header.is_gap and header.links == links.size and header.words == words.size
+  } else if offset <= links.size {
+    word == layout.link_to(address_or_nowhere(links[offset - 1]))
+  } else {
+    words.get(offset - 1 - links.size) == word
+  }
+}
