@@ -135,8 +135,7 @@ pub fn PersistentHeap.open() -> PersistentHeap fails Refusal | Damaged | PowerCu
 }
 
 fn recover(edit shadow: Shadow) -> (Status, BitSet) {
-  claim never uses Memory.read except [Shadow.read]
-  claim never uses Memory.write except [compaction.finish]
+  claim never uses Memory except [Shadow.read, Shadow.write, Memory.size, Memory.prefetch]
   claim never uses Shadow.new
 
   // Given a memory that cuts have left, this leaves another such, however it ends. Only a cut can
@@ -178,6 +177,8 @@ fn recover(edit shadow: Shadow) -> (Status, BitSet) {
 pub fn PersistentHeap.compact(edit self) -> ignorable Int fails Refusal | Damaged | PowerCut
     uses Memory {
   claim terminates
+  claim never uses Memory except [Shadow.read, Shadow.write, Memory.size, Memory.prefetch]
+  claim never uses Shadow.new
   claim before Memory.read(at) { at <= root_at or at < old @status.top }
   claim before Memory.write(at, _) {
     (at <= root_at or at < old @status.top) and found_status(old @status)
@@ -216,7 +217,12 @@ pub fn PersistentHeap.compact(edit self) -> ignorable Int fails Refusal | Damage
 }
 
 // The record that's always kept. Any other is kept as long as links lead to it from here.
-pub fn PersistentHeap.root(self) -> Record { @record_at(root_at) }
+pub fn PersistentHeap.root(self) -> Record {
+  claim result.address == root_at and if @is_intact() { @accepts(result) }
+
+  proof if @is_intact() { snapshot.root_is_kept(@snapshot()) }
+  @record_at(root_at)
+}
 
 // How many words are left for new records. Each takes one more than its links and its words.
 pub fn PersistentHeap.free_words(self) -> Int fails Refusal uses Memory {
@@ -261,6 +267,12 @@ pub fn PersistentHeap.allocate(edit self, links: [Record?], words: [u64]) -> Rec
   claim if fails { @status == old @status and identical(@starts, old @starts) }
   claim if fails Refusal(_) { Memory.write never called }
   claim if fails Refusal.full { last Memory.size() returned size and end > size }
+  claim if reads_agree()
+      and has_room(end)
+      and (old self).is_intact()
+      and (every link in links { (old self).accepts(link) }) {
+    succeeds or fails PowerCut(_)
+  }
 
   @check_current()
   at = @status.top
@@ -313,14 +325,18 @@ pub fn PersistentHeap.allocate(edit self, links: [Record?], words: [u64]) -> Rec
 pub fn PersistentHeap.link_count(self, record: Record) -> Size fails Refusal | Damaged uses Memory {
   claim before Memory.read(at) { at == status_at or @may_use(record) }
   claim if succeeds { @may_use(record) }
+  claim if reads_agree() and @is_usable(record) { succeeds and result == @shape(record).links }
 
+  proof if @is_usable(record) { snapshot.whole_record(@snapshot(), record.address) }
   @header(record).links
 }
 
 pub fn PersistentHeap.word_count(self, record: Record) -> Size fails Refusal | Damaged uses Memory {
   claim before Memory.read(at) { at == status_at or @may_use(record) }
   claim if succeeds { @may_use(record) }
+  claim if reads_agree() and @is_usable(record) { succeeds and result == @shape(record).words }
 
+  proof if @is_usable(record) { snapshot.whole_record(@snapshot(), record.address) }
   @header(record).words
 }
 
@@ -335,8 +351,17 @@ pub fn PersistentHeap.link(self, record: Record, index: Int) -> Record? fails Re
       and address_or_nowhere(result) == layout.link_target(link, @status.epoch)
   }
 
+  claim if reads_agree() and @is_usable(record) and 0 <= index < @shape(record).links {
+    succeeds and address_or_nowhere(result) == @snapshot().target(record.address + 1 + index)
+  }
+
+  proof if @is_usable(record) {
+    snapshot.whole_record(@snapshot(), record.address)
+    unfold @snapshot().is_sound()
+  }
+
   at = @link_address(record, index)
-  target = layout.link_target(Memory.read(at), @status.epoch)
+  target = layout.link_target(@shadow.read(at), @status.epoch)
   if target == nowhere { return none }
   if not @starts.has(target) { fail Damaged { at } }
   @record_at(target)
@@ -353,8 +378,14 @@ pub fn PersistentHeap.set_link(edit self, record: Record, index: Int, target: Re
   }
 
   claim if succeeds { Memory.write returned _ }
+  claim if reads_agree()
+      and (old self).is_usable(record)
+      and (old self).accepts(target)
+      and 0 <= index < (old self).shape(record).links {
+    succeeds or fails PowerCut(_)
+  }
 
-  proof if @is_intact() and @accepts(record) { snapshot.whole_record(@snapshot(), record.address) }
+  proof if @is_usable(record) { snapshot.whole_record(@snapshot(), record.address) }
   @write(@link_address(record, index), layout.link_to(@address_of(target)))
 }
 
@@ -366,16 +397,27 @@ pub fn PersistentHeap.word(self, record: Record, index: Int) -> u64 fails Refusa
     last Memory.read(at) returned word and found_word(record, index, at) and result == word
   }
 
-  Memory.read(@word_address(record, index))
+  claim if reads_agree() and @is_usable(record) and 0 <= index < @shape(record).words {
+    succeeds and result == @stored_word(record, index)
+  }
+
+  proof if @is_usable(record) { snapshot.whole_record(@snapshot(), record.address) }
+  @shadow.read(@word_address(record, index))
 }
 
 // Returns a copy of all of a record's words.
 pub fn PersistentHeap.words(self, record: Record) -> List<u64> fails Refusal | Damaged uses Memory {
   claim before Memory.read(at) { at == status_at or @may_use(record) }
   claim if succeeds { @may_use(record) }
+  claim if reads_agree() and @is_usable(record) {
+    succeeds
+      and result.size == @shape(record).words
+      and every index, word in result { word == @stored_word(record, index) }
+  }
 
+  proof if @is_usable(record) { snapshot.whole_record(@snapshot(), record.address) }
   header = @header(record)
-  List.filled_by(header.words, index => Memory.read(record.address + 1 + header.links + index))
+  List.filled_by(header.words, index => @shadow.read(record.address + 1 + header.links + index))
 }
 
 pub fn PersistentHeap.set_word(edit self, record: Record, index: Int, word: u64)
@@ -386,8 +428,13 @@ pub fn PersistentHeap.set_word(edit self, record: Record, index: Int, word: u64)
   claim Memory.write.calls.size <= 1
   claim before Memory.write(at, written) { found_word(record, index, at) and written == word }
   claim if succeeds { Memory.write returned _ }
+  claim if reads_agree()
+      and (old self).is_usable(record)
+      and 0 <= index < (old self).shape(record).words {
+    succeeds or fails PowerCut(_)
+  }
 
-  proof if @is_intact() and @accepts(record) { snapshot.whole_record(@snapshot(), record.address) }
+  proof if @is_usable(record) { snapshot.whole_record(@snapshot(), record.address) }
   @write(@word_address(record, index), word)
 }
 

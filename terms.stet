@@ -11,6 +11,14 @@ spec fn is_intact(heap: Snapshot, starts: BitSet) -> Bool {
   heap.is_sound() and heap.is_saved() and every at: Int { starts.has(at) == heap.is_record(at) }
 }
 
+spec fn PersistentHeap.is_usable(self, record: Record) -> Bool { @is_intact() and @accepts(record) }
+
+spec fn PersistentHeap.shape(self, record: Record) -> Header { @snapshot().header(record.address) }
+
+spec fn PersistentHeap.stored_word(self, record: Record, index: Int) -> u64 {
+  @shadow.image.word(record.address + 1 + @shape(record).links + index)
+}
+
 spec fn is_same_below(end: Int, image: Image, other: Image) -> Bool {
   every at in root_at..end { image.word(at) == other.word(at) }
 }
