@@ -4,6 +4,7 @@
 import ./layout { Cursor, Damaged, Phase, Status, cursor_at, next_epoch, root_at, status_at }
 import ./marks { Marks }
 import ./memory { Memory }
+import ./progress
 import ./records
 import ./relink { relink }
 import ./shadow { Shadow, reads_agree }
@@ -39,12 +40,29 @@ pub fn finish(edit shadow: Shadow, status: Status) -> Status {
     is_finished(heap, shadow.image) and result.top == heap.destination(heap.top)
   }
 
+  // No write is wasted, so even starts that last for one write each get to the end.
+  claim if reads_agree() and is_sound { shadow.most_writes(heap) <= (old shadow).most_writes(heap) }
+
   if status.phase is not :sliding {
     // This checks every header and every reachable link, so damage is found before any write.
     marks = Marks.find(shadow, status, records.find_starts(shadow, status))
+    proof progress.writing_the_journal(
+      heap,
+      shadow.image,
+      status_at,
+      Status { ..status, phase: :relinking }.encode(),
+      heap.top,
+    )
     save_phase(edit shadow, status, :relinking)
     prove if reads_agree() and is_sound { stages.is_relinking(heap, shadow.image) }
     relink(edit shadow, status, marks)
+    proof progress.writing_the_journal(
+      heap,
+      shadow.image,
+      cursor_at,
+      Cursor { from: root_at, to: root_at }.encode(),
+      heap.top,
+    )
     shadow.write_if_changed(cursor_at, Cursor { from: root_at, to: root_at }.encode())
     proof if is_sound { snapshot.root_is_kept(heap) }
     save_phase(edit shadow, status, :sliding)

@@ -154,6 +154,10 @@ fn recover(edit shadow: Shadow) -> (Status, BitSet) {
       }
   }
 
+  // Each write that lands leaves one fewer to make, so even starts of one write each get to the
+  // end.
+  claim if reads_agree() and is_sound { shadow.most_writes(heap) <= (old shadow).most_writes(heap) }
+
   proof if is_sound { stages.root_stays(heap, shadow.image) }
   size = memory_size()
   if size <= root_at or shadow.read(layout.signature_at) != layout.signature {

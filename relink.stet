@@ -6,6 +6,7 @@
 
 import ./layout { Address, Damaged, Epoch, Header, Status, link_target, next_epoch, root_at }
 import ./marks { Marks }
+import ./progress
 import ./records
 import ./shadow { Shadow, reads_agree }
 import ./snapshot
@@ -23,6 +24,7 @@ pub fn relink(edit shadow: Shadow, status: Status, marks: Marks) {
     is_relinked(heap, shadow.image, root_at, heap.top)
   }
 
+  claim if reads_agree() and is_sound { most_writes(shadow) <= most_writes(old shadow) }
   claim stages.has_same_journal(shadow.image, old shadow.image)
 
   var at: Address = root_at
@@ -33,6 +35,7 @@ pub fn relink(edit shadow: Shadow, status: Status, marks: Marks) {
       stages.is_boundary(heap, at)
         and is_relinking(heap, shadow.image)
         and is_relinked(heap, shadow.image, root_at, at)
+        and most_writes(shadow) <= most_writes(old shadow)
     }
 
     proof if reads_agree() and is_sound {
@@ -45,13 +48,16 @@ pub fn relink(edit shadow: Shadow, status: Status, marks: Marks) {
       for link_at in at + 1..at + 1 + header.links {
         invariant stages.has_same_journal(shadow.image, old shadow.image)
         invariant if reads_agree() and is_sound {
-          is_relinking(heap, shadow.image) and is_relinked(heap, shadow.image, root_at, link_at)
+          is_relinking(heap, shadow.image)
+            and is_relinked(heap, shadow.image, root_at, link_at)
+            and most_writes(shadow) <= most_writes(old shadow)
         }
 
         proof if reads_agree() and is_sound {
           snapshot.target_is_kept(heap, link_at)
           stages.link_after_relinking(heap, link_at)
           unfold relinked(heap, link_at)
+          progress.relinking_one(heap, shadow.image, link_at, heap.top)
         }
 
         link = shadow.read(link_at)
@@ -69,6 +75,7 @@ pub fn relink(edit shadow: Shadow, status: Status, marks: Marks) {
 
       at += header.size()
     } else {
+      proof progress.relinking_one(heap, shadow.image, at, heap.top)
       end = marks.next_live(at) else status.top
       prove if reads_agree() and is_sound { end == stages.next_kept(heap, at) }
       prove if reads_agree() and is_sound {
@@ -93,4 +100,9 @@ fn adjusted(link: u64, epoch: Epoch, marks: Marks) -> u64 {
   claim if link_target(link, next_epoch(epoch)) == destination { result == link }
 
   layout.with_next_target(link, epoch, marks.destination(link_target(link, epoch)))
+}
+
+// The writes that have landed, and those that relinking has left to make.
+pub spec fn most_writes(shadow: Shadow) -> Int {
+  shadow.writes.value + progress.unrelinked(shadow.original, shadow.image, shadow.original.top)
 }

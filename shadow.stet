@@ -6,11 +6,15 @@
 
 import ./layout { Status }
 import ./memory { Memory }
+import ./progress
 import ./snapshot { Image, Snapshot }
+
+pub spec data Count { value: Int }
 
 pub unique type Shadow {
   pub readonly image: ProofOnly<Image>,        // What the memory holds now.
   pub readonly original: ProofOnly<Snapshot>,  // The heap as it was before this compaction.
+  pub readonly writes: ProofOnly<Count>,       // How many writes have landed.
   cut_write_lands: ProofOnly<Bool>,            // A write that's cut may have landed or not.
 }
 
@@ -25,6 +29,7 @@ pub fn Shadow.new() -> Shadow {
   Shadow {
     image: proof_only(image),
     original: proof_only(Snapshot { image, epoch: 0, top: 0 }),
+    writes: proof_only(Count { value: 0 }),
     cut_write_lands: proof_only(false),
   }
 }
@@ -32,6 +37,11 @@ pub fn Shadow.new() -> Shadow {
 // The heap that the memory holds, if its status is this idle one.
 pub spec fn Shadow.snapshot(self, status: Status) -> Snapshot {
   Snapshot { image: @image, epoch: status.epoch, top: status.top }
+}
+
+// The writes that have landed, and the most that are still needed. This never grows.
+pub spec fn Shadow.most_writes(self, heap: Snapshot) -> Int {
+  @writes.value + progress.writes_left(heap, @image)
 }
 
 // Takes the heap that the memory holds now as the original.
@@ -50,14 +60,19 @@ pub fn Shadow.read(self, at: Size) -> u64 {
 pub fn Shadow.write(edit self, at: Size, word: u64) {
   claim Memory.write(at, word) called and Memory.write.calls.size == 1
   claim succeeds == Memory.write returned _
-  claim identical(
-    @image,
-    if succeeds or @cut_write_lands { (old @image).after_write(at, word) } else { old @image },
-  )
+  claim if succeeds or @cut_write_lands {
+    identical(@image, (old @image).after_write(at, word)) and @writes.value == old @writes.value + 1
+  } else {
+    identical(@image, old @image) and @writes == old @writes
+  }
 
-  @image = proof_only(if @cut_write_lands { @image.after_write(at, word) } else { @image })
+  spec image = @image.after_write(at, word)
+  spec writes = Count { value: @writes.value + 1 }
+  @image = proof_only(if @cut_write_lands { image } else { @image })
+  @writes = proof_only(if @cut_write_lands { writes } else { @writes })
   Memory.write(at, word)
-  @image = proof_only(if @cut_write_lands { @image } else { @image.after_write(at, word) })
+  @image = proof_only(image)
+  @writes = proof_only(writes)
 }
 
 // Skips a write that has already landed. Work that's repeated after a cut then costs no writes, so

@@ -9,6 +9,7 @@ part proofs/slide
 
 import ./layout { Address, Cursor, Damaged, cursor_at, root_at }
 import ./memory { Memory }
+import ./progress
 import ./records
 import ./shadow { Shadow, reads_agree }
 import ./snapshot { Image, Snapshot }
@@ -29,6 +30,7 @@ pub fn slide(edit shadow: Shadow, top: Address) -> Address {
     is_moved_before(heap, shadow.image, top) and result == heap.destination(top)
   }
 
+  claim if reads_agree() and is_sound { most_writes(shadow) <= most_writes(old shadow) }
   claim has_same_status(shadow.image, old shadow.image)
 
   saved = Cursor.decode(shadow.read(cursor_at)) else fail Damaged { at: cursor_at }
@@ -46,7 +48,9 @@ pub fn slide(edit shadow: Shadow, top: Address) -> Address {
     invariant found_cursor_above(slider.saved_from - 1) or saved_cursor_above(slider.saved_from - 1)
     invariant slider.from <= top and has_same_status(shadow.image, old shadow.image)
     invariant if reads_agree() and is_sound {
-      slider.is_right(heap, shadow.image) and is_boundary(heap, slider.from)
+      slider.is_right(heap, shadow.image)
+        and is_boundary(heap, slider.from)
+        and most_writes(shadow) <= most_writes(old shadow)
     }
 
     proof if reads_agree() and is_sound { next_record(heap, slider.from) }
@@ -118,6 +122,7 @@ fn Slider.move(edit self, edit shadow: Shadow, count: Size) {
     and are_kept(heap, old @from, old @from + count)
   claim if reads_agree() and is_sound { is_sliding(heap, shadow.image) }
   claim if reads_agree() and is_sound and succeeds { @is_right(heap, shadow.image) }
+  claim if reads_agree() and is_sound { most_writes(shadow) <= most_writes(old shadow) }
   claim has_same_status(shadow.image, old shadow.image)
 
   end = @from + count
@@ -131,10 +136,22 @@ fn Slider.move(edit self, edit shadow: Shadow, count: Size) {
     invariant root_at <= @to < @from <= end and @saved_from <= @from
     invariant @saved_from == old @saved_from or saved_cursor_above(@saved_from - 1)
     invariant old @from <= @from and has_same_status(shadow.image, old shadow.image)
-    invariant if reads_agree() and is_sound { @is_right(heap, shadow.image) }
+    invariant if reads_agree() and is_sound {
+      @is_right(heap, shadow.image) and most_writes(shadow) <= most_writes(old shadow)
+    }
 
     if @to >= @saved_from {
-      proof if reads_agree() and is_sound { saving_is_safe(heap, shadow.image, self) }
+      proof if reads_agree() and is_sound {
+        saving_is_safe(heap, shadow.image, self)
+        progress.writing_the_journal(
+          heap,
+          shadow.image,
+          cursor_at,
+          Cursor { from: @from, to: @to }.encode(),
+          heap.top,
+        )
+      }
+
       shadow.write(cursor_at, Cursor { from: @from, to: @to }.encode())
       @saved_from = @from
     }
@@ -144,10 +161,12 @@ fn Slider.move(edit self, edit shadow: Shadow, count: Size) {
       invariant has_same_status(shadow.image, old shadow.image)
       invariant if reads_agree() and is_sound {
         has_moved(heap, shadow.image, @saved_from, @from + offset)
+          and most_writes(shadow) <= most_writes(old shadow)
       }
 
       proof if reads_agree() and is_sound {
         moving_is_safe(heap, shadow.image, @saved_from, @from + offset)
+        progress.moving_one(heap, shadow.image, @from + offset, heap.top)
       }
 
       shadow.write_if_changed(@to + offset, shadow.read(@from + offset))
@@ -168,4 +187,9 @@ spec fn saved_cursor_above(address: Int) -> Bool {
 
 spec fn is_cursor_above(word: u64, address: Int) -> Bool {
   Cursor.decode(word) is some(cursor) and address < cursor.from
+}
+
+// The writes that have landed, and the most that sliding has left to make.
+pub spec fn most_writes(shadow: Shadow) -> Int {
+  shadow.writes.value + progress.slides_left(shadow.original, shadow.image)
 }
