@@ -168,3 +168,67 @@ pub proof fn empty_heap_is_sound(heap: Snapshot) {
   record_span(heap, root_at)
   unfold heap.is_sound()
 }
+
+proof fn word_has_survived(heap: Snapshot, after: Snapshot, at: Int) {
+  require heap.is_sound()
+    and heap.compacts_to(after)
+    and root_at <= at < heap.top
+    and heap.is_kept(at)
+
+  spec moved = heap.destination(at)
+  claim root_at <= moved < after.top
+    and after.record_of(moved) == heap.destination(heap.record_of(at))
+  claim if heap.is_link(at) {
+    after.is_link(moved) and after.target(moved) == heap.destination(heap.target(at))
+  }
+
+  record = heap.record_of(at)
+  unfold heap.compacts_to(after)
+  word_has_record(heap, at)
+  whole_record(heap, record)
+  prove heap.has_survived(record, after)
+  kept_run(heap, record, at)
+  whole_record(after, heap.destination(record))
+}
+
+proof fn paths_survive(heap: Snapshot, after: Snapshot, record: Int, steps: Int) {
+  require heap.is_sound() and heap.compacts_to(after)
+  decreases steps
+  claim if heap.is_within(record, steps) { after.is_within(heap.destination(record), steps) }
+
+  root_is_kept(heap)
+  if steps > 0 {
+    prove every link in root_at..heap.top {
+      if heap.is_link(link)
+          and heap.target(link) == record
+          and heap.is_within(heap.record_of(link), steps - 1) {
+        after.is_within(heap.destination(record), steps)
+      }
+    } by {
+      paths_survive(heap, after, heap.record_of(link), steps - 1)
+      is_reachable_within(heap, heap.record_of(link), Steps { count: steps - 1 })
+      word_has_survived(heap, after, link)
+    }
+  }
+}
+
+proof fn moved_words_are_kept(heap: Snapshot, after: Snapshot, end: Int) {
+  require heap.is_sound() and heap.compacts_to(after) and root_at <= end <= heap.top
+  decreases end
+  claim every at in root_at..heap.destination(end) { after.is_kept(at) }
+
+  if end > root_at {
+    moved_words_are_kept(heap, after, end - 1)
+    if heap.is_kept(end - 1) {
+      record = heap.record_of(end - 1)
+      word_has_survived(heap, after, end - 1)
+      unfold heap.is_reachable(record)
+      prove every steps: Steps {
+        if heap.is_within(record, steps.count) { after.is_reachable(heap.destination(record)) }
+      } by {
+        paths_survive(heap, after, record, steps.count)
+        is_reachable_within(after, heap.destination(record), steps)
+      }
+    }
+  }
+}
