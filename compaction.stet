@@ -46,23 +46,11 @@ pub fn finish(edit shadow: Shadow, status: Status) -> Status {
   if status.phase is not :sliding {
     // This checks every header and every reachable link, so damage is found before any write.
     marks = Marks.find(shadow, status, records.find_starts(shadow, status))
-    proof progress.writing_the_journal(
-      heap,
-      shadow.image,
-      status_at,
-      Status { ..status, phase: :relinking }.encode(),
-      heap.top,
-    )
+    proof progress.writing_the_journal(heap, shadow.image)
     save_phase(edit shadow, status, :relinking)
     prove if reads_agree() and is_sound { stages.is_relinking(heap, shadow.image) }
     relink(edit shadow, status, marks)
-    proof progress.writing_the_journal(
-      heap,
-      shadow.image,
-      cursor_at,
-      Cursor { from: root_at, to: root_at }.encode(),
-      heap.top,
-    )
+    proof progress.writing_the_journal(heap, shadow.image)
     shadow.write_if_changed(cursor_at, Cursor { from: root_at, to: root_at }.encode())
     proof if is_sound { snapshot.root_is_kept(heap) }
     save_phase(edit shadow, status, :sliding)

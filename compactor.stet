@@ -209,10 +209,6 @@ pub fn PersistentHeap.compact(edit self) -> ignorable Int fails Refusal | Damage
   @check_current()
   @shadow.start_from(@status)
   status = compaction.finish(edit @shadow, @status)
-  proof if reads_agree() and (old self).is_intact() {
-    unfold heap.compacts_to(@shadow.snapshot(status))
-  }
-
   @shadow.start_from(status)
   freed = @status.top - status.top
   @starts = records.find_starts(@shadow, status)
@@ -224,7 +220,6 @@ pub fn PersistentHeap.compact(edit self) -> ignorable Int fails Refusal | Damage
 pub fn PersistentHeap.root(self) -> Record {
   claim result.address == root_at and if @is_intact() { @accepts(result) }
 
-  proof if @is_intact() { snapshot.root_is_kept(@snapshot()) }
   @record_at(root_at)
 }
 

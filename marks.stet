@@ -53,7 +53,6 @@ pub fn Marks.find(shadow: Shadow, status: Status, starts: BitSet) -> Marks {
 
   block_count = status.top / block_size + 1
   var live = List.filled(block_count, u64(0)), pending = Pending.new(block_count)
-  proof zero_has_no_bits()
   set_bits(edit live, 0, root_at + 1)
   pending.add(root_at)
 
@@ -64,7 +63,6 @@ pub fn Marks.find(shadow: Shadow, status: Status, starts: BitSet) -> Marks {
       are_kept(heap, live, pending) and are_followed(heap, live, pending, batch, 0, 0)
     }
 
-    invariant live.size == block_count and pending.bits.size == block_count
     invariant are_marked(pending, live, status.top)
     decreases block_count * block_size - taken_before(live, pending, block_count * block_size)
 
@@ -72,7 +70,6 @@ pub fn Marks.find(shadow: Shadow, status: Status, starts: BitSet) -> Marks {
     spec pending_at_start = pending
     var count = 0
     while count < batch_size and pending.take_one() is some(record) {
-      invariant pending.bits.size == block_count
       invariant if reads_agree() and is_sound { are_followed(heap, live, pending, batch, 0, count) }
       invariant every index in 0..count { pending_at_start.has(batch[index]) }
       invariant every at in 0..block_count * block_size {
@@ -95,10 +92,9 @@ pub fn Marks.find(shadow: Shadow, status: Status, starts: BitSet) -> Marks {
         are_kept(heap, live, pending) and are_followed(heap, live, pending, batch, index, count)
       }
 
-      invariant live.size == block_count and pending.bits.size == block_count
-      invariant are_marked(pending, live, status.top)
-        and has_taken_all(live, pending, live_at_start, pending_at_start)
+      // The batch's first record stays taken, which is why the outer loop ends.
       invariant is_taken(live, pending, batch[0])
+        and has_taken_all(live, pending, live_at_start, pending_at_start)
 
       spec live_before = live
       spec pending_before = pending
@@ -121,7 +117,6 @@ pub fn Marks.find(shadow: Shadow, status: Status, starts: BitSet) -> Marks {
   proof if reads_agree() and is_sound {
     prove every at in 0..block_count * block_size { not pending.has(at) }
     all_kept_are_marked(heap, live)
-    counts_are_destinations(heap, live, block_count * block_size)
   }
 
   Marks { live_before: running_counts(live), live }
@@ -148,15 +143,12 @@ pub fn Marks.next_live(self, from: Address) -> Address? {
       has_bit(bits, k) == (has_bit(@live[block], k) and from <= block * block_size + k)
     }
 
-    invariant every at in from..block * block_size { not @has(at) }
     decreases @live.size - block
 
-    proof zero_has_no_bits()
     block += 1
     bits = try @live.get(block)
   }
 
-  proof lowest_bit(bits)
   block * block_size + bits.trailing_zeros()
 }
 
@@ -209,9 +201,6 @@ fn mark_record(
   header = records.read_header(shadow, record, status.top)
   set_bits(edit live, record, record + header.size())
   for at in record + 1..record + 1 + header.links {
-    invariant pending.bits.size == live.size
-    invariant are_marked(pending, live, status.top)
-      and has_taken_all(live, pending, old live, old pending)
     invariant if reads_agree() and is_sound {
       are_kept(heap, live, pending)
         and adds_only_pending(heap, live, pending, old live, old pending, record)
@@ -249,7 +238,6 @@ inline fn set_bit(edit bits: [u64], at: Address) {
     has_mark(bits, other) == (other == at or has_mark(old bits, other))
   }
 
-  proof one_bit(bits[at / block_size], at)
   bits[at / block_size] |= bit(at)
 }
 
@@ -271,17 +259,6 @@ fn set_bits(edit bits: [u64], from: Address, to: Address) {
     bits[first + 1..last].fill(u64.max_value())
     bits[last] |= through_last
   }
-
-  prove every at in 0..bits.size * block_size {
-    has_mark(bits, at) == (has_mark(old bits, at) or from <= at < to)
-  } by {
-    range_masks(
-      (old bits)[at / block_size],
-      from % block_size,
-      (to - 1) % block_size,
-      at % block_size,
-    )
-  }
 }
 
 fn running_counts(bits: [u64]) -> List<u32> {
@@ -291,11 +268,6 @@ fn running_counts(bits: [u64]) -> List<u32> {
 
   var counts = List.filled(bits.size, u32(0))
   for block in 1..bits.size {
-    invariant counts.size == bits.size
-    invariant every done in 0..min(block, bits.size) {
-      counts[done] == marks_before(bits, done * block_size)
-    }
-
     proof count_of_block(bits, block - 1)
     counts[block] = counts[block - 1] + u32(bits[block - 1].count_ones())
   }
@@ -320,7 +292,6 @@ fn Pending.new(block_count: Size) -> Pending {
   claim result.bits.size == block_count
   claim every at in 0..block_count * block_size { not result.has(at) }
 
-  proof zero_has_no_bits()
   Pending { bits: List.filled(block_count, u64(0)), blocks: [] }
 }
 
@@ -330,7 +301,6 @@ fn Pending.add(edit self, record: Address) {
   claim every at in 0..@bits.size * block_size { @has(at) == (at == record or (old self).has(at)) }
 
   block = record / block_size
-  proof one_bit(@bits[block], record)
   if @bits[block] == 0 { @blocks.push(u32(block)) }
   @bits[block] |= bit(record)
 }

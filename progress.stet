@@ -69,14 +69,25 @@ pub proof fn moving_one(heap: Snapshot, image: Image, from: Size, end: Int) {
   }
 }
 
-pub proof fn writing_the_journal(heap: Snapshot, image: Image, at: Size, word: u64, end: Int) {
+// The journal isn't among the words that are counted.
+pub proof fn writing_the_journal(heap: Snapshot, image: Image) {
+  claim every at in 0..root_at, word: u64 {
+    after = image.after_write(at, word)
+    unrelinked(heap, after, heap.top) == unrelinked(heap, image, heap.top)
+      and unmoved(heap, after, heap.top) == unmoved(heap, image, heap.top)
+  } by {
+    writing_below_the_root(heap, image, at, word, heap.top)
+  }
+}
+
+proof fn writing_below_the_root(heap: Snapshot, image: Image, at: Size, word: u64, end: Int) {
   require at < root_at
   decreases end
   claim unrelinked(heap, image.after_write(at, word), end) == unrelinked(heap, image, end)
   claim unmoved(heap, image.after_write(at, word), end) == unmoved(heap, image, end)
 
   if end > root_at {
-    writing_the_journal(heap, image, at, word, end - 1)
+    writing_below_the_root(heap, image, at, word, end - 1)
     snapshot.stays_in_heap(heap, end - 1)
   }
 }

@@ -43,7 +43,6 @@ pub fn find_starts(shadow: Shadow, status: Status) -> BitSet {
   claim if reads_agree() and is_sound { succeeds and are_starts(result, heap, status, heap.top) }
 
   var starts = BitSet.new(), at: Address = root_at
-  proof if is_sound { snapshot.root_is_kept(heap) }
   while at < status.top {
     invariant root_at <= at and every start: Int {
       if starts.has(start) { root_at <= start < min(at, status.top) }

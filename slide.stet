@@ -143,13 +143,7 @@ fn Slider.move(edit self, edit shadow: Shadow, count: Size) {
     if @to >= @saved_from {
       proof if reads_agree() and is_sound {
         saving_is_safe(heap, shadow.image, self)
-        progress.writing_the_journal(
-          heap,
-          shadow.image,
-          cursor_at,
-          Cursor { from: @from, to: @to }.encode(),
-          heap.top,
-        )
+        progress.writing_the_journal(heap, shadow.image)
       }
 
       shadow.write(cursor_at, Cursor { from: @from, to: @to }.encode())

@@ -135,10 +135,8 @@ pub proof fn records_stay_apart(heap: Snapshot, first: Int, second: Int) {
   claim heap.destination(root_at) == root_at and heap.destination(nowhere) == nowhere
 
   root_is_kept(heap)
-  stays_in_heap(heap, first)
   whole_record(heap, first)
   kept_run(heap, first, heap.end_of(first))
-  if heap.end_of(first) < second { order_is_kept(heap, heap.end_of(first), second) }
 }
 
 // No garbage is left: every word of the new heap can be reached there.
@@ -146,6 +144,5 @@ pub proof fn no_garbage_is_left(heap: Snapshot, after: Snapshot) {
   require heap.is_sound() and heap.compacts_to(after)
   claim every at in root_at..after.top { after.is_kept(at) }
 
-  unfold heap.compacts_to(after)
   moved_words_are_kept(heap, after, heap.top)
 }

@@ -2,30 +2,10 @@
 
 part of marks
 
-proof fn one_bit(word: u64, at: Address) {
-  claim ((word & bit(at)) != 0) == has_bit(word, at % block_size) by bits
-  claim (word | bit(at)) != 0 by bits
-  claim every k in 0..64 {
-    has_bit(word | bit(at), k) == (has_bit(word, k) or k == at % block_size)
-  } by bits
-}
-
 proof fn masks(word: u64, from: Address) {
   claim every k in 0..64 {
     has_bit(word & ~(bit(from) - 1), k) == (has_bit(word, k) and from % block_size <= k)
   } by bits
-}
-
-proof fn range_masks(word: u64, first: Int, last: Int, k: Int) {
-  require 0 <= first < 64 and 0 <= last < 64 and 0 <= k < 64
-
-  spec from_first = ~(bit(first) - 1)
-  spec through_last = bit(last) | (bit(last) - 1)
-  claim has_bit(word | from_first, k) == (has_bit(word, k) or first <= k) by bits
-  claim has_bit(word | through_last, k) == (has_bit(word, k) or k <= last) by bits
-  claim has_bit(word | (from_first & through_last), k)
-    == (has_bit(word, k) or first <= k <= last) by bits
-  claim has_bit(u64.max_value(), k) by bits
 }
 
 proof fn lowest_bit(word: u64) {
@@ -50,7 +30,7 @@ spec fn ones_below(word: u64, k: Int) -> Int {
 
 proof fn one_more_bit(word: u64, k: Int) {
   require 0 <= k < 63
-  claim ones_below(word, k + 1) == ones_below(word, k) + Int(has_bit(word, k)) by { cases k }
+  claim ones_below(word, k + 1) == ones_below(word, k) + Int(has_bit(word, k))
 }
 
 proof fn count_in_block(bits: [u64], block: Int, k: Int) {
@@ -187,11 +167,7 @@ proof fn one_more_is_followed(
   require every at in batch[index]..heap.end_of(batch[index]) { is_followed(heap, live, at) }
   claim are_followed(heap, live, pending, batch, index + 1, count)
 
-  prove every at in root_at..heap.top {
-    heap.record_of(heap.record_of(at)) == heap.record_of(at)
-  } by {
-    snapshot.word_has_record(heap, at)
-  }
+  prove every at in root_at..heap.top { heap.record_of(heap.record_of(at)) == heap.record_of(at) }
 }
 
 spec fn is_closed(heap: Snapshot, live: [u64]) -> Bool {
@@ -223,19 +199,10 @@ proof fn all_kept_are_marked(heap: Snapshot, live: [u64]) {
   prove every at in root_at..heap.top {
     if heap.is_kept(at) { has_mark(live, at) }
   } by {
-    unfold heap.is_reachable(heap.record_of(at))
     prove every steps: snapshot.Steps {
       if heap.is_within(heap.record_of(at), steps.count) { has_mark(live, heap.record_of(at)) }
     } by {
       near_records_are_marked(heap, live, heap.record_of(at), steps.count)
     }
   }
-}
-
-proof fn counts_are_destinations(heap: Snapshot, live: [u64], end: Int) {
-  require every at in 0..end { has_mark(live, at) == heap.is_kept(at) }
-  decreases end
-  claim every at in 0..=end { marks_before(live, at) == heap.destination(at) }
-
-  if end > 0 { counts_are_destinations(heap, live, end - 1) }
 }

@@ -21,10 +21,6 @@ spec fn Slider.is_right(self, heap: Snapshot, image: Image) -> Bool {
 proof fn destinations_of_run(heap: Snapshot, from: Int, to: Int) {
   require 0 <= from and are_kept(heap, from, to)
   claim every at in from..=to { heap.destination(at) == heap.destination(from) + at - from }
-
-  prove every at in from..=to { heap.destination(at) == heap.destination(from) + at - from } by {
-    snapshot.kept_run(heap, from, at)
-  }
 }
 
 proof fn moving_is_safe(heap: Snapshot, image: Image, saved_from: Int, from: Int) {
@@ -41,7 +37,6 @@ proof fn moving_is_safe(heap: Snapshot, image: Image, saved_from: Int, from: Int
   prove every at in root_at..from {
     if heap.is_kept(at) { root_at <= heap.destination(at) < heap.destination(from) }
   } by {
-    snapshot.order_is_kept(heap, at, from)
     snapshot.stays_in_heap(heap, at)
   }
 }
@@ -70,7 +65,6 @@ proof fn next_record(heap: Snapshot, at: Int) {
 
   snapshot.whole_record(heap, at)
   stages.header_after_relinking(heap, at)
-  if header.is_gap { snapshot.dead_run(heap, at, end) }
 }
 
 // A walk through the moved records has reached the end of one, which may lie past the cursor.
@@ -97,7 +91,6 @@ proof fn next_moved_record(heap: Snapshot, image: Image, cursor: Cursor, source:
   stages.header_after_relinking(heap, record)
   snapshot.kept_run(heap, record, end)
   if end < cursor.from { snapshot.order_is_kept(heap, end, cursor.from) }
-  if cursor.from < end { snapshot.order_is_kept(heap, cursor.from, end) }
 }
 
 proof fn walk_ends(heap: Snapshot, cursor: Cursor, source: Int) {
@@ -113,8 +106,5 @@ proof fn walk_ends(heap: Snapshot, cursor: Cursor, source: Int) {
     snapshot.kept_run(heap, cursor.from, source)
   } else {
     snapshot.order_is_kept(heap, source, cursor.from)
-    if source < cursor.from - 1 { snapshot.order_is_kept(heap, source, cursor.from - 1) }
-    prove not heap.is_kept(cursor.from - 1)
-    stages.gap_ends_at_a_record(heap, cursor.from - 1)
   }
 }

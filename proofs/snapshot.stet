@@ -10,7 +10,6 @@ pub proof fn whole_record(heap: Snapshot, record: Int) {
   claim every at in record..heap.end_of(record) { heap.record_of(at) == record }
   claim every at in record..heap.end_of(record) { heap.is_kept(at) == heap.is_kept(record) }
 
-  unfold heap.is_sound()
   record_span(heap, record)
 }
 
@@ -18,9 +17,6 @@ pub proof fn record_span(heap: Snapshot, record: Int) {
   require root_at <= record and heap.record_of(record) == record
   claim every at in record..heap.end_of(record) { heap.record_of(at) == record }
   claim heap.record_of(heap.end_of(record)) == heap.end_of(record)
-
-  prove every at in record..heap.end_of(record) { heap.record_of(at) == record }
-  prove heap.record_of(heap.end_of(record) - 1) == record
 }
 
 pub proof fn word_has_record(heap: Snapshot, at: Int) {
@@ -35,16 +31,11 @@ pub proof fn root_is_kept(heap: Snapshot) {
   require heap.is_sound()
   claim heap.is_record(root_at)
   claim every at in 0..=root_at { heap.is_kept(at) and heap.destination(at) == at }
-
-  unfold heap.is_sound()
-  is_reachable_within(heap, root_at, Steps { count: 0 })
 }
 
 proof fn is_reachable_within(heap: Snapshot, record: Int, steps: Steps) {
   require heap.is_within(record, steps.count)
   claim heap.is_reachable(record)
-
-  unfold heap.is_reachable(record)
 }
 
 pub proof fn target_is_kept(heap: Snapshot, link: Int) {
@@ -90,11 +81,6 @@ pub proof fn order_is_kept(heap: Snapshot, low: Int, high: Int) {
 pub proof fn stays_in_heap(heap: Snapshot, at: Int) {
   require root_at <= at
   claim root_at <= heap.destination(at)
-
-  prove every early in 0..root_at { heap.is_kept(early) }
-
-  kept_run(heap, 0, root_at)
-  if at > root_at { order_is_kept(heap, root_at, at) }
 }
 
 // Only headers decide where the records are.
@@ -126,13 +112,7 @@ pub proof fn changing_keeps_it_sound(heap: Snapshot, image: Image) {
   claim after.is_sound() and every at: Int { after.is_record(at) == heap.is_record(at) }
 
   same_records(heap, after, heap.top)
-  unfold heap.is_sound()
-  prove every at in root_at..heap.top { after.is_sound_at(at) } by {
-    word_has_record(heap, at)
-    prove heap.is_sound_at(at)
-  }
-
-  unfold after.is_sound()
+  prove every at in root_at..heap.top { after.is_sound_at(at) } by { word_has_record(heap, at) }
 }
 
 pub proof fn adding_keeps_it_sound(heap: Snapshot, after: Snapshot) {
@@ -148,16 +128,8 @@ pub proof fn adding_keeps_it_sound(heap: Snapshot, after: Snapshot) {
   }
 
   same_records(heap, after, heap.top)
-  unfold heap.is_sound()
   word_has_record(heap, heap.top - 1)
-  whole_record(heap, heap.record_of(heap.top - 1))
   record_span(after, heap.top)
-  prove every at in root_at..heap.top { after.is_sound_at(at) } by {
-    word_has_record(heap, at)
-    prove heap.is_sound_at(at)
-  }
-
-  unfold after.is_sound()
 }
 
 pub proof fn empty_heap_is_sound(heap: Snapshot) {
@@ -166,7 +138,6 @@ pub proof fn empty_heap_is_sound(heap: Snapshot) {
   claim heap.is_sound() and every at: Int { heap.is_record(at) == (at == root_at) }
 
   record_span(heap, root_at)
-  unfold heap.is_sound()
 }
 
 proof fn word_has_survived(heap: Snapshot, after: Snapshot, at: Int) {
@@ -183,12 +154,8 @@ proof fn word_has_survived(heap: Snapshot, after: Snapshot, at: Int) {
   }
 
   record = heap.record_of(at)
-  unfold heap.compacts_to(after)
-  word_has_record(heap, at)
   whole_record(heap, record)
-  prove heap.has_survived(record, after)
   kept_run(heap, record, at)
-  whole_record(after, heap.destination(record))
 }
 
 proof fn paths_survive(heap: Snapshot, after: Snapshot, record: Int, steps: Int) {
@@ -196,7 +163,6 @@ proof fn paths_survive(heap: Snapshot, after: Snapshot, record: Int, steps: Int)
   decreases steps
   claim if heap.is_within(record, steps) { after.is_within(heap.destination(record), steps) }
 
-  root_is_kept(heap)
   if steps > 0 {
     prove every link in root_at..heap.top {
       if heap.is_link(link)
@@ -206,7 +172,6 @@ proof fn paths_survive(heap: Snapshot, after: Snapshot, record: Int, steps: Int)
       }
     } by {
       paths_survive(heap, after, heap.record_of(link), steps - 1)
-      is_reachable_within(heap, heap.record_of(link), Steps { count: steps - 1 })
       word_has_survived(heap, after, link)
     }
   }
@@ -222,12 +187,10 @@ proof fn moved_words_are_kept(heap: Snapshot, after: Snapshot, end: Int) {
     if heap.is_kept(end - 1) {
       record = heap.record_of(end - 1)
       word_has_survived(heap, after, end - 1)
-      unfold heap.is_reachable(record)
       prove every steps: Steps {
         if heap.is_within(record, steps.count) { after.is_reachable(heap.destination(record)) }
       } by {
         paths_survive(heap, after, record, steps.count)
-        is_reachable_within(after, heap.destination(record), steps)
       }
     }
   }

@@ -16,7 +16,6 @@ pub proof fn header_after_relinking(heap: Snapshot, at: Int) {
   }
 
   snapshot.whole_record(heap, at)
-  unfold relinked(heap, at)
   if starts_gap(heap, at) { gap_ends_at_a_record(heap, at) }
 }
 
@@ -25,11 +24,6 @@ pub proof fn gap_ends_at_a_record(heap: Snapshot, at: Int) {
 
   spec end = next_kept(heap, at)
   claim end == heap.top or heap.is_record(end)
-
-  if end < heap.top {
-    snapshot.word_has_record(heap, end - 1)
-    snapshot.word_has_record(heap, end)
-  }
 }
 
 // Relinking doesn't change where a live link leads, and doing it again changes nothing.
@@ -38,17 +32,13 @@ pub proof fn link_after_relinking(heap: Snapshot, at: Int) {
   claim layout.link_target(relinked(heap, at), heap.epoch) == heap.target(at)
   claim with_next_target(relinked(heap, at), heap.epoch, heap.destination(heap.target(at)))
     == relinked(heap, at)
-
-  unfold relinked(heap, at)
 }
 
 pub proof fn journal_is_apart(heap: Snapshot, image: Image, at: Size, word: u64, end: Int) {
   require at < root_at and is_moved_before(heap, image, end)
   claim is_moved_before(heap, image.after_write(at, word), end)
 
-  prove every moved in root_at..end { root_at <= heap.destination(moved) } by {
-    snapshot.stays_in_heap(heap, moved)
-  }
+  prove every moved in root_at..end { root_at <= heap.destination(moved) }
 }
 
 // Moving every word that's kept gives the heap that's promised.
@@ -58,16 +48,12 @@ pub proof fn moving_all_compacts(heap: Snapshot, image: Image) {
 
   after = finished(heap, image)
   snapshot.root_is_kept(heap)
-  snapshot.order_is_kept(heap, root_at, heap.top)
   moved_words_are_sound(heap, image, heap.top)
-  prove after.is_sound() by { unfold after.is_sound() }
   prove every record in root_at..heap.top {
     if heap.is_record(record) and heap.is_reachable(record) { heap.has_survived(record, after) }
   } by {
     record_survives(heap, image, record)
   }
-
-  unfold heap.compacts_to(after)
 }
 
 proof fn record_stays_a_record(heap: Snapshot, image: Image, at: Int) {
@@ -77,12 +63,10 @@ proof fn record_stays_a_record(heap: Snapshot, image: Image, at: Int) {
   claim root_at <= heap.destination(at)
   claim finished(heap, image).record_of(heap.destination(at)) == heap.destination(at)
 
-  snapshot.root_is_kept(heap)
   if at > root_at {
     earlier = heap.record_of(at - 1)
     snapshot.word_has_record(heap, at - 1)
     snapshot.whole_record(heap, earlier)
-    prove heap.end_of(earlier) == at
     record_stays_a_record(heap, image, earlier)
     if heap.is_kept(earlier) {
       snapshot.kept_run(heap, earlier, at)
@@ -124,12 +108,7 @@ proof fn moved_word_is_sound(heap: Snapshot, image: Image, at: Int) {
   snapshot.kept_run(heap, record, heap.end_of(record))
   snapshot.record_span(after, heap.destination(record))
   prove after.record_of(heap.destination(at)) == heap.destination(record)
-  if heap.end_of(record) < heap.top { snapshot.order_is_kept(heap, heap.end_of(record), heap.top) }
-  if heap.is_link(at) {
-    snapshot.target_is_kept(heap, at)
-    prove after.target(heap.destination(at)) == heap.destination(heap.target(at))
-    if heap.target(at) != layout.nowhere { record_survives(heap, image, heap.target(at)) }
-  }
+  if heap.is_link(at) { snapshot.target_is_kept(heap, at) }
 }
 
 proof fn moved_words_are_sound(heap: Snapshot, image: Image, end: Int) {
@@ -153,11 +132,4 @@ pub proof fn root_stays(heap: Snapshot, image: Image) {
     and heap.end_of(root_at) <= status.top <= heap.top
 
   snapshot.root_is_kept(heap)
-  snapshot.whole_record(heap, root_at)
-  header_after_relinking(heap, root_at)
-  if is_finished(heap, image) {
-    unfold heap.compacts_to(finished(heap, image))
-    prove heap.is_reachable(root_at) by { unfold heap.is_kept(root_at) }
-    snapshot.whole_record(finished(heap, image), root_at)
-  }
 }
