@@ -136,9 +136,7 @@ pub fn Marks.next_live(self, from: Address) -> Address? {
   claim every at in from..(result else @live.size * block_size) { not @has(at) }
 
   var block = from / block_size, bits = @live[block] & ~(bit(from) - 1)
-  proof masks(@live[block], from)
   while bits == 0 {
-    invariant from / block_size <= block < @live.size
     invariant every k in 0..64 {
       has_bit(bits, k) == (has_bit(@live[block], k) and from <= block * block_size + k)
     }

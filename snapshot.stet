@@ -136,7 +136,6 @@ pub proof fn records_stay_apart(heap: Snapshot, first: Int, second: Int) {
 
   root_is_kept(heap)
   whole_record(heap, first)
-  kept_run(heap, first, heap.end_of(first))
 }
 
 // No garbage is left: every word of the new heap can be reached there.

@@ -2,12 +2,6 @@
 
 part of marks
 
-proof fn masks(word: u64, from: Address) {
-  claim every k in 0..64 {
-    has_bit(word & ~(bit(from) - 1), k) == (has_bit(word, k) and from % block_size <= k)
-  } by bits
-}
-
 proof fn lowest_bit(word: u64) {
   require word != 0
 

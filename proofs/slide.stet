@@ -85,8 +85,6 @@ proof fn next_moved_record(heap: Snapshot, image: Image, cursor: Cursor, source:
   claim is_walked(heap, cursor.from, end)
 
   snapshot.dead_run(heap, source, record)
-  if cursor.from < record { snapshot.order_is_kept(heap, cursor.from, record) }
-  if not heap.is_kept(source) { stages.gap_ends_at_a_record(heap, source) }
   snapshot.whole_record(heap, record)
   stages.header_after_relinking(heap, record)
   snapshot.kept_run(heap, record, end)
@@ -101,10 +99,4 @@ proof fn walk_ends(heap: Snapshot, cursor: Cursor, source: Int) {
 
   spec end = cursor.from + heap.destination(source) - cursor.to
   claim is_boundary(heap, end) and are_kept(heap, cursor.from, end)
-
-  if cursor.from <= source {
-    snapshot.kept_run(heap, cursor.from, source)
-  } else {
-    snapshot.order_is_kept(heap, source, cursor.from)
-  }
 }

@@ -16,7 +16,6 @@ pub proof fn header_after_relinking(heap: Snapshot, at: Int) {
   }
 
   snapshot.whole_record(heap, at)
-  if starts_gap(heap, at) { gap_ends_at_a_record(heap, at) }
 }
 
 pub proof fn gap_ends_at_a_record(heap: Snapshot, at: Int) {
@@ -65,7 +64,6 @@ proof fn record_stays_a_record(heap: Snapshot, image: Image, at: Int) {
 
   if at > root_at {
     earlier = heap.record_of(at - 1)
-    snapshot.word_has_record(heap, at - 1)
     snapshot.whole_record(heap, earlier)
     record_stays_a_record(heap, image, earlier)
     if heap.is_kept(earlier) {
@@ -107,7 +105,6 @@ proof fn moved_word_is_sound(heap: Snapshot, image: Image, at: Int) {
   snapshot.kept_run(heap, record, at)
   snapshot.kept_run(heap, record, heap.end_of(record))
   snapshot.record_span(after, heap.destination(record))
-  prove after.record_of(heap.destination(at)) == heap.destination(record)
   if heap.is_link(at) { snapshot.target_is_kept(heap, at) }
 }
 
