@@ -94,3 +94,26 @@ fn expect_compaction_changes_nothing() {
   expect heap.compact() succeeds
   expect contents(heap) == before
 }
+
+// Once anything has been written, the root's first link reads as one that leads far past the end.
+type FadingMemory { is_written: Bool = false }
+
+FadingMemory is Memory {
+  forward size, prefetch
+
+  fn read(self, at: Size) -> u64 {
+    if @is_written and at == 4 { u64.max_value() } else { Memory.read(at) }
+  }
+
+  fn write(edit self, at: Size, word: u64) fails PowerCut {
+    @is_written = true
+    Memory.write(at, word)
+  }
+}
+
+test "a link that goes bad after marking is reported" with Memory = sample() {
+  with Memory = FadingMemory {} {
+    var heap = PersistentHeap.open()
+    expect heap.compact() fails Damaged { at: 4 }
+  }
+}
