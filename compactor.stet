@@ -45,7 +45,7 @@ Refusal is Shown {
   }
 }
 
-// A handle to a record, which is good until the next compaction.
+// A handle to a record, which is good until the next compaction or format.
 pub type Record { pub readonly address: Address, epoch: Epoch }
 
 pub Record is Equal
@@ -95,9 +95,15 @@ fn write_empty_heap(edit shadow: Shadow, root_links: Size) -> Status {
       and every at: Int { heap.is_record(at) == (at == root_at) }
   }
 
+  claim if succeeds
+      and reads_agree()
+      and Status.decode((old shadow.image).word(status_at)) is some(found) {
+    if found.top > root_at { result.epoch == layout.next_epoch(found.epoch) }
+  }
+
   if root_links >= memory_size() - root_at { fail Refusal.full }
   root = Header { is_gap: false, links: root_links, words: 0 }
-  status = Status { phase: :idle, epoch: 0, top: root_at + root.size() }
+  status = Status { phase: :idle, epoch: unused_epoch(shadow), top: root_at + root.size() }
 
   shadow.write(layout.signature_at, 0)
   shadow.write(root_at, root.encode())
@@ -112,6 +118,13 @@ fn write_empty_heap(edit shadow: Shadow, root_links: Size) -> Status {
   shadow.write(layout.signature_at, layout.signature)
   proof snapshot.empty_heap_is_sound(shadow.snapshot(status))
   status
+}
+
+// A format counts as a compaction, so that the old heap's handles are refused. This doesn't look
+// at the signature, which a format that was cut short has wiped.
+fn unused_epoch(shadow: Shadow) -> Epoch {
+  found = Status.decode(shadow.read(status_at)) else return 0
+  if found.top > root_at { layout.next_epoch(found.epoch) } else { 0 }
 }
 
 // Returns the heap that the memory holds. If a compaction was cut short, it's finished first.

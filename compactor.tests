@@ -197,6 +197,24 @@ test "a handle from before a compaction doesn't reach the record that took its p
   expect Memory.writes == writes_before
 }
 
+test "a heap or a handle from before a format doesn't reach the new heap's records" {
+  var first = PersistentHeap.format(1)
+  _ = first.allocate([], [])
+  record = first.allocate([none], [1])
+  if each(false, true) {
+    Memory.cut_power_after(each(1..5))
+    expect PersistentHeap.format(1) fails PowerCut {}
+    Memory.restore_power()
+  }
+
+  // This heap ends at the same word, and has data that looks like the old record.
+  var second = PersistentHeap.format(1)
+  kept = second.allocate([], [0x1_0000_0001, 0, 7])
+  expect_every_call_is_refused(edit first, record)
+  expect second.link_count(first.root()) fails Refusal.stale_record
+  expect second.words(kept) == [0x1_0000_0001, 0, 7]
+}
+
 test "every bit of the count of compactions tells an old handle from a new one" {
   var heap = PersistentHeap.format(1)
   record = heap.allocate([none], [1])
