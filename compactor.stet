@@ -72,8 +72,7 @@ pub fn PersistentHeap.format(root_links: Size) -> PersistentHeap fails Refusal |
         and not Memory.write(layout.signature_at, layout.signature) called
     } else {
       word == 0
-        or Memory.write(status_at) returned _
-          and every written in root_at..=root_at + root_links { Memory.write(written) returned _ }
+        or Memory.write(status_at) returned _ and has_written(root_at, root_at + 1 + root_links)
     }
   }
 
@@ -264,7 +263,7 @@ pub fn PersistentHeap.allocate(edit self, links: [Record?], words: [u64]) -> Rec
           and saved.top == end
           and saved.phase == old @status.phase
           and saved.epoch == old @status.epoch
-          and every written in start..end { Memory.write(written) returned _ }
+          and has_written(start, end)
       } else {
         start <= at < end and is_record_word(word, at - start, links, words)
       }
@@ -277,6 +276,7 @@ pub fn PersistentHeap.allocate(edit self, links: [Record?], words: [u64]) -> Rec
   }
 
   claim if fails { @status == old @status and identical(@starts, old @starts) }
+  claim before Memory.write(_, _) { is_inside_memory(end - 1) }
   claim if fails Refusal(_) { Memory.write never called }
   claim if fails Refusal.full { last Memory.size() returned size and end > size }
   claim if reads_agree()
@@ -297,6 +297,7 @@ pub fn PersistentHeap.allocate(edit self, links: [Record?], words: [u64]) -> Rec
   header = Header { is_gap: false, links: links.size, words: words.size }
   @write(at, header.encode())
   for index, link in links {
+    invariant has_written(at, at + 1 + index) and not Memory.write(status_at) called
     invariant @shadow.image.word(at) == header.encode()
       and is_same_below(at, @shadow.image, heap.image)
     invariant if was_intact {
@@ -308,6 +309,7 @@ pub fn PersistentHeap.allocate(edit self, links: [Record?], words: [u64]) -> Rec
   }
 
   for index, word in words {
+    invariant has_written(at, at + 1 + links.size + index) and not Memory.write(status_at) called
     invariant @shadow.image.word(at) == header.encode()
       and is_same_below(at, @shadow.image, heap.image)
     invariant if was_intact {
@@ -328,6 +330,7 @@ pub fn PersistentHeap.allocate(edit self, links: [Record?], words: [u64]) -> Rec
     })
   }
 
+  prove Status.decode(status.encode()) == status  // Without this, the search goes bit by bit.
   @shadow.write(status_at, status.encode())
   @status = status
   @starts.add(at)

@@ -35,6 +35,10 @@ spec fn PersistentHeap.accepts(self, target: Record?) -> Bool {
   }
 }
 
+spec fn has_written(from: Int, to: Int) -> Bool {
+  every at in from..to { Memory.write(at) returned _ }
+}
+
 spec fn is_inside_memory(at: Int) -> Bool {
   any Memory.size() returned size { at < size }
 }
