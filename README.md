@@ -43,7 +43,7 @@ A record is some links and some 64-bit words, and takes one more word for its he
 
 | Call | What it does |
 |-|-|
-| `PersistentHeap.format(root_links)` | Starts an empty heap, and discards what the memory held. |
+| `PersistentHeap.format(root_links)` | Starts an empty heap, and discards what the memory held. Every earlier handle is stale afterward. |
 | `PersistentHeap.open()` | Returns the heap in the memory, after any recovery. It fails with `:not_formatted` if there's none. |
 | `root()` | Returns the root record. |
 | `allocate(links, words)` | Adds a record, or fails with `:full`. It never compacts by itself. |
@@ -69,15 +69,33 @@ A word that already has the right value isn't written, so recovery makes only th
 An open heap uses RAM equal to about 2% of its size, and up to about 8% while it compacts. With a simulated memory of 128 MiB, a compaction took 0.1 to 0.2 s, and with 2 GiB, 2 to 6 s (bench/main.stet). The narrowest gap is the worst case for wear: behind a gap of one word, the cursor is written once for each word that moves.
 
 ## What's proved
-- Adjusting a link keeps its target for the current count of compactions, and gives it the marks' new address for the next. Adjusting it again with the same count and marks changes nothing. That the marks are right, and that the count only changes at the end, are only tested.
-- Apart from the cursor itself, sliding only overwrites words in the heap that a cursor in the journal has already passed. That it writes the right values there is only tested.
-- A status, a cursor, a header and a link each read back from their one word as they were written.
+These hold for every undamaged heap, and for any number of cuts, whether or not the write that's cut lands. They assume that a read gives the last word that was written there, and that the memory keeps its size.
+
+- **Every reachable record survives.** After a cut at any write of `compact`, or of the recovery in `open`, the memory can still be recovered. Once either call returns, each record that the root led to has the same data, and each of its links leads to the same record, so none was adjusted twice. If the cut came before the first write landed, `open` returns the heap as it was.
+- **All the other space is freed,** and the records stay in order. It needs no free space, since nothing past the last record is written.
+- **Recovery finishes.** Only another cut can make it fail. Each write that lands leaves fewer to make, so starts that last for one write each are enough.
+- **A change happens whole or not at all.** `set_link` and `set_word` make one write, to the word that was named. `allocate` fills free space inside the memory, and only then writes the status. Cut or not, each leaves a sound heap, and so does a `format` that returns. A `format` wipes the signature first, and writes it back last.
+- **A good handle works.** It reads just what its record holds, and only a cut makes a valid change fail.
+
+These hold even if the memory is damaged, or gives wrong answers.
+
+- **A stale handle or a stale heap is refused,** and nothing in a record is changed or returned through it. Apart from `root`, a call only goes ahead if the handle has the heap's count of compactions, and the memory has the heap's status. Every compaction advances that count, which wraps after 2^30.
+- **`open` and `compact` come to an end,** as long as the memory's own calls do. `open` stays inside the memory, and `compact` inside the heap.
+- **No index or sum in the package can panic,** apart from `SimulatedMemory`'s count of writes. That memory also panics, on purpose, at an address outside it. Running out of RAM isn't covered.
+
+### Where the proofs stop
+- **They rest on the definitions in snapshot.stet,** of a sound heap, a reachable record and the heap that a compaction should give. Those read words with the same functions as the code, in layout.stet. It's proved that each kind of word reads back as it was written, but the exact bits are only tested.
+- **Each claim is about one call.** It says that the call leaves the memory in a state that the next one's claim starts from, as stages.stet defines them. Calls mustn't overlap, and nothing else may write to the heap.
+- **They follow the memory in a copy that only the prover has** (shadow.stet), and hold whatever that copy starts as. That a provider really behaves like it is assumed. For `SimulatedMemory` it's tested.
+
+The main claims are on `recover` and `compact`, in compactor.stet.
 
 ## What's tested
-- **Every reachable record survives, in order, and all the other space is freed.** Thousands of small heaps, and larger random ones, are compacted in a full memory and compared with a plain model.
-- **A cut at any write makes no difference.** Each of those compactions is cut at every write, and also run with power for just one write at each start. The memory and the number of writes have to end up exactly as they do with no cut.
-- **Each change happens whole or not at all,** over long random histories with cuts.
+- **Compaction agrees with a plain model,** which shares no code with the proofs. Thousands of small heaps, and larger random ones, are compacted in a full memory. Each is cut at every write, and also run with power for just one write at each start. The memory and the number of writes have to end up exactly as they do with no cut.
+- **Long random histories** of changes, compactions and cuts agree with that model too.
+- **Which refusal a call gives,** for every call with a stale handle or on a stale heap, and what `open` finds after a cut in `format`.
+- **Damage** to each word, at each point of a compaction, is reported or leaves a heap that's kept like any other. A new compaction finds damage before it writes anything.
 - **Large heaps,** of a million words with cuts, and the largest memory that the format allows.
 
 ## What's checked as it runs
-A stale handle, an index outside a record, and a heap that needs opening again are refused. A header, a link or a journal word that makes no sense fails with `Damaged`, and a new compaction finds that out before it writes anything. There are no checksums, so damage that leaves a sound heap isn't noticed. Indexes and arithmetic that aren't proved safe keep their guards.
+A stale handle, an index outside a record, and a heap that needs opening again are refused. A header, a link or a journal word that makes no sense fails with `Damaged`. There are no checksums, so damage that leaves a sound heap isn't noticed.
