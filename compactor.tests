@@ -215,6 +215,17 @@ test "a heap or a handle from before a format doesn't reach the new heap's recor
   expect second.words(kept) == [0x1_0000_0001, 0, 7]
 }
 
+test "a heap refuses calls once a format has begun, even if that was cut short" {
+  var heap = PersistentHeap.format(1)
+  recipe = heap.allocate([], [845, 45])
+  Memory.cut_power_after(4)
+  expect PersistentHeap.format(4) fails PowerCut {}
+  Memory.restore_power()
+
+  expect heap.words(recipe) fails Refusal.stale_heap
+  expect heap.allocate([], [205, 120]) fails Refusal.stale_heap
+}
+
 test "every bit of the count of compactions tells an old handle from a new one" {
   var heap = PersistentHeap.format(1)
   record = heap.allocate([none], [1])
