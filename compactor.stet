@@ -197,7 +197,7 @@ pub fn PersistentHeap.compact(edit self) -> ignorable Int fails Refusal | Damage
   claim never uses Shadow.new
   claim before Memory.read(at) { at <= root_at or at < old @status.top }
   claim before Memory.write(at, _) {
-    (at <= root_at or at < old @status.top) and found_status(old @status)
+    (at <= root_at or at < old @status.top) and found_heap(old @status)
   }
 
   // No handle that was good before is good afterward.
@@ -238,7 +238,7 @@ pub fn PersistentHeap.root(self) -> Record {
 // How many words are left for new records. Each takes one more than its links and its words.
 pub fn PersistentHeap.free_words(self) -> Int fails Refusal uses Memory {
   claim if succeeds {
-    found_status(@status) and last Memory.size() returned size and result == size - @status.top
+    found_heap(@status) and last Memory.size() returned size and result == size - @status.top
   }
 
   @check_current()
@@ -249,7 +249,7 @@ pub fn PersistentHeap.free_words(self) -> Int fails Refusal uses Memory {
 pub fn PersistentHeap.allocate(edit self, links: [Record?], words: [u64]) -> Record
     fails Refusal | PowerCut uses Memory {
   claim before Memory.write(_, _) {
-    found_status(old @status) and every link in links { (old self).accepts(link) }
+    found_heap(old @status) and every link in links { (old self).accepts(link) }
   }
 
   // The record goes in the free space, and the status only takes it in once all of it is there.

@@ -226,6 +226,45 @@ test "a heap refuses calls once a format has begun, even if that was cut short" 
   expect heap.allocate([], [205, 120]) fails Refusal.stale_heap
 }
 
+type Call = format(Size) | allocate | compact
+
+fn make_call(call: Call) {
+  var heap = PersistentHeap.open()
+  match call {
+    :format(root_links) => _ = PersistentHeap.format(root_links)
+    :allocate => _ = heap.allocate([none], [2])
+    :compact => heap.compact()
+  }
+}
+
+// The memory still holds this very heap, with no recovery to do.
+fn would_open_as(heap: PersistentHeap) -> Bool {
+  with Memory = SimulatedMemory.of(List.filled_by(Memory.size(), at => Memory.read(at))) {
+    reopened = PersistentHeap.open() catch _ { return false }
+    reopened.status == heap.status
+  }
+}
+
+test "wherever another caller is cut, a heap carries on just if it's the one that would open" {
+  var heap = PersistentHeap.format(1)
+  _ = heap.allocate([], [])
+  record = heap.allocate([none], [1])
+  heap.set_link(heap.root(), 0, record)
+
+  Memory.cut_power_after(each(0..16))
+  make_call(each(Call.format(0), :format(1), :format(5), :allocate, :compact)) catch PowerCut(_) {}
+  Memory.restore_power()
+
+  writes_before = Memory.writes
+  if would_open_as(heap) {
+    expect heap.link(heap.root(), 0) == record and heap.words(record) == [1]
+  } else {
+    expect_every_call_is_refused(edit heap, record)
+  }
+
+  expect Memory.writes == writes_before
+}
+
 test "every bit of the count of compactions tells an old handle from a new one" {
   var heap = PersistentHeap.format(1)
   record = heap.allocate([none], [1])

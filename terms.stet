@@ -43,13 +43,17 @@ spec fn is_inside_memory(at: Int) -> Bool {
   any Memory.size() returned size { at < size }
 }
 
-// This call has read the memory's status, and found it to be this one.
-spec fn found_status(status: Status) -> Bool {
-  any Memory.read(at) returned word { at == status_at and word == status.encode() }
+// This call has found that the memory holds a heap, as `open` would, and that it has this status.
+spec fn found_heap(status: Status) -> Bool {
+  found_at(layout.signature_at, layout.signature) and found_at(status_at, status.encode())
+}
+
+spec fn found_at(address: Int, expected: u64) -> Bool {
+  any Memory.read(at) returned word { at == address and word == expected }
 }
 
 spec fn PersistentHeap.may_use(self, record: Record) -> Bool {
-  found_status(@status) and @accepts(record)
+  found_heap(@status) and @accepts(record)
 }
 
 // This call has read the record's header, which puts the link with this index at `address`.
