@@ -20,5 +20,5 @@
 - The root's number of links is fixed by `format`, and a record's size by `allocate`.
 - A handle stays good when the heap is opened again, unless a compaction or a `format` has finished since.
 - A handle from another memory's heap, or from an exact multiple of 2^30 compactions and formats ago, may be taken for the record that now has its address. It can't lead into the middle of one.
-- If two `PersistentHeap` values share a memory, and one allocates or compacts, the other is refused with `:stale_heap`. So is one from before a `format` that finished. Calls on one memory mustn't overlap.
+- If two `PersistentHeap` values share a memory, and one allocates or compacts, the other is refused with `:stale_heap`. So is one from before a `format` that wrote anything, and one whose memory's first word has been damaged. Calls on one memory mustn't overlap.
 - Freed words aren't erased.

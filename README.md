@@ -79,7 +79,7 @@ These hold for every undamaged heap, and for any number of cuts, whether or not 
 
 These hold even if the memory is damaged, or gives wrong answers.
 
-- **A stale handle or a stale heap is refused,** and nothing in a record is changed or returned through it. Apart from `root`, a call only goes ahead if the handle has the heap's count of compactions, and the memory has the heap's status. Every compaction advances that count, which wraps after 2^30.
+- **A stale handle or a stale heap is refused,** and nothing in a record is changed or returned through it. Apart from `root`, a call only goes ahead if the handle has the heap's count of compactions, and the memory has the signature and the heap's status. Every compaction advances that count, which wraps after 2^30.
 - **`open` and `compact` come to an end,** as long as the memory's own calls do. `open` stays inside the memory, and `compact` inside the heap.
 - **No index or sum in the package can panic,** apart from `SimulatedMemory`'s count of writes. That memory also panics, on purpose, at an address outside it. Running out of RAM isn't covered.
 

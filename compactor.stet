@@ -338,7 +338,7 @@ pub fn PersistentHeap.allocate(edit self, links: [Record?], words: [u64]) -> Rec
 }
 
 pub fn PersistentHeap.link_count(self, record: Record) -> Size fails Refusal | Damaged uses Memory {
-  claim before Memory.read(at) { at == status_at or @may_use(record) }
+  claim before Memory.read(at) { at <= status_at or @may_use(record) }
   claim if succeeds { @may_use(record) }
   claim if reads_agree() and @is_usable(record) { succeeds and result == @shape(record).links }
 
@@ -347,7 +347,7 @@ pub fn PersistentHeap.link_count(self, record: Record) -> Size fails Refusal | D
 }
 
 pub fn PersistentHeap.word_count(self, record: Record) -> Size fails Refusal | Damaged uses Memory {
-  claim before Memory.read(at) { at == status_at or @may_use(record) }
+  claim before Memory.read(at) { at <= status_at or @may_use(record) }
   claim if succeeds { @may_use(record) }
   claim if reads_agree() and @is_usable(record) { succeeds and result == @shape(record).words }
 
@@ -358,7 +358,7 @@ pub fn PersistentHeap.word_count(self, record: Record) -> Size fails Refusal | D
 // Returns the record that a link leads to, or none if the link is empty.
 pub fn PersistentHeap.link(self, record: Record, index: Int) -> Record? fails Refusal | Damaged
     uses Memory {
-  claim before Memory.read(at) { at == status_at or @may_use(record) }
+  claim before Memory.read(at) { at <= status_at or @may_use(record) }
   claim if succeeds { @may_use(record) and @accepts(result) }
   claim if succeeds {
     last Memory.read(at) returned link
@@ -406,7 +406,7 @@ pub fn PersistentHeap.set_link(edit self, record: Record, index: Int, target: Re
 
 pub fn PersistentHeap.word(self, record: Record, index: Int) -> u64 fails Refusal | Damaged
     uses Memory {
-  claim before Memory.read(at) { at == status_at or @may_use(record) }
+  claim before Memory.read(at) { at <= status_at or @may_use(record) }
   claim if succeeds { @may_use(record) }
   claim if succeeds {
     last Memory.read(at) returned word and found_word(record, index, at) and result == word
@@ -422,7 +422,7 @@ pub fn PersistentHeap.word(self, record: Record, index: Int) -> u64 fails Refusa
 
 // Returns a copy of all of a record's words.
 pub fn PersistentHeap.words(self, record: Record) -> List<u64> fails Refusal | Damaged uses Memory {
-  claim before Memory.read(at) { at == status_at or @may_use(record) }
+  claim before Memory.read(at) { at <= status_at or @may_use(record) }
   claim if succeeds { @may_use(record) }
   claim if reads_agree() and @is_usable(record) {
     succeeds
@@ -455,8 +455,10 @@ pub fn PersistentHeap.set_word(edit self, record: Record, index: Int, word: u64)
 
 fn memory_size() -> Address { Address.of(Memory.size()) else fail Refusal.memory_too_large }
 
-// The status differs if a call was cut short, or if another PersistentHeap has changed it.
+// The signature is gone once a format has begun. The status differs if a call was cut short, or if
+// another PersistentHeap has changed it.
 fn PersistentHeap.check_current(self) {
+  if @shadow.read(layout.signature_at) != layout.signature { fail Refusal.stale_heap }
   if @shadow.read(status_at) != @status.encode() { fail Refusal.stale_heap }
 }
 
