@@ -40,6 +40,19 @@ test "a link that doesn't lead to a record isn't followed" with Memory = sample(
   expect heap.link(heap.root(), 0) fails Damaged { at: 4 }
 }
 
+test "a header that's damaged while a heap is open doesn't lead into the next record" {
+  with Memory = SimulatedMemory.new(16) {
+    var heap = PersistentHeap.format(0)
+    harden = heap.allocate([], [845, 45])
+    temper = heap.allocate([], [205, 120])
+    Memory.write(harden.address, Memory.read(harden.address) ^ 1)
+
+    expect heap.words(harden) fails Damaged { at: 4 }
+    expect heap.set_word(harden, 2, 0) fails Damaged { at: 4 }
+    expect heap.words(temper) == [205, 120]
+  }
+}
+
 test "a status that can't be right is refused" with Memory = sample() {
   Memory.write(1, each(3, 19, 0xc000_0000_0000_0012))
   expect PersistentHeap.open() fails Damaged { at: 1 }
