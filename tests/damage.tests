@@ -1,8 +1,8 @@
 // A power cut never damages a heap, but a faulty memory or a stray write might.
 
-import compactor { Damaged, PersistentHeap }
+import compactor { Damaged, PersistentHeap, Record }
 import compactor/memory { Memory, PowerCut, SimulatedMemory }
-import ./model { Node, contents, full_memory }
+import ./model { Node, contents, full_memory, reachable_records }
 
 // The records are at 3, 6, 8, 12 and 14, and those at 6 and 12 can't be reached.
 fn sample() -> SimulatedMemory {
@@ -51,6 +51,31 @@ test "a header that's damaged while a heap is open doesn't lead into the next re
     expect heap.set_word(harden, 2, 0) fails Damaged { at: 4 }
     expect heap.words(temper) == [205, 120]
   }
+}
+
+test "a header that would stop a heap from opening also stops each call on its record" {
+  with Memory = sample() {
+    var heap = PersistentHeap.open()
+    record = reachable_records(heap)[each(0..3)]
+    links = u64(if each(false, true) { each(0..16) } else { 0xffff_ffff })  // The last is a gap's.
+    Memory.write(record.address, (links << 32) | u64(each(0..16)))
+    _ = PersistentHeap.open() catch Damaged(_) {
+      writes_before = Memory.writes
+      expect_record_is_damaged(edit heap, record)
+      expect Memory.writes == writes_before
+      return
+    }
+  }
+}
+
+fn expect_record_is_damaged(edit heap: PersistentHeap, record: Record) {
+  expect heap.link_count(record) fails Damaged { at } and at == record.address
+  expect heap.word_count(record) fails Damaged { at } and at == record.address
+  expect heap.link(record, 0) fails Damaged { at } and at == record.address
+  expect heap.word(record, 0) fails Damaged { at } and at == record.address
+  expect heap.words(record) fails Damaged { at } and at == record.address
+  expect heap.set_link(record, 0, none) fails Damaged { at } and at == record.address
+  expect heap.set_word(record, 0, 3) fails Damaged { at } and at == record.address
 }
 
 test "a status that can't be right is refused" with Memory = sample() {
