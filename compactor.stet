@@ -493,7 +493,13 @@ fn PersistentHeap.address_of(self, target: Record?) -> Address {
 
 fn PersistentHeap.header(self, record: Record) -> Header {
   @check_current()
-  records.read_header(@shadow, @address_of(record), @status.top)
+  at = @address_of(record)
+  header = records.read_header(@shadow, at, @status.top)
+
+  // The header may have been damaged since the records were found.
+  end = at + header.size()
+  if header.is_gap or not (end == @status.top or @starts.has(end)) { fail Damaged { at } }
+  header
 }
 
 fn PersistentHeap.link_address(self, record: Record, index: Int) -> Size {
