@@ -101,6 +101,28 @@ test "recovery doesn't follow a cursor that would slide over the root" with Memo
   expect Memory.words == before
 }
 
+// Cuts a compaction of the sample just as it starts to slide.
+fn sliding_sample() -> SimulatedMemory {
+  var chip = sample()
+  while chip.words[1] >> 63 == 0 {
+    chip.cut_power_after(1)
+    with Memory = edit chip {
+      var heap = PersistentHeap.open() catch PowerCut(_) { continue }
+      expect heap.compact() fails PowerCut {}
+    }
+  }
+
+  chip.restore_power()
+  chip
+}
+
+test "recovery doesn't drop the records that are left, for a cursor at the heap's end" {
+  with Memory = sliding_sample() {
+    Memory.write(2, (u64(18) << 32) | 6)
+    expect PersistentHeap.open() fails Damaged { at: 2 }
+  }
+}
+
 test "with any word damaged at any point of a compaction, a call works or reports it" {
   set_time_limit(120s)
   var chip = sample()
