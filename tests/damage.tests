@@ -123,6 +123,18 @@ test "recovery doesn't drop the records that are left, for a cursor at the heap'
   }
 }
 
+test "recovery writes nothing for any cursor that points outside the records" {
+  (from, to) = (each(0..=20), each(0..=20))
+  if 3 <= from < 18 and 3 <= to < 18 { return }
+
+  with Memory = sliding_sample() {
+    Memory.write(2, (u64(from) << 32) | u64(to))
+    before = copy Memory.words
+    expect PersistentHeap.open() fails Damaged { at: 2 }
+    expect Memory.words == before
+  }
+}
+
 test "with any word damaged at any point of a compaction, a call works or reports it" {
   set_time_limit(120s)
   var chip = sample()
