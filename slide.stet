@@ -40,7 +40,7 @@ pub fn slide(edit shadow: Shadow, top: Address) -> Address {
   }
 
   is_over_root = saved.to == root_at and saved.from > root_at  // The root never moves.
-  if saved.from > top or is_over_root { fail Damaged { at: cursor_at } }
+  if saved.from >= top or is_over_root { fail Damaged { at: cursor_at } }
 
   var slider = Slider { from: saved.from, to: saved.to, saved_from: saved.from }
   slider.move(edit shadow, unmoved_tail(shadow, saved, top))
