@@ -79,6 +79,7 @@ pub fn PersistentHeap.format(root_links: Size) -> PersistentHeap fails Refusal |
   // Both halves of each link are cleared.
   claim before Memory.write(at, word) { at <= root_at or word == 0 }
   claim if succeeds { result.is_intact() }
+  claim if fails PowerCut(_) { Memory.write failed _ }
 
   var shadow = Shadow.new()
   status = write_empty_heap(edit shadow, root_links)
@@ -132,6 +133,7 @@ pub fn PersistentHeap.open() -> PersistentHeap fails Refusal | Damaged | PowerCu
   claim terminates
   claim before Memory.read(at) { is_inside_memory(at) }
   claim before Memory.write(at, _) { is_inside_memory(at) }
+  claim if fails PowerCut(_) { Memory.write failed _ }
 
   // This is just `recover`, whose claims hold for any shadow, and so whatever the memory holds.
   claim never uses Memory except [recover]
@@ -195,6 +197,7 @@ pub fn PersistentHeap.compact(edit self) -> ignorable Int fails Refusal | Damage
   claim terminates
   claim never uses Memory except [Shadow.read, Shadow.write, Memory.size, Memory.prefetch]
   claim never uses Shadow.new
+  claim if fails PowerCut(_) { Memory.write failed _ }
   claim before Memory.read(at) { at <= root_at or at < old @status.top }
   claim before Memory.write(at, _) {
     (at <= root_at or at < old @status.top) and found_heap(old @status)
@@ -278,6 +281,7 @@ pub fn PersistentHeap.allocate(edit self, links: [Record?], words: [u64]) -> Rec
   claim if fails { @status == old @status and identical(@starts, old @starts) }
   claim before Memory.write(_, _) { is_inside_memory(end - 1) }
   claim if fails Refusal(_) { Memory.write never called }
+  claim if fails PowerCut(_) { Memory.write failed _ }
   claim if fails Refusal.full { last Memory.size() returned size and end > size }
   claim if reads_agree()
       and has_room(end)
@@ -393,6 +397,7 @@ pub fn PersistentHeap.set_link(edit self, record: Record, index: Int, target: Re
   }
 
   claim if succeeds { Memory.write returned _ }
+  claim if fails PowerCut(_) { Memory.write failed _ }
   claim if reads_agree()
       and (old self).is_usable(record)
       and (old self).accepts(target)
@@ -443,6 +448,7 @@ pub fn PersistentHeap.set_word(edit self, record: Record, index: Int, word: u64)
   claim Memory.write.calls.size <= 1
   claim before Memory.write(at, written) { found_word(record, index, at) and written == word }
   claim if succeeds { Memory.write returned _ }
+  claim if fails PowerCut(_) { Memory.write failed _ }
   claim if reads_agree()
       and (old self).is_usable(record)
       and 0 <= index < (old self).shape(record).words {
