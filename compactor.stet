@@ -65,20 +65,30 @@ pub unique type PersistentHeap { status: Status, starts: BitSet, shadow: Shadow 
 // all empty. After a cut, the memory has the old heap, the new one, or none.
 pub fn PersistentHeap.format(root_links: Size) -> PersistentHeap fails Refusal | PowerCut
     uses Memory {
+  spec end = root_at + 1 + root_links
+
   // The signature is wiped first, and only comes back once the rest has been written.
   claim before Memory.write(at, word) {
     if at != layout.signature_at {
       Memory.write(layout.signature_at, 0) returned _
         and not Memory.write(layout.signature_at, layout.signature) called
     } else {
-      word == 0
-        or Memory.write(status_at) returned _ and has_written(root_at, root_at + 1 + root_links)
+      word == 0 or Memory.write(status_at) returned _ and has_written(root_at, end)
     }
   }
 
   // Both halves of each link are cleared.
   claim before Memory.write(at, word) { at <= root_at or word == 0 }
-  claim if succeeds { result.is_intact() }
+
+  // It stays inside the memory, and only a cut stops it from making a root that fits.
+  claim before Memory.write(at, _) { is_inside_memory(at) }
+  claim if succeeds {
+    result.is_intact()
+      and result.status.top == end
+      and result.snapshot().header(root_at).links == root_links
+  }
+
+  claim if has_room(end) { succeeds or fails PowerCut(_) }
   claim if fails PowerCut(_) { Memory.write failed _ }
 
   var shadow = Shadow.new()
