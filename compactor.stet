@@ -250,6 +250,7 @@ pub fn PersistentHeap.root(self) -> Record {
 
 // How many words are left for new records. Each takes one more than its links and its words.
 pub fn PersistentHeap.free_words(self) -> Int fails Refusal uses Memory {
+  claim never uses Memory.write
   claim if succeeds {
     found_heap(@status) and last Memory.size() returned size and result == size - @status.top
   }
@@ -352,6 +353,7 @@ pub fn PersistentHeap.allocate(edit self, links: [Record?], words: [u64]) -> Rec
 }
 
 pub fn PersistentHeap.link_count(self, record: Record) -> Size fails Refusal | Damaged uses Memory {
+  claim never uses Memory.write
   claim before Memory.read(at) { at <= status_at or @may_use(record) }
   claim if succeeds { @may_use(record) }
   claim if reads_agree() and @is_usable(record) { succeeds and result == @shape(record).links }
@@ -361,6 +363,7 @@ pub fn PersistentHeap.link_count(self, record: Record) -> Size fails Refusal | D
 }
 
 pub fn PersistentHeap.word_count(self, record: Record) -> Size fails Refusal | Damaged uses Memory {
+  claim never uses Memory.write
   claim before Memory.read(at) { at <= status_at or @may_use(record) }
   claim if succeeds { @may_use(record) }
   claim if reads_agree() and @is_usable(record) { succeeds and result == @shape(record).words }
@@ -372,6 +375,7 @@ pub fn PersistentHeap.word_count(self, record: Record) -> Size fails Refusal | D
 // Returns the record that a link leads to, or none if the link is empty.
 pub fn PersistentHeap.link(self, record: Record, index: Int) -> Record? fails Refusal | Damaged
     uses Memory {
+  claim never uses Memory.write
   claim before Memory.read(at) { at <= status_at or @may_use(record) }
   claim if succeeds { @may_use(record) and @accepts(result) }
   claim if succeeds {
@@ -421,6 +425,7 @@ pub fn PersistentHeap.set_link(edit self, record: Record, index: Int, target: Re
 
 pub fn PersistentHeap.word(self, record: Record, index: Int) -> u64 fails Refusal | Damaged
     uses Memory {
+  claim never uses Memory.write
   claim before Memory.read(at) { at <= status_at or @may_use(record) }
   claim if succeeds { @may_use(record) }
   claim if succeeds {
@@ -437,6 +442,7 @@ pub fn PersistentHeap.word(self, record: Record, index: Int) -> u64 fails Refusa
 
 // Returns a copy of all of a record's words.
 pub fn PersistentHeap.words(self, record: Record) -> List<u64> fails Refusal | Damaged uses Memory {
+  claim never uses Memory.write
   claim before Memory.read(at) { at <= status_at or @may_use(record) }
   claim if succeeds { @may_use(record) }
   claim if reads_agree() and @is_usable(record) {
