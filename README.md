@@ -43,8 +43,8 @@ A record is some links and some 64-bit words, and takes one more word for its he
 
 | Call | What it does |
 |-|-|
-| `PersistentHeap.format(root_links)` | Starts an empty heap, and discards what the memory held. Every earlier handle is stale afterward. |
-| `PersistentHeap.open()` | Returns the heap in the memory, after any recovery. It fails with `:not_formatted` if there's none. |
+| `PersistentHeap.format(root_links)` | Starts an empty heap, and discards what the memory held. Every earlier handle is stale afterward, unless the old status word was damaged or erased. |
+| `PersistentHeap.open()` | Returns the heap in the memory, after any recovery. It fails with `:not_formatted` if there's none, or if the memory's first word is damaged. |
 | `root()` | Returns the root record. |
 | `allocate(links, words)` | Adds a record, or fails with `:full`. It never compacts by itself. |
 | `link`, `word`, `words`, `link_count`, `word_count` | Read a record. |
@@ -74,12 +74,12 @@ These hold for every undamaged heap, and for any number of cuts, whether or not 
 - **Every reachable record survives.** After a cut at any write of `compact`, or of the recovery in `open`, the memory can still be recovered. Once either call returns, each record that the root led to has the same data, and each of its links leads to the same record, so none was adjusted twice. If the cut came before the first write landed, `open` returns the heap as it was.
 - **All the other space is freed,** and the records stay in order. It needs no free space, since nothing past the last record is written.
 - **Recovery finishes.** Only another cut can make it fail. Each write that lands leaves fewer to make, so starts that last for one write each are enough.
-- **A change happens whole or not at all.** `set_link` and `set_word` make one write, to the word that was named. `allocate` fills free space inside the memory, and only then writes the status. Cut or not, each leaves a sound heap, and so does a `format` that returns. A `format` wipes the signature first, and writes it back last.
-- **A good handle works.** It reads just what its record holds, and only a cut makes a valid change fail.
+- **A change happens whole or not at all.** `set_link` and `set_word` make one write, to the word that was named. `allocate` fills free space inside the memory, and only then writes the status. Cut or not, each leaves a sound heap, and so does a `format` that returns. A `format` stays inside the memory, wipes the signature first, and writes it back last.
+- **A good handle works.** It reads just what its record holds, and reading writes nothing. Only a cut makes a valid change or `format` fail.
 
 These hold even if the memory is damaged, or gives wrong answers.
 
-- **A stale handle or a stale heap is refused,** and nothing in a record is changed or returned through it. Apart from `root`, a call only goes ahead if the handle has the heap's count of compactions, and the memory has the signature and the heap's status. Every compaction advances that count, which wraps after 2^30.
+- **Every call checks for a stale handle and a stale heap,** apart from `root`. It only goes ahead if the handle has the heap's count of compactions, and the memory has the signature and the heap's status. Every compaction advances that count. A match by chance gets through, as it can with another memory, a damaged status, or after 2^30 compactions.
 - **`open` and `compact` come to an end,** as long as the memory's own calls do. `open` stays inside the memory, and `compact` inside the heap.
 - **No index or sum in the package can panic,** apart from `SimulatedMemory`'s count of writes. That memory also panics, on purpose, at an address outside it. Running out of RAM isn't covered.
 
@@ -93,9 +93,11 @@ The main claims are on `recover` and `compact`, in compactor.stet.
 ## What's tested
 - **Compaction agrees with a plain model,** which shares no code with the proofs. Thousands of small heaps, and larger random ones, are compacted in a full memory. Each is cut at every write, and also run with power for just one write at each start. The memory and the number of writes have to end up exactly as they do with no cut.
 - **Long random histories** of changes, compactions and cuts agree with that model too.
-- **Which refusal a call gives,** for every call with a stale handle or on a stale heap, and what `open` finds after a cut in `format`.
-- **Damage** to each word, at each point of a compaction, is reported or leaves a heap that's kept like any other. A new compaction finds damage before it writes anything.
+- **Which refusal a call gives,** for every call with a stale handle or on a stale heap, also after another caller's cut, and what `open` finds after a cut in `format`.
+- **Damage** to each word, at each point of a compaction, is reported or leaves a heap that's kept like any other, though it may not have the old contents. A new compaction finds a bad header or link before it writes anything. A header that `open` would refuse is refused by a heap that's already open too.
 - **Large heaps,** of a million words with cuts, and the largest memory that the format allows.
 
 ## What's checked as it runs
-A stale handle, an index outside a record, and a heap that needs opening again are refused. A header, a link or a journal word that makes no sense fails with `Damaged`. There are no checksums, so damage that leaves a sound heap isn't noticed.
+A stale handle, an index outside a record, and a heap that needs opening again are refused. A header that doesn't fit the records around it, a link that doesn't lead to a record, a status that points outside the memory and a cursor that points outside the heap fail with `Damaged`.
+
+A power cut never causes damage, but a faulty memory can, and there are no checksums. **A wrong word that looks right is believed,** and a wrong status or cursor can lose records. `open` doesn't always check the links, so a bad one may only be reported when it's followed, or by the next compaction. If a new record has taken its address by then, the link leads to that.
