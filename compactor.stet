@@ -145,6 +145,15 @@ pub fn PersistentHeap.open() -> PersistentHeap fails Refusal | Damaged | PowerCu
   claim before Memory.write(at, _) { is_inside_memory(at) }
   claim if fails PowerCut(_) { Memory.write failed _ }
 
+  // A caller formats on this answer, so a memory that could hold a heap has to look blank.
+  claim if fails Refusal.not_formatted { found_blank() or found_too_small() }
+
+  // Without the signature, the first word says whether the memory is blank or damaged.
+  claim if has_room(root_at + 1) and not found_signature() {
+    Memory.read(layout.signature_at) called
+      and if found_blank() { fails Refusal.not_formatted } else { fails Damaged { at: 0 } }
+  }
+
   // This is just `recover`, whose claims hold for any shadow, and so whatever the memory holds.
   claim never uses Memory except [recover]
   claim recover.calls.size == 1

@@ -45,7 +45,16 @@ spec fn is_inside_memory(at: Int) -> Bool {
 
 // This call has found that the memory holds a heap, as `open` would, and that it has this status.
 spec fn found_heap(status: Status) -> Bool {
-  found_at(layout.signature_at, layout.signature) and found_at(status_at, status.encode())
+  found_signature() and found_at(status_at, status.encode())
+}
+
+spec fn found_signature() -> Bool { found_at(layout.signature_at, layout.signature) }
+
+// This call has found that the first word is all zeros or all ones.
+spec fn found_blank() -> Bool { found_at(0, 0) or found_at(0, 0xffff_ffff_ffff_ffff) }
+
+spec fn found_too_small() -> Bool {
+  any Memory.size() returned size { size <= 3 }
 }
 
 spec fn found_at(address: Int, expected: u64) -> Bool {
