@@ -5,7 +5,6 @@
 - **May the compactor use ordinary RAM?** SPEC.md only rules out a second copy of the heap. This one keeps its marks in RAM, in about 8% of the heap's size, and works them out again after a cut. Nothing in RAM is needed to recover.
 - **Do writes land in order?** It's assumed that a write is durable once it returns. A memory with a write-back cache has to flush in its `write`.
 - **Should it guard against a faulty memory?** SPEC.md only speaks of power cuts, so there are no checksums. One wrong bit in the status can shorten the heap, and after the next `allocate`, a link to a lost recipe leads to the new record with no error. A wrong cursor or header can do the like. Checksums would catch these, but need a new format. Checking every link in `open` would catch many, but one bad link would then lock away all the good records.
-- **Should a damaged signature be told from a blank memory?** Both give `:not_formatted`, so a controller that formats on that answer wipes its records over one wrong bit. Reporting `Damaged` unless the word is 0 would stop that, but a new chip that isn't all zeros would get the same answer.
 - **Will a program use more than one memory, or format one that's damaged?** A heap has no identity, so a handle or a `PersistentHeap` that's taken for another heap's reads and changes the wrong record with no error. A random id, given to `format` and kept in each handle, would stop that, but needs a new format.
 - **Will several tasks use one memory?** There's no lock. Two calls of `allocate` that overlap can be given the same words, and one record is then lost with no error.
 
@@ -17,10 +16,11 @@
 5. Compaction works in a memory that's completely full. It needs a fixed journal, and no second copy of the heap.
 6. If the power fails while I add or change a record, that change has either happened or not, and nothing else is touched.
 7. A handle from before a compaction is refused. It never reads or changes whatever has moved into its place.
+8. A memory that could hold a heap is only called unformatted if its first word is all zeros or all ones.
 
 ## Other rules
 - A cut before a compaction's first write leaves the heap uncompacted, since there's no work to finish.
-- A cut during `format` may leave no heap at all, and `open` then fails with `:not_formatted`. So does a memory whose first word is damaged.
+- A cut during `format` may leave no heap at all, and `open` then fails with `:not_formatted`.
 - The root's number of links is fixed by `format`, and a record's size by `allocate`.
 - A handle stays good when the heap is opened again, unless a compaction or a `format` has finished since.
 - A handle may be taken for the record that now has its address if it's from another memory's heap, from before a `format` that found the status damaged or erased, or from an exact multiple of 2^30 compactions and formats ago. It can't lead into the middle of one.

@@ -43,8 +43,8 @@ A record is some links and some 64-bit words, and takes one more word for its he
 
 | Call | What it does |
 |-|-|
-| `PersistentHeap.format(root_links)` | Starts an empty heap, and discards what the memory held. Every earlier handle is stale afterward, unless the old status word was damaged or erased. |
-| `PersistentHeap.open()` | Returns the heap in the memory, after any recovery. It fails with `:not_formatted` if there's none, or if the memory's first word is damaged. |
+| `PersistentHeap.format(root_links)` | Starts an empty heap, and discards whatever the memory held, even if it's damaged. Every earlier handle is stale afterward, unless the old status word was damaged or erased. |
+| `PersistentHeap.open()` | Returns the heap in the memory, after any recovery. It fails with `:not_formatted` if word 0 is all zeros or all ones, or if the memory has three words or fewer. Any other word 0 that isn't this version's signature gives `Damaged` at word 0, and nothing is written. |
 | `root()` | Returns the root record. |
 | `allocate(links, words)` | Adds a record, or fails with `:full`. It never compacts by itself. |
 | `link`, `word`, `words`, `link_count`, `word_count` | Read a record. |
@@ -53,6 +53,10 @@ A record is some links and some 64-bit words, and takes one more word for its he
 | `compact()` | Frees the unreachable records, and returns how many words that gained. **Every handle is stale afterward,** so start again from `root()`. |
 
 A call that writes can fail with `PowerCut`. Open the heap again after that. To change several words as one, allocate a new record and then set the link to it.
+
+A controller can call `open` at each start, and `format` if the answer is `:not_formatted`. One word can't always tell a new chip from a damaged one, so that has two limits:
+- A new chip that holds some other pattern is reported as damaged, until someone formats it on purpose.
+- A signature that's wholly wiped, to all zeros or all ones, looks blank, though the records may still be there.
 
 To use a real device, provide the `Memory` port in memory.stet. Its writes have to be indivisible, and durable when they return.
 
@@ -80,6 +84,7 @@ These hold for every undamaged heap, and for any number of cuts, whether or not 
 These hold even if the memory is damaged, or gives wrong answers.
 
 - **Every call checks for a stale handle and a stale heap,** apart from `root`. It only goes ahead if the handle has the heap's count of compactions, and the memory has the signature and the heap's status. Every compaction advances that count. A match by chance gets through, as it can with another memory, a damaged status, or after 2^30 compactions.
+- **`open` only calls a memory unformatted if it looks blank,** with a first word of all zeros or all ones, or if it has three words or fewer. In a memory of a size that a heap can use, a blank first word always gives that answer, and any other but the signature gives `Damaged` at word 0.
 - **`open` and `compact` come to an end,** as long as the memory's own calls do. `open` stays inside the memory, and `compact` inside the heap.
 - **No index or sum in the package can panic,** apart from `SimulatedMemory`'s count of writes. That memory also panics, on purpose, at an address outside it. Running out of RAM isn't covered.
 

@@ -138,6 +138,8 @@ fn unused_epoch(shadow: Shadow) -> Epoch {
 }
 
 // Returns the heap that the memory holds. If a compaction was cut short, it's finished first.
+// A memory that's blank or too small for a heap is :not_formatted. If it has anything else in place
+// of this version's signature, it's Damaged, since it may still hold records.
 pub fn PersistentHeap.open() -> PersistentHeap fails Refusal | Damaged | PowerCut uses Memory {
   // Whatever the memory holds, this comes to an end, and stays inside it.
   claim terminates
@@ -193,9 +195,10 @@ fn recover(edit shadow: Shadow) -> (Status, BitSet) {
 
   proof if is_sound { stages.root_stays(heap, shadow.image) }
   size = memory_size()
-  if size <= root_at or shadow.read(layout.signature_at) != layout.signature {
-    fail Refusal.not_formatted
-  }
+  if size <= root_at { fail Refusal.not_formatted }
+  first_word = shadow.read(layout.signature_at)
+  if layout.is_blank(first_word) { fail Refusal.not_formatted }
+  if first_word != layout.signature { fail Damaged { at: layout.signature_at } }
 
   var status = Status.decode(shadow.read(status_at)) else fail Damaged { at: status_at }
   if not (root_at < status.top <= size) { fail Damaged { at: status_at } }

@@ -17,6 +17,9 @@ pub const root_at = 3
 
 pub const signature: u64 = 0x534c_4944_4552_0001  // "SLIDER", and the format's version.
 
+// What a new or erased chip has in place of the signature. A format that's cut short leaves zeros.
+pub fn is_blank(word: u64) -> Bool { word == 0 or word == u64.max_value() }
+
 // An address has to fit in half a word, and so does the one just past the end.
 pub const max_words = (1 << 32) - 1
 
