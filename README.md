@@ -84,6 +84,7 @@ These hold for every undamaged heap, and for any number of cuts, whether or not 
 These hold even if the memory is damaged, or gives wrong answers.
 
 - **Every call checks for a stale handle and a stale heap,** apart from `root`. It only goes ahead if the handle has the heap's count of compactions, and the memory has the signature and the heap's status. Every compaction advances that count. A match by chance gets through, as it can with another memory, a damaged status, or after 2^30 compactions.
+- **`open` only goes ahead with exactly this version's signature.** Until it has read that in word 0, it writes nothing and returns no heap, so a later version's heap is left alone.
 - **`open` only calls a memory unformatted if it looks blank,** with a first word of all zeros or all ones, or if it has three words or fewer. In a memory of a size that a heap can use, a blank first word always gives that answer, and any other but the signature gives `Damaged` at word 0.
 - **`open` and `compact` come to an end,** as long as the memory's own calls do. `open` stays inside the memory, and `compact` inside the heap.
 - **No index or sum in the package can panic,** apart from `SimulatedMemory`'s count of writes. That memory also panics, on purpose, at an address outside it. Running out of RAM isn't covered.

@@ -147,6 +147,10 @@ pub fn PersistentHeap.open() -> PersistentHeap fails Refusal | Damaged | PowerCu
   claim before Memory.write(at, _) { is_inside_memory(at) }
   claim if fails PowerCut(_) { Memory.write failed _ }
 
+  // Another version's heap is never recovered or handed out.
+  claim before Memory.write(_, _) { found_signature() }
+  claim if succeeds { found_signature() }
+
   // A caller formats on this answer, so a memory that could hold a heap has to look blank.
   claim if fails Refusal.not_formatted { found_blank() or found_too_small() }
 

@@ -1,4 +1,5 @@
 // Memories outlive the program that wrote them, so these exact words must never change.
+expect signature == 0x534c_4944_4552_0001
 expect Status { phase: :idle, epoch: 0, top: 4 }.encode() == 0x0000_0000_0000_0004
 expect Status { phase: :relinking, epoch: 5, top: 9 }.encode() == 0x4000_0005_0000_0009
 expect Status { phase: :sliding, epoch: 5, top: max_words }.encode() == 0x8000_0005_ffff_ffff

@@ -2,7 +2,7 @@
 // signature, decides whether the records are kept.
 
 import compactor { Damaged, PersistentHeap, Refusal }
-import compactor/memory { Memory, SimulatedMemory }
+import compactor/memory { Memory, PowerCut, SimulatedMemory }
 
 const signature: u64 = 0x534c_4944_4552_0001
 const all_ones: u64 = 0xffff_ffff_ffff_ffff
@@ -54,6 +54,21 @@ test "a first word that's neither blank nor the signature is damage" (noise: u64
   }
 
   expect_format_works()
+}
+
+test "a later version's heap isn't recovered, even in the middle of a compaction" {
+  var heap = PersistentHeap.format(1)
+  _ = heap.allocate([], [1, 2, 3])
+  heap.set_link(heap.root(), 0, heap.allocate([], [845, 45]))
+  Memory.cut_power_after(each(1..=10))
+  expect heap.compact() fails PowerCut {}
+  Memory.restore_power()
+
+  Memory.write(0, 0x534c_4944_4552_0002)
+  expect_signature_is_damaged()
+
+  Memory.write(0, signature)
+  expect_opens_with_recipe()
 }
 
 test "a new chip of all zeros or all ones is unformatted" {
