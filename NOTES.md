@@ -18,6 +18,7 @@
 7. A handle from before a compaction is refused. It never reads or changes whatever has moved into its place.
 8. A memory that could hold a heap is only called unformatted if its first word is all zeros or all ones.
 9. `open` never writes to a memory, or hands me a heap from it, unless its first word is exactly this version's signature.
+10. Power cuts alone never make `open` report damage, even cuts during `format`.
 
 ## Other rules
 - A cut before a compaction's first write leaves the heap uncompacted, since there's no work to finish.

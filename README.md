@@ -79,6 +79,7 @@ These hold for every undamaged heap, and for any number of cuts, whether or not 
 - **All the other space is freed,** and the records stay in order. It needs no free space, since nothing past the last record is written.
 - **Recovery finishes.** Only another cut can make it fail. Each write that lands leaves fewer to make, so starts that last for one write each are enough.
 - **A change happens whole or not at all.** `set_link` and `set_word` make one write, to the word that was named. `allocate` fills free space inside the memory, and only then writes the status. Cut or not, each leaves a sound heap, and so does a `format` that returns. A `format` stays inside the memory, wipes the signature first, and writes it back last.
+- **A cut in `format` doesn't look like damage.** It leaves the memory as it was, or with a first word of 0, which `open` calls unformatted, or with a sound heap. That this heap is the new one is only tested.
 - **A good handle works.** It reads just what its record holds, and reading writes nothing. Only a cut makes a valid change or `format` fail.
 
 These hold even if the memory is damaged, or gives wrong answers.
@@ -101,9 +102,10 @@ The main claims are on `recover` and `compact`, in compactor.stet.
 - **Long random histories** of changes, compactions and cuts agree with that model too.
 - **Which refusal a call gives,** for every call with a stale handle or on a stale heap, also after another caller's cut, and what `open` finds after a cut in `format`.
 - **Damage** to each word, at each point of a compaction, is reported or leaves a heap that's kept like any other, though it may not have the old contents. A new compaction finds a bad header or link before it writes anything. A header that `open` would refuse is refused by a heap that's already open too.
+- **The signature,** with each bit wrong in turn, with random words in its place, and as a later version's at each point of a compaction. `format` works on such memories, and on new chips.
 - **Large heaps,** of a million words with cuts, and the largest memory that the format allows.
 
 ## What's checked as it runs
-A stale handle, an index outside a record, and a heap that needs opening again are refused. A header that doesn't fit the records around it, a link that doesn't lead to a record, a status that points outside the memory and a cursor that points outside the heap fail with `Damaged`.
+A stale handle, an index outside a record, and a heap that needs opening again are refused. A first word that's neither blank nor the signature fails `open` with `Damaged`, and a heap that was already open with `:stale_heap`. A header that doesn't fit the records around it, a link that doesn't lead to a record, a status that points outside the memory and a cursor that points outside the heap fail with `Damaged`.
 
 A power cut never causes damage, but a faulty memory can, and there are no checksums. **A wrong word that looks right is believed,** and a wrong status or cursor can lose records. `open` doesn't always check the links, so a bad one may only be reported when it's followed, or by the next compaction. If a new record has taken its address by then, the link leads to that.

@@ -91,12 +91,24 @@ pub fn PersistentHeap.format(root_links: Size) -> PersistentHeap fails Refusal |
   claim if has_room(end) { succeeds or fails PowerCut(_) }
   claim if fails PowerCut(_) { Memory.write failed _ }
 
+  // This is just `write_empty_heap`, whose claims hold whatever the memory holds.
+  claim never uses Memory except [write_empty_heap]
+  claim write_empty_heap.calls.size == 1
+
   var shadow = Shadow.new()
   status = write_empty_heap(edit shadow, root_links)
   PersistentHeap { status, starts: BitSet.of([root_at]), shadow }
 }
 
 fn write_empty_heap(edit shadow: Shadow, root_links: Size) -> Status {
+  claim never uses Memory except [Shadow.read, Shadow.write, Memory.size]
+  claim never uses Shadow.new
+
+  // A cut leaves the memory as it was, or blank, or with a sound heap, so it adds no damage.
+  claim identical(shadow.image, old shadow.image)
+    or shadow.image.word(layout.signature_at) == 0
+    or shadow.image.holds_a_heap()
+
   claim if succeeds {
     heap = shadow.snapshot(result)
     heap.is_sound()
@@ -118,6 +130,7 @@ fn write_empty_heap(edit shadow: Shadow, root_links: Size) -> Status {
   shadow.write(layout.signature_at, 0)
   shadow.write(root_at, root.encode())
   for at in root_at + 1..status.top {
+    invariant shadow.image.word(layout.signature_at) == 0
     invariant shadow.image.word(root_at) == root.encode()
     invariant every cleared in root_at + 1..at { shadow.image.word(cleared) == 0 }
 
@@ -125,8 +138,9 @@ fn write_empty_heap(edit shadow: Shadow, root_links: Size) -> Status {
   }
 
   shadow.write(status_at, status.encode())
+  spec image = shadow.image.after_write(layout.signature_at, layout.signature)
+  proof snapshot.empty_heap_is_sound(Snapshot { ..shadow.snapshot(status), image })
   shadow.write(layout.signature_at, layout.signature)
-  proof snapshot.empty_heap_is_sound(shadow.snapshot(status))
   status
 }
 

@@ -96,3 +96,24 @@ test "a memory of four words is large enough to be damaged" {
     expect PersistentHeap.open() fails Damaged { at: 0 }
   }
 }
+
+test "a format that's cut at any write doesn't look like damage" {
+  blank = each(0, all_ones)
+  for at in 0..64 { Memory.write(at, blank) }
+  had_heap = each(false, true)
+  if had_heap { format_with_recipe() }
+
+  // The last of the format's six writes is the signature.
+  writes = each(0..=6)
+  Memory.cut_power_after(writes)
+  expect PersistentHeap.format(2) fails PowerCut {}
+  Memory.restore_power()
+
+  if writes == 6 {
+    expect PersistentHeap.open().free_words() == 58
+  } else if writes == 0 and had_heap {
+    expect_opens_with_recipe()
+  } else {
+    expect PersistentHeap.open() fails Refusal.not_formatted
+  }
+}
