@@ -1,12 +1,7 @@
 # Notes
 
 ## Open questions
-- **How wide is a word?** SPEC.md doesn't say. It's 64 bits here, and a link uses both of its 32-bit halves, so a memory can have at most 2^32 - 1 words.
-- **May the compactor use ordinary RAM?** SPEC.md only rules out a second copy of the heap. This one keeps its marks in RAM, in about 8% of the heap's size, and works them out again after a cut. Nothing in RAM is needed to recover.
-- **Do writes land in order?** It's assumed that a write is durable once it returns. A memory with a write-back cache has to flush in its `write`.
-- **Should it guard against a faulty memory?** SPEC.md only speaks of power cuts, so there are no checksums. One wrong bit in the status can shorten the heap, and after the next `allocate`, a link to a lost recipe leads to the new record with no error. A wrong cursor or header can do the like. Checksums would catch these, but need a new format. Checking every link in `open` would catch many, but one bad link would then lock away all the good records.
-- **Will a program use more than one memory, or format one that's damaged?** A heap has no identity, so a handle or a `PersistentHeap` that's taken for another heap's reads and changes the wrong record with no error. A random id, given to `format` and kept in each handle, would stop that, but needs a new format.
-- **Will several tasks use one memory?** There's no lock. Two calls of `allocate` that overlap can be given the same words, and one record is then lost with no error.
+None.
 
 ## Rules that must always hold
 1. After a power cut at any write, even during recovery, every record that I can reach comes back with exactly the contents that it had.
@@ -21,11 +16,17 @@
 10. Power cuts alone never make `open` report damage, even cuts during `format`.
 
 ## Other rules
+- Words have 64 bits. A link uses both of its 32-bit halves, so a memory can have at most 2^32 - 1 words.
+- Marks may be kept in RAM. They're worked out again after a cut, so nothing in RAM is needed to recover.
+- A write is durable when it returns. A memory with a write-back cache has to flush in its `write`.
+- There are no checksums. Correcting wrong bits is the job of whoever provides the memory. A wrong status, cursor or header that looks right can lose records with no error.
+- There's no lock. The caller keeps calls on one memory from overlapping. Two calls of `allocate` that overlap can be given the same words, and one record is then lost with no error.
 - A cut before a compaction's first write leaves the heap uncompacted, since there's no work to finish.
 - A cut during `format` may leave no heap at all, and `open` then fails with `:not_formatted`.
 - The root's number of links is fixed by `format`, and a record's size by `allocate`.
 - A handle stays good when the heap is opened again, unless a compaction or a `format` has finished since.
+- A heap has no identity. A heap and its handles are used only with the memory that they came from.
 - A handle may be taken for the record that now has its address if it's from another memory's heap, from before a `format` that found the status damaged or erased, or from an exact multiple of 2^30 compactions and formats ago. It can't lead into the middle of one.
 - A `PersistentHeap` that's used with another memory is only refused if the two differ in their count of compactions or in where their records end. Otherwise it can write into the middle of a record there.
-- If two `PersistentHeap` values share a memory, and one allocates or compacts, the other is refused with `:stale_heap`. So is one from before a `format` that wrote anything, and one whose memory's first word has been damaged. Calls on one memory mustn't overlap.
+- If two `PersistentHeap` values share a memory, and one allocates or compacts, the other is refused with `:stale_heap`. So is one from before a `format` that wrote anything, and one whose memory's first word has been damaged.
 - Freed words aren't erased.

@@ -58,7 +58,7 @@ A controller can call `open` at each start, and `format` if the answer is `:not_
 - A new chip that holds some other pattern is reported as damaged, until someone formats it on purpose.
 - A signature that's wholly wiped, to all zeros or all ones, looks blank, though the records may still be there.
 
-To use a real device, provide the `Memory` port in memory.stet. Its writes have to be indivisible, and durable when they return.
+To use a real device, provide the `Memory` port in memory.stet. Its writes have to be indivisible, and durable when they return, and correcting wrong bits is its job. Use a heap and its handles only with the memory that they came from. There's no lock, so keep calls on one memory from overlapping.
 
 ## How it works
 The journal is a status word (the phase, a count of compactions, and where the records end) and a cursor word.
