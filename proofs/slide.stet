@@ -86,7 +86,7 @@ proof fn next_moved_record(heap: Snapshot, image: Image, cursor: Cursor, source:
 
   snapshot.dead_run(heap, source, record)
   snapshot.whole_record(heap, record)
-  stages.header_after_relinking(heap, record)
+  stages.header_after_relinking(heap, record)  // The header that was moved is the original.
   snapshot.kept_run(heap, record, end)
   if end < cursor.from { snapshot.order_is_kept(heap, end, cursor.from) }
 }
