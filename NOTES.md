@@ -14,6 +14,9 @@ None.
 8. A memory that could hold a heap is only called unformatted if its first word is all zeros or all ones.
 9. `open` never writes to a memory, or hands me a heap from it, unless its first word is exactly this version's signature.
 10. Power cuts alone never make `open` report damage, even cuts during `format`.
+11. If the power fails during a group or its recovery, I get all of its changes or none, and nothing else in my records changes.
+12. A group that's refused writes nothing, and no group costs me any room for good.
+13. I'm never shown part of a group, and a group never undoes a later change.
 
 ## Other rules
 - Words have 64 bits. A link uses both of its 32-bit halves, so a memory can have at most 2^32 - 1 words.
@@ -29,4 +32,9 @@ None.
 - A handle may be taken for the record that now has its address if it's from another memory's heap, from before a `format` that found the status damaged or erased, or from an exact multiple of 2^30 compactions and formats ago. It can't lead into the middle of one.
 - A `PersistentHeap` that's used with another memory is only refused if the two differ in their count of compactions or in where their records end. Otherwise it can write into the middle of a record there.
 - If two `PersistentHeap` values share a memory, and one allocates or compacts, the other is refused with `:stale_heap`. So is one from before a `format` that wrote anything, and one whose memory's first word has been damaged.
-- Freed words aren't erased.
+- A group gives what its changes would give singly, in order. No record moves, and no handle goes stale. A group of n changes makes at most 4n + 4 writes, in a time that doesn't grow with the heap, and an empty one makes none.
+- A group of two or more changes needs 2n + 2 free words, counting repeats, and never compacts. A smaller group needs none.
+- A group reports a stale heap first, even if it's empty, then its first bad change, as that would fail singly, and `:full` last.
+- A group that's cut is unfinished from the write that commits it until the one that ends it. In between, every open heap on that memory is refused with `:stale_heap`. They all work again once `open` has finished the group.
+- The version from before groups opens any memory in which no group is unfinished. Otherwise it reports damage at word 1, and writes nothing. If it then formats, it finds the status damaged.
+- Freed words aren't erased, and nor are the copies of its words that a group leaves in the free space.
