@@ -10,6 +10,7 @@ part terms
 
 import bitset { BitSet }
 import ./compaction
+import ./group
 import ./layout { Epoch, Header, Status, max_words, nowhere, root_at, status_at }
 import ./memory { Memory, PowerCut }
 import ./records
@@ -117,9 +118,8 @@ fn write_empty_heap(edit shadow: Shadow, root_links: Size) -> Status {
       and every at: Int { heap.is_record(at) == (at == root_at) }
   }
 
-  claim if succeeds
-      and reads_agree()
-      and Status.decode((old shadow.image).word(status_at)) is some(found) {
+  claim if succeeds and reads_agree() {
+    found = Status.decode((old shadow.image).word(status_at))
     if found.top > root_at { result.epoch == layout.next_epoch(found.epoch) }
   }
 
@@ -147,11 +147,11 @@ fn write_empty_heap(edit shadow: Shadow, root_links: Size) -> Status {
 // A format counts as a compaction, so that the old heap's handles are refused. This doesn't look
 // at the signature, which a format that was cut short has wiped.
 fn unused_epoch(shadow: Shadow) -> Epoch {
-  found = Status.decode(shadow.read(status_at)) else return 0
+  found = Status.decode(shadow.read(status_at))
   if found.top > root_at { layout.next_epoch(found.epoch) } else { 0 }
 }
 
-// Returns the heap that the memory holds. If a compaction was cut short, it's finished first.
+// Returns the heap that the memory holds. It first finishes any compaction or group that was cut.
 // A memory that's blank or too small for a heap is :not_formatted. If it has anything else in place
 // of this version's signature, it's Damaged, since it may still hold records.
 pub fn PersistentHeap.open() -> PersistentHeap fails Refusal | Damaged | PowerCut uses Memory {
@@ -218,10 +218,15 @@ fn recover(edit shadow: Shadow) -> (Status, BitSet) {
   if layout.is_blank(first_word) { fail Refusal.not_formatted }
   if first_word != layout.signature { fail Damaged { at: layout.signature_at } }
 
-  var status = Status.decode(shadow.read(status_at)) else fail Damaged { at: status_at }
+  var status = Status.decode(shadow.read(status_at))
   if not (root_at < status.top <= size) { fail Damaged { at: status_at } }
   if records.read_header(shadow, root_at, status.top).is_gap { fail Damaged { at: root_at } }
-  if status.phase is not :idle { status = compaction.finish(edit shadow, status) }
+  match status.phase {
+    :idle => {}
+    :relinking | :sliding => status = compaction.finish(edit shadow, status)
+    :applying => status = group.finish(edit shadow, status, size)
+  }
+
   proof if reads_agree() and is_sound {
     unfold heap.compacts_to(stages.finished(heap, shadow.image))
   }
@@ -303,8 +308,8 @@ pub fn PersistentHeap.allocate(edit self, links: [Record?], words: [u64]) -> Rec
   claim before Memory.write(at, word) {
     not Memory.write(status_at) called
       and if at == status_at {
-        Status.decode(word) is some(saved)
-          and saved.top == end
+        saved = Status.decode(word)
+        saved.top == end
           and saved.phase == old @status.phase
           and saved.epoch == old @status.epoch
           and has_written(start, end)

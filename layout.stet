@@ -7,6 +7,8 @@
 //
 // A record is a header, then its links, and then its data. The status and the cursor are the whole
 // journal. Whatever has to change together is packed into one word, so that a cut can't split it.
+//
+// A group of changes doesn't fit in one word, so while it runs, it has a log just past the records.
 
 must only panic explicitly
 
@@ -37,7 +39,9 @@ fn join(high: Address, low: Address) -> u64 { (u64(high) << 32) | u64(low) }
 fn high_half(word: u64) -> Address { Int(word >> 32) }
 fn low_half(word: u64) -> Address { Int(word & 0xffff_ffff) }
 
-pub type Phase = idle | relinking | sliding
+// A group of changes is unfinished while the phase is :applying. The version from before groups
+// calls that phase damage, so it never hands out part of one.
+pub type Phase = idle | relinking | sliding | applying
 
 const epoch_count = 1 << 30
 
@@ -55,8 +59,8 @@ pub fn Status.encode(self) -> u64 {
   join(Int(@phase) * epoch_count + @epoch, @top)
 }
 
-pub fn Status.decode(word: u64) -> Status? {
-  phase = try Phase.all.get(high_half(word) / epoch_count)
+pub fn Status.decode(word: u64) -> Status {
+  phase = Phase.all[high_half(word) / epoch_count]
   Status { phase, epoch: high_half(word) % epoch_count, top: low_half(word) }
 }
 
@@ -96,6 +100,22 @@ pub fn Header.decode(word: u64) -> Header {
   is_gap = high_half(word) == gap_tag
   Header { is_gap, links: if is_gap { 0 } else { high_half(word) }, words: low_half(word) }
 }
+
+// A log starts with a head, which counts the entries that are left. Each entry is an address and
+// then the word to write there. They form a stack, so the next write to make is the last entry.
+const log_tag = 0x4752_5550  // "GRUP"
+
+pub fn log_head(count: Length) -> u64 {
+  claim entries_left(result) == count
+
+  join(log_tag, count)
+}
+
+pub fn entries_left(head: u64) -> Length? {
+  if high_half(head) == log_tag { low_half(head) } else { none }
+}
+
+pub fn entry_at(top: Address, index: Length) -> Size { top + 1 + 2 * index }
 
 // The target of a link that leads nowhere. No record can be at this address.
 pub const nowhere = 0

@@ -8,7 +8,5 @@ expect Header { is_gap: false, links: 2, words: 7 }.encode() == 0x0000_0002_0000
 expect Header { is_gap: true, links: 0, words: 7 }.encode() == 0xffff_ffff_0000_0007
 expect link_to(9) == 0x0000_0009_0000_0009
 expect link_target(0x0000_0005_0000_0009, 0) == 9 and link_target(0x0000_0005_0000_0009, 1) == 5
-
-test "a status with an unknown phase is refused" {
-  expect Status.decode(0xc000_0000_0000_0004) is none
-}
+expect Status.decode(0xc000_0005_0000_0004) == Status { phase: :applying, epoch: 5, top: 4 }
+expect log_head(7) == 0x4752_5550_0000_0007 and entry_at(21, 0) == 22 and entry_at(21, 2) == 26

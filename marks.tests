@@ -5,7 +5,7 @@ import ./memory { SimulatedMemory }
 with Memory = SimulatedMemory.new(1000)
 
 fn find_marks() -> Marks {
-  status = Status.decode(Memory.read(status_at)) else panic("the test formatted the memory")
+  status = Status.decode(Memory.read(status_at))
   shadow = Shadow.new()
   Marks.find(shadow, status, records.find_starts(shadow, status))
 }

@@ -9,7 +9,7 @@ import ./stages { relinked }
 pub spec fn writes_left(heap: Snapshot, image: Image) -> Int {
   claim 0 <= result <= 3 * heap.top + 4
 
-  status = Status.decode(image.word(status_at)) else return 0
+  status = Status.decode(image.word(status_at))
   most_for_sliding = 2 * heap.top + 1
   match status.phase {
     :idle => if status.epoch == heap.epoch { most_for_sliding + heap.top + 3 } else { 0 }
@@ -18,6 +18,7 @@ pub spec fn writes_left(heap: Snapshot, image: Image) -> Int {
       unrelinked(heap, image, heap.top) + Int(not is_cursor_reset) + 1 + most_for_sliding
     }
     :sliding => slides_left(heap, image) + 1
+    :applying => 0  // No compaction has this phase.
   }
 }
 

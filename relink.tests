@@ -13,7 +13,7 @@ test "links get their new addresses and dead runs become gaps, just once" {
   heap.set_link(heap.root(), 0, kept)
   heap.set_link(heap.root(), 1, heap.root())
 
-  status = Status.decode(Memory.read(status_at)) else panic("the test formatted the memory")
+  status = Status.decode(Memory.read(status_at))
   var shadow = Shadow.new()
   marks = Marks.find(shadow, status, records.find_starts(shadow, status))
   var expected = copy Memory.words

@@ -63,10 +63,9 @@ pub spec fn Snapshot.is_sound_at(self, at: Int) -> Bool {
 
 // The image holds a sound heap, and no compaction is under way.
 pub spec fn Image.holds_a_heap(self) -> Bool {
-  Status.decode(@word(layout.status_at)) is some(status) and {
-    heap = Snapshot { image: self, epoch: status.epoch, top: status.top }
-    heap.is_sound() and heap.is_saved()
-  }
+  status = Status.decode(@word(layout.status_at))
+  heap = Snapshot { image: self, epoch: status.epoch, top: status.top }
+  heap.is_sound() and heap.is_saved()
 }
 
 // No more than this many links lead from the root to the record.

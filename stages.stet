@@ -15,12 +15,12 @@ pub spec fn is_recoverable(heap: Snapshot, image: Image) -> Bool {
 }
 
 pub spec fn is_under_way(heap: Snapshot, image: Image) -> Bool {
+  status = Status.decode(image.word(status_at))
   image.word(layout.signature_at) == layout.signature
-    and Status.decode(image.word(status_at)) is some(status)
     and status.epoch == heap.epoch
     and status.top == heap.top
     and match status.phase {
-      :idle => false
+      :idle | :applying => false
       :relinking => is_relinking(heap, image)
       :sliding => is_sliding(heap, image)
     }

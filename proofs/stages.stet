@@ -125,8 +125,7 @@ pub proof fn root_stays(heap: Snapshot, image: Image) {
   claim image.word(layout.signature_at) == layout.signature
   claim Header.decode(image.word(root_at)) == heap.header(root_at)
     and not heap.header(root_at).is_gap
-  claim Status.decode(image.word(status_at)) is some(status)
-    and heap.end_of(root_at) <= status.top <= heap.top
+  claim heap.end_of(root_at) <= Status.decode(image.word(status_at)).top <= heap.top
 
   snapshot.root_is_kept(heap)
 }

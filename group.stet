@@ -1,0 +1,35 @@
+// Makes several writes as one, through a log in the free space.
+//
+// The log only counts while the status is :applying, and no other call works on a heap with that
+// status. So no later change can come between a group and its recovery.
+
+import ./layout { Address, Damaged, Status, entry_at, root_at, status_at }
+import ./shadow { Shadow }
+
+// Makes the writes that are left in the log, and returns the new status. The memory has `size`
+// words.
+pub fn finish(edit shadow: Shadow, status: Status, size: Address) -> Status {
+  top = status.top
+
+  // If there's no log, it's the status that's wrong.
+  if top >= size { fail Damaged { at: status_at } }
+  count = layout.entries_left(shadow.read(top)) else fail Damaged { at: status_at }
+  if entry_at(top, count) > size { fail Damaged { at: top } }
+
+  for index in reverse 0..count {
+    entry = entry_at(top, index)
+    at = shadow.read(entry)
+    if not (root_at < at < top) { fail Damaged { at: entry } }
+    shadow.write_if_changed(Int(at), shadow.read(entry + 1))
+
+    // Without this, two writes to one word could undo each other at every start.
+    shadow.write(top, layout.log_head(index))
+  }
+
+  finished = Status { ..status, phase: :idle }
+  shadow.write(status_at, finished.encode())
+
+  // Recovery doesn't need this. It lets a status that's damaged later on be told from a group's.
+  shadow.write(top, 0)
+  finished
+}
