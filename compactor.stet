@@ -1,8 +1,8 @@
 // A heap of linked records in persistent memory, which can lose power after any write.
 //
 // Call `PersistentHeap.format` once and `PersistentHeap.open` at every later start, inside a `with`
-// that provides the Memory port. Each change is indivisible: after a cut, it has either happened or
-// not.
+// that provides the Memory port. Each change, and each group of changes, is indivisible: after a
+// cut, it has either happened or not.
 
 pub module
 
@@ -10,7 +10,7 @@ part terms
 
 import bitset { BitSet }
 import ./compaction
-import ./group
+import ./group { Write }
 import ./layout { Epoch, Header, Status, max_words, nowhere, root_at, status_at }
 import ./memory { Memory, PowerCut }
 import ./records
@@ -38,7 +38,7 @@ Refusal is Shown {
     match self {
       :not_formatted => "the memory doesn't hold a heap"
       :memory_too_large => "a heap's memory can have at most {max_words} words"
-      :full => "the memory has no room for the record"
+      :full => "the memory has no room for the record or the group"
       :out_of_range => "the record has no link or word with that index"
       :stale_record => "the handle is from before a compaction, or from another heap"
       :stale_heap => "the memory has changed under this heap, which has to be opened again"
@@ -51,12 +51,16 @@ pub type Record { pub readonly address: Address, epoch: Epoch }
 
 pub Record is Equal
 
+// One change of a group. It holds the arguments of the call that would make it singly.
+pub type Change = set_link(Record, Int, Record?) | set_word(Record, Int, u64)
+
 // This only holds what can be worked out from the memory, so a power cut loses nothing with it.
 pub unique type PersistentHeap { status: Status, starts: BitSet, shadow: Shadow }
   // It's never handed out in the middle of a compaction.
   claim @status.phase is :idle and root_at <= @status.top
-  // A change leaves a sound heap even if it's cut, which is what compaction starts from.
-  claim every pub method except [compact] {
+  // A change leaves a sound heap even if it's cut, which is what compaction starts from. A cut
+  // in `compact` or `apply` may leave work for `open`, so those have claims of their own.
+  claim every pub method except [compact, apply] {
     if reads_agree() and (old self).is_intact() {
       @shadow.image.holds_a_heap() and if succeeds { @is_intact() }
     }
@@ -508,6 +512,35 @@ pub fn PersistentHeap.set_word(edit self, record: Record, index: Int, word: u64)
 
   proof if @is_usable(record) { snapshot.whole_record(@snapshot(), record.address) }
   @write(@word_address(record, index), word)
+}
+
+// Makes the changes in order, as one: after a cut, `open` gives all of them or none. A group of n
+// changes needs 2n + 2 free words while it runs, unless n is 0 or 1. Every handle stays good.
+pub fn PersistentHeap.apply(edit self, changes: [Change]) fails Refusal | Damaged | PowerCut
+    uses Memory {
+  @check_current()
+  writes = changes.map(change => @write_for(change))
+  match writes {
+    [] => {}
+    [only] => @write(only.at, only.word)
+    else => {
+      size = memory_size()
+      if @status.top + group.room_for(writes.size) > size { fail Refusal.full }
+      committed = group.commit(edit @shadow, @status, writes)
+      _ = group.finish(edit @shadow, committed, size)
+    }
+  }
+}
+
+// Checks a change as `set_link` or `set_word` would, and returns the write that it would make.
+fn PersistentHeap.write_for(self, change: Change) -> Write {
+  match change {
+    :set_link(record, index, target) => Write {
+      at: @link_address(record, index),
+      word: layout.link_to(@address_of(target)),
+    }
+    :set_word(record, index, word) => Write { at: @word_address(record, index), word }
+  }
 }
 
 fn memory_size() -> Address { Address.of(Memory.size()) else fail Refusal.memory_too_large }

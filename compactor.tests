@@ -150,6 +150,7 @@ fn expect_handle_is_refused(edit heap: PersistentHeap, record: Record, refusal: 
   expect heap.set_link(record, 0, none) fails Refusal(found) and found == refusal
   expect heap.set_link(heap.root(), 0, record) fails Refusal(found) and found == refusal
   expect heap.allocate([none, record], []) fails Refusal(found) and found == refusal
+  expect heap.apply([:set_word(record, 0, 3); 2]) fails Refusal(found) and found == refusal
 }
 
 fn expect_every_call_is_refused(edit heap: PersistentHeap, record: Record) {
@@ -158,6 +159,7 @@ fn expect_every_call_is_refused(edit heap: PersistentHeap, record: Record) {
   expect heap.allocate([], []) fails Refusal.stale_heap
   expect heap.free_words() fails Refusal.stale_heap
   expect heap.compact() fails Refusal.stale_heap
+  expect heap.apply([]) fails Refusal.stale_heap
 }
 
 test "a heap that lost power while compacting refuses calls until it's opened again" {

@@ -6,6 +6,29 @@
 import ./layout { Address, Damaged, Status, entry_at, root_at, status_at }
 import ./shadow { Shadow }
 
+pub data Write { at: Size, word: u64 }
+
+// The free words that a caller has to keep for this many writes. The log takes one fewer.
+pub fn room_for(count: Size) -> Int { 2 * count + 2 }
+
+// Logs the writes, and commits to them. Returns the new status, for `finish`.
+pub fn commit(edit shadow: Shadow, status: Status, writes: [Write]) -> Status {
+  proved require status.top + room_for(writes.size) <= layout.max_words
+
+  for index in 0..writes.size {
+    write = writes[writes.size - 1 - index]
+    shadow.write(entry_at(status.top, index), u64(write.at))
+    shadow.write(entry_at(status.top, index) + 1, write.word)
+  }
+
+  shadow.write(status.top, layout.log_head(writes.size))
+
+  // None of the group has happened until this write has landed, and afterward all of it will.
+  committed = Status { ..status, phase: :applying }
+  shadow.write(status_at, committed.encode())
+  committed
+}
+
 // Makes the writes that are left in the log, and returns the new status. The memory has `size`
 // words.
 pub fn finish(edit shadow: Shadow, status: Status, size: Address) -> Status {

@@ -76,6 +76,7 @@ fn expect_record_is_damaged(edit heap: PersistentHeap, record: Record) {
   expect heap.words(record) fails Damaged { at } and at == record.address
   expect heap.set_link(record, 0, none) fails Damaged { at } and at == record.address
   expect heap.set_word(record, 0, 3) fails Damaged { at } and at == record.address
+  expect heap.apply([:set_link(record, 0, none); 2]) fails Damaged { at } and at == record.address
 }
 
 test "a status that can't be right is refused" with Memory = sample() {
