@@ -1,7 +1,7 @@
 // Groups of changes, in a plant that keeps a list of waiting batches and a list of finished ones.
 
 import compactor { Change, PersistentHeap, Record, Refusal }
-import compactor/memory { Memory, SimulatedMemory }
+import compactor/memory { Memory, PowerCut, SimulatedMemory }
 
 // The root's links, and a batch's.
 const waiting = 0
@@ -167,5 +167,171 @@ test "a stale heap is reported first, even for an empty group" {
     expect_refused(edit heap, [], :stale_heap)
     expect_refused(edit heap, [:set_word(handles.recipe, 2, 1)], :stale_heap)
     expect_refused(edit heap, handles.move(), :stale_heap)
+  }
+}
+
+const moved_and_changed = View { ..moved, recipe: [860, 50] }
+
+fn Handles.move_and_change(self) -> List<Change> {
+  @move() + [:set_word(@recipe, 0, 860), :set_word(@recipe, 1, 50)]
+}
+
+// Passes this many writes on to the memory. The last one lands, but doesn't return.
+type FailingPower { writes_left: Size }
+
+FailingPower is Memory {
+  forward size, read, prefetch
+
+  fn write(edit self, at: Size, word: u64) fails PowerCut {
+    if @writes_left == 0 { fail PowerCut {} }
+    @writes_left -= 1
+    Memory.write(at, word)
+    if @writes_left == 0 { fail PowerCut {} }
+  }
+}
+
+// Gives the group power for this many writes. Returns whether it was cut.
+fn is_cut(edit heap: PersistentHeap, changes: [Change], writes: Size) -> Bool {
+  with Memory = FailingPower { writes_left: writes } {
+    heap.apply(changes) catch PowerCut(_) { return true }
+  }
+
+  false
+}
+
+fn open_with_one_write_at_each_start() -> PersistentHeap {
+  for _ in 0..25 {
+    with Memory = FailingPower { writes_left: 1 } {
+      return PersistentHeap.open() catch PowerCut(_) { continue }
+    }
+  }
+
+  panic("recovery doesn't finish")
+}
+
+test "a group that's cut at any write gives all of its changes or none, also after a compaction" {
+  has_garbage = each(false, true)
+  var heap = new_plant(has_garbage)
+  if has_garbage { expect heap.compact() == 4 }
+  handles = find_handles(heap)
+  writes = each(0..=25)
+  was_cut = is_cut(edit heap, handles.move_and_change(), writes)
+  expect writes <= 24 or not was_cut
+
+  heap = open_with_one_write_at_each_start()
+  shown = view(heap, handles)
+  expect shown == moved_and_changed or was_cut and shown == at_first
+  expect heap.free_words() == 43
+
+  writes_before = Memory.writes
+  expect view(PersistentHeap.open(), handles) == shown and Memory.writes == writes_before
+}
+
+test "the last change to a word wins, and the group never undoes a later one" {
+  var heap = new_plant()
+  recipe = find_handles(heap).recipe
+  changes: List<Change> = [
+    :set_word(recipe, 0, 900),
+    :set_word(recipe, 1, 50),
+    :set_word(recipe, 0, 860),
+  ]
+  was_cut = is_cut(edit heap, changes, each(0..=17))
+
+  heap = open_with_one_write_at_each_start()
+  expect heap.words(recipe) == [860, 50] or was_cut and heap.words(recipe) == [845, 45]
+  heap.set_word(recipe, 0, 870)
+  expect PersistentHeap.open().word(recipe, 0) == 870
+}
+
+fn view_unless_stale(heap: PersistentHeap, handles: Handles) -> View? {
+  _ = heap.words(handles.recipe) catch Refusal.stale_heap { return none }
+  view(heap, handles)
+}
+
+test "heaps that were open at a cut show no part of the group, and a format discards it" {
+  var heap = new_plant()
+  (second, handles) = (PersistentHeap.open(), find_handles(heap))
+  _ = is_cut(edit heap, handles.move_and_change(), each(0..=25))
+
+  shown = view_unless_stale(heap, handles)
+  expect shown is none or shown == at_first or shown == moved_and_changed
+  expect view_unless_stale(second, handles) == shown
+
+  if each(false, true) {
+    recovered = view(PersistentHeap.open(), handles)
+    expect shown is none or shown == recovered
+    expect view(heap, handles) == recovered and view(second, handles) == recovered
+  }
+
+  _ = PersistentHeap.format(1)
+  formatted = PersistentHeap.open()
+  expect formatted.link(formatted.root(), 0) is none and formatted.free_words() == 59
+  expect formatted.words(handles.root) fails Refusal.stale_record
+}
+
+type Call = set_word | apply | allocate | compact
+
+test "what a heap does after a cut in a group is refused, or is still there after recovery" {
+  var first = new_plant(), second = PersistentHeap.open()
+  handles = find_handles(first)
+  _ = is_cut(edit first, handles.move_and_change(), each(0..=25))
+
+  edit heap = if each(false, true) { first } else { second }
+  var expected = view_unless_stale(heap, handles)
+  call = each(Call.all)
+  writes_before = Memory.writes
+  match call {
+    :set_word => heap.set_word(handles.recipe, 0, 870)
+    :apply => heap.apply([:set_word(handles.recipe, 0, 870); 2])
+    :allocate => _ = heap.allocate([], [870; 12])
+    :compact => heap.compact()
+  } catch Refusal.stale_heap {
+    expect expected is none and Memory.writes == writes_before
+    return
+  }
+
+  edit shown = expected else panic("a heap that can't be read was changed")
+  if call is :set_word | :apply { shown.recipe[0] = 870 }
+  reopened = PersistentHeap.open()
+  expect batch_numbers(reopened, waiting) == shown.waiting
+  expect batch_numbers(reopened, finished) == shown.finished
+  recipe = follow(reopened, follow(reopened, reopened.root(), waiting), batch_recipe)
+  expect reopened.words(recipe) == shown.recipe
+}
+
+// That version reads nothing past the records, and calls a status with both top bits set damaged.
+test "the version before groups finds a memory that it could have written, or reports damage" {
+  var heap = new_plant()
+  handles = find_handles(heap)
+  before = copy Memory.words[..21]
+  after = with Memory = SimulatedMemory.of(copy before) {
+    for change in handles.move_and_change() { heap.apply([change]) }
+    copy Memory.words
+  }
+
+  was_cut = is_cut(edit heap, handles.move_and_change(), each(0..=25))
+  found = copy Memory.words[..21]
+  expect found == after or was_cut and (found == before or found[1] >> 62 == 3)
+
+  _ = open_with_one_write_at_each_start()
+  expect Memory.words[..21] == before or Memory.words[..21] == after
+}
+
+test "a group of 10,000 changes fits in 20,003 free words, and survives cuts" {
+  with Memory = SimulatedMemory.new(30_009) {
+    zeros = List.filled(10_000, u64(0))
+    var heap = PersistentHeap.format(1)
+    record = heap.allocate([], zeros)
+    heap.set_link(heap.root(), 0, record)
+
+    changes = List.filled_by(10_000, index => Change.set_word(record, index, u64(index + 1)))
+    writes = each(1, 10_000, 20_000, 25_000, 30_000, 40_005)
+    was_cut = is_cut(edit heap, changes, writes)
+    expect writes <= 40_004 or not was_cut
+
+    heap = PersistentHeap.open()
+    words = heap.words(record)
+    expect words == List.filled_by(10_000, index => u64(index + 1)) or was_cut and words == zeros
+    expect heap.free_words() == 20_003
   }
 }
