@@ -39,4 +39,18 @@ fn main() {
       panic("a record has changed")
     }
   }
+
+  // A group's records and its log can be at the very end too.
+  with Memory = SparseMemory {} {
+    _ = PersistentHeap.format(1)
+    add_garbage_up_to(max_words - 9)
+
+    var heap = PersistentHeap.open()
+    recipe = heap.allocate([], [845, 45])
+    heap.apply([:set_link(heap.root(), 0, recipe), :set_word(recipe, 1, 50)])
+    if heap.free_words() != 6 { panic("the group should just have fitted") }
+    if heap.link(heap.root(), 0) != recipe or heap.words(recipe) != [845, 50] {
+      panic("a change was lost")
+    }
+  }
 }

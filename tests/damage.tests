@@ -145,6 +145,27 @@ test "with any word damaged at any point of a compaction, a call works or report
     _ = heap.compact() catch PowerCut(_) { 0 }
   }
 
+  expect_any_damage_is_handled(chip)
+}
+
+test "with any word damaged at any point of a group, a call works or reports it" {
+  set_time_limit(120s)
+  var chip = SimulatedMemory.of(sample().words + List.filled(8, u64(0)))
+  chip.cut_power_after(each(0..=16))
+  with Memory = edit chip {
+    var heap = PersistentHeap.open()
+    found = reachable_records(heap)
+    heap.apply([
+      :set_link(found[0], 1, found[1]),
+      :set_word(found[1], 0, 860),
+      :set_link(found[2], 0, none),
+    ]) catch PowerCut(_) {}
+  }
+
+  expect_any_damage_is_handled(chip)
+}
+
+fn expect_any_damage_is_handled(chip: SimulatedMemory) {
   for at in 1..chip.words.size {
     var replacements: List<u64> = [0, 3, 0x9_0000_0004, gap_of_two, gap_of_two + 1, u64.max_value()]
     for bit in [0, 1, 2, 3, 31, 32, 33, 34, 35, 62, 63] {

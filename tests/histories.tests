@@ -1,6 +1,6 @@
 // Uses a heap as a controller would, over many starts, while the power comes and goes.
 
-import compactor { PersistentHeap, Refusal }
+import compactor { PersistentHeap, Record, Refusal }
 import random
 import compactor/memory { Memory, PowerCut, SimulatedMemory }
 import ./model { Node, contents, reachable, reachable_records, survivors, used_words }
@@ -8,7 +8,15 @@ import ./model { Node, contents, reachable, reachable_records, survivors, used_w
 const memory_size = 90
 
 // A number picks a reachable record or one of its fields, counting round as often as it needs to.
-type Change = add(u8, u8, u8, List<u64>) | set_link(u8, u8, u8?) | set_word(u8, u8, u64) | compact
+type Change =
+  | add(u8, u8, u8, List<u64>)
+  | set_link(u8, u8, u8?)
+  | set_word(u8, u8, u64)
+  | group(List<Member>)
+  | compact
+
+// Each member of a group picks from the records that could be reached before the group.
+type Member = link(u8, u8, u8?) | word(u8, u8, u64)
 
 // Each cut says how many writes there's power for. The first is for the change, and the others are
 // for the starts that follow it.
@@ -34,11 +42,43 @@ fn model_states(nodes: List<Node>, change: Change) -> List<List<Node>> {
       edit words = next[pick(found, record)].words
       if not words.is_empty() { words[Int(index) % words.size] = word }
     }
+    :group(members) => {
+      count = members.count(member => edit_model(edit next, found, member))
+      if count >= 2 and memory_size - used_words(nodes) < 2 * count + 2 { return states }
+    }
     :compact => next = survivors(nodes)
   }
 
   states.push(next)
   states
+}
+
+// Returns false if the member picks a word of a record that has none, and so is left out.
+fn edit_model(edit nodes: List<Node>, found: [Int], member: Member) -> Bool {
+  match member {
+    :link(record, slot, target) => {
+      nodes[pick(found, record)].links[slot % 2] = target.map(number => pick(found, number))
+    }
+    :word(record, index, word) => {
+      edit words = nodes[pick(found, record)].words
+      if words.is_empty() { return false }
+      words[Int(index) % words.size] = word
+    }
+  }
+
+  true
+}
+
+fn change_for(heap: PersistentHeap, found: [Record], member: Member) -> compactor.Change? {
+  match member {
+    :link(record, slot, target) => {
+      :set_link(pick(found, record), slot % 2, target.map(number => pick(found, number)))
+    }
+    :word(record, index, word) => {
+      count = heap.word_count(pick(found, record))
+      if count > 0 { :set_word(pick(found, record), Int(index) % count, word) } else { none }
+    }
+  }
 }
 
 fn apply(edit heap: PersistentHeap, change: Change) {
@@ -54,6 +94,10 @@ fn apply(edit heap: PersistentHeap, change: Change) {
     :set_word(record, index, word) => {
       count = heap.word_count(pick(found, record))
       if count > 0 { heap.set_word(pick(found, record), Int(index) % count, word) }
+    }
+    :group(members) => {
+      changes = members.filter_map(member => change_for(heap, found, member))
+      heap.apply(changes) catch Refusal.full {}
     }
     :compact => heap.compact()
   }
@@ -100,16 +144,32 @@ test "each change happens whole or not at all" (steps: List<Step>) {
   expect_agrees_with_model(steps)
 }
 
+// Small numbers make it likely that two members name the same word or link.
+fn random_member(edit rng: random.Rng) -> Member {
+  [a, b, c] = [u8(rng.below(6)), u8(rng.below(4)), u8(rng.below(256))]
+  if rng.below(3) == 0 {
+    :link(a, b, if c < 32 { none } else { c })
+  } else {
+    :word(a, b, c)
+  }
+}
+
 fn random_step(edit rng: random.Rng) -> Step {
   [a, b, c] = [u8(rng.below(256)), u8(rng.below(256)), u8(rng.below(256))]
-  change: Change = match rng.below(12) {
+  change: Change = match rng.below(15) {
     0 => :compact
     1 => :set_link(a, b, if c < 64 { none } else { c })
     2 | 3 => :set_word(a, b, u64(rng.below(1000)))
+    4..=6 => :group(List.filled_by(rng.below(8), _ => random_member(edit rng)))
     else => :add(a, b, c, List.filled_by(rng.below(6), _ => u64(rng.below(1000))))
   }
 
-  longest = if change is :compact { 60 } else { 12 }
+  longest = match change {
+    :compact => 60
+    :group(_) => 30
+    else => 12
+  }
+
   Step { change, cuts: List.filled_by(rng.below(4), _ => u8(rng.below(longest))) }
 }
 
