@@ -13,6 +13,7 @@ import ./compaction
 import ./group { Write }
 import ./layout { Epoch, Header, Status, max_words, nowhere, root_at, status_at }
 import ./memory { Memory, PowerCut }
+import ./plan
 import ./records
 import ./shadow { Shadow, reads_agree }
 import ./snapshot { Image, Snapshot }
@@ -215,7 +216,29 @@ fn recover(edit shadow: Shadow) -> (Status, BitSet) {
   // end.
   claim if reads_agree() and is_sound { shadow.most_writes(heap) <= (old shadow).most_writes(heap) }
 
+  // A group that was cut is finished in the same way. Once it's committed, there's no way back.
+  spec planned = old shadow.plan
+  spec is_group = planned.is_sound() and planned.is_under_way(old shadow.image)
+  claim if reads_agree() and has_room(planned.log_end()) and is_group {
+    if succeeds {
+      planned.is_finished(shadow.image) and is_intact(shadow.snapshot(result.0), result.1)
+    } else {
+      fails PowerCut(_)
+        and (planned.is_under_way(shadow.image) or planned.is_finished(shadow.image))
+    }
+  }
+
+  claim if reads_agree() and has_room(planned.log_end()) and is_group {
+    shadow.most_group_writes() <= (old shadow).most_group_writes()
+  }
+
+  // An idle heap is left alone, so no log is ever applied over a later change.
+  claim if reads_agree() and Status.decode((old shadow.image).word(status_at)).phase is :idle {
+    Memory.write never called and identical(shadow.image, old shadow.image)
+  }
+
   proof if is_sound { stages.root_stays(heap, shadow.image) }
+  proof if is_group { plan.root_stays(planned, shadow.image) }
   size = memory_size()
   if size <= root_at { fail Refusal.not_formatted }
   first_word = shadow.read(layout.signature_at)
@@ -233,6 +256,10 @@ fn recover(edit shadow: Shadow) -> (Status, BitSet) {
 
   proof if reads_agree() and is_sound {
     unfold heap.compacts_to(stages.finished(heap, shadow.image))
+  }
+
+  proof if reads_agree() and has_room(planned.log_end()) and is_group {
+    plan.records_stay(planned, shadow.image, planned.writes.size)
   }
 
   shadow.start_from(status)
@@ -555,9 +582,7 @@ fn PersistentHeap.check_current(self) {
 // Writes a word that isn't part of the journal.
 fn PersistentHeap.write(edit self, at: Size, word: u64) {
   spec heap = (old self).snapshot()
-  spec is_harmless = root_at <= at
-    and not heap.is_record(at)
-    and if heap.is_link(at) { heap.is_target(layout.link_target(word, heap.epoch)) }
+  spec is_harmless = heap.is_harmless(at, word)
   claim if (old self).is_intact() and is_harmless { @is_intact() }
   claim identical(@shadow.image, heap.image.after_write(at, word))
     or fails and identical(@shadow.image, heap.image)

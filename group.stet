@@ -4,7 +4,8 @@
 // status. So no later change can come between a group and its recovery.
 
 import ./layout { Address, Damaged, Status, entry_at, root_at, status_at }
-import ./shadow { Shadow }
+import ./memory { Memory }
+import ./shadow { Shadow, reads_agree }
 
 pub data Write { at: Size, word: u64 }
 
@@ -14,6 +15,7 @@ pub fn room_for(count: Size) -> Int { 2 * count + 2 }
 // Logs the writes, and commits to them. Returns the new status, for `finish`.
 pub fn commit(edit shadow: Shadow, status: Status, writes: [Write]) -> Status {
   proved require status.top + room_for(writes.size) <= layout.max_words
+  claim if succeeds { result == Status { ..status, phase: :applying } }
 
   for index in 0..writes.size {
     write = writes[writes.size - 1 - index]
@@ -32,6 +34,30 @@ pub fn commit(edit shadow: Shadow, status: Status, writes: [Write]) -> Status {
 // Makes the writes that are left in the log, and returns the new status. The memory has `size`
 // words.
 pub fn finish(edit shadow: Shadow, status: Status, size: Address) -> Status {
+  proved require root_at <= size
+  claim before Memory.read(at) { at < size }
+  claim before Memory.write(at, _) { at < size }
+  claim if succeeds { result == Status { ..status, phase: :idle } }
+  claim never uses Memory except [Shadow.read, Shadow.write]
+  claim never uses Shadow.new
+
+  // A cut at any write leaves a group that this can finish, or all of the group.
+  spec plan = old shadow.plan
+  spec is_sound = plan.is_sound()
+    and plan.is_under_way(old shadow.image)
+    and plan.log_end() <= size
+    and status.epoch == plan.heap.epoch
+    and status.top == plan.heap.top
+  claim if reads_agree() and is_sound {
+    not fails Damaged(_)
+      and (plan.is_finished(shadow.image) or fails and plan.is_under_way(shadow.image))
+  }
+
+  // No write is wasted, so even starts that last for one write each get to the end.
+  claim if reads_agree() and is_sound {
+    shadow.most_group_writes() <= (old shadow).most_group_writes()
+  }
+
   top = status.top
 
   // If there's no log, it's the status that's wrong.
@@ -40,10 +66,18 @@ pub fn finish(edit shadow: Shadow, status: Status, size: Address) -> Status {
   if entry_at(top, count) > size { fail Damaged { at: top } }
 
   for index in reverse 0..count {
+    invariant if reads_agree() and is_sound {
+      plan.is_under_way(shadow.image)
+        and layout.entries_left(shadow.image.word(top)) == index
+        and shadow.most_group_writes() <= (old shadow).most_group_writes()
+    }
+
+    prove if reads_agree() and is_sound { plan.has_entry(shadow.image, index) }
     entry = entry_at(top, index)
     at = shadow.read(entry)
     if not (root_at < at < top) { fail Damaged { at: entry } }
     shadow.write_if_changed(Int(at), shadow.read(entry + 1))
+    prove if reads_agree() and is_sound { plan.has_made(shadow.image, plan.writes.size - index) }
 
     // Without this, two writes to one word could undo each other at every start.
     shadow.write(top, layout.log_head(index))

@@ -6,6 +6,7 @@
 
 import ./layout { Status }
 import ./memory { Memory }
+import ./plan { Plan }
 import ./progress
 import ./snapshot { Image, Snapshot }
 
@@ -14,6 +15,7 @@ pub spec data Count { value: Int }
 pub unique type Shadow {
   pub readonly image: ProofOnly<Image>,        // What the memory holds now.
   pub readonly original: ProofOnly<Snapshot>,  // The heap as it was before this compaction.
+  pub readonly plan: ProofOnly<Plan>,          // The latest group of changes.
   pub readonly writes: ProofOnly<Count>,       // How many writes have landed.
   cut_write_lands: ProofOnly<Bool>,            // A write that's cut may have landed or not.
 }
@@ -26,9 +28,11 @@ pub spec fn reads_agree() -> Bool {
 // Any value would do here, since none of it is built.
 pub fn Shadow.new() -> Shadow {
   spec image = Image { words: SpecMap<Int, u64>() }
+  spec heap = Snapshot { image, epoch: 0, top: 0 }
   Shadow {
     image: proof_only(image),
-    original: proof_only(Snapshot { image, epoch: 0, top: 0 }),
+    original: proof_only(heap),
+    plan: proof_only(Plan { heap, writes: [] }),
     writes: proof_only(Count { value: 0 }),
     cut_write_lands: proof_only(false),
   }
@@ -43,6 +47,9 @@ pub spec fn Shadow.snapshot(self, status: Status) -> Snapshot {
 pub spec fn Shadow.most_writes(self, heap: Snapshot) -> Int {
   @writes.value + progress.writes_left(heap, @image)
 }
+
+// The same, for a group.
+pub spec fn Shadow.most_group_writes(self) -> Int { @writes.value + @plan.writes_left(@image) }
 
 // Takes the heap that the memory holds now as the original.
 pub fn Shadow.start_from(edit self, status: Status) {

@@ -61,6 +61,11 @@ pub spec fn Snapshot.is_sound_at(self, at: Int) -> Bool {
     and (if @is_link(at) { @is_target(@target(at)) })
 }
 
+// A write of this word leaves the headers alone, and any link leading to a record or nowhere.
+pub spec fn Snapshot.is_harmless(self, at: Int, word: u64) -> Bool {
+  root_at <= at and not @is_record(at) and if @is_link(at) { @is_target(link_target(word, @epoch)) }
+}
+
 // The image holds a sound heap, and no compaction is under way.
 pub spec fn Image.holds_a_heap(self) -> Bool {
   status = Status.decode(@word(layout.status_at))
