@@ -545,8 +545,58 @@ pub fn PersistentHeap.set_word(edit self, record: Record, index: Int, word: u64)
 // changes needs 2n + 2 free words while it runs, unless n is 0 or 1. Every handle stays good.
 pub fn PersistentHeap.apply(edit self, changes: [Change]) fails Refusal | Damaged | PowerCut
     uses Memory {
+  claim never uses Memory except [Shadow.read, Shadow.write, Memory.size]
+  claim never uses Shadow.new
+
+  // A stale heap or handle is refused, and a refusal writes nothing.
+  spec are_accepted = every change in changes { (old self).accepts_handles(change) }
+  claim if succeeds { found_heap(old @status) and are_accepted }
+  claim before Memory.write(_, _) { found_heap(old @status) and are_accepted }
+  claim if fails Refusal(_) or changes.is_empty() { Memory.write never called }
+  claim if fails PowerCut(_) { Memory.write failed _ }
+
+  // Every handle stays good, and no room is lost.
+  claim @status == old @status and identical(@starts, old @starts)
+
+  // Only a bad change, a lack of room or a cut stops a group.
+  spec end = old @status.top + if changes.size < 2 { 0 } else { 2 * changes.size + 2 }
+  spec was_intact = (old self).is_intact()
+  spec are_valid = every change in changes { (old self).is_valid(change) }
+  claim before Memory.write(_, _) { changes.size < 2 or is_inside_memory(end - 1) }
+  claim if fails Refusal.full {
+    changes.size >= 2 and last Memory.size() returned size and end > size
+  }
+
+  claim if reads_agree() and was_intact {
+    if not are_valid {
+      fails Refusal.stale_record or fails Refusal.out_of_range
+    } else if has_room(end) {
+      succeeds or fails PowerCut(_)
+    }
+  }
+
+  // A cut at any write leaves a memory in which `open` finds all of the changes or none.
+  claim if reads_agree() and was_intact and not fails Refusal(_) {
+    planned = @shadow.plan
+    identical(planned.heap, (old self).snapshot())
+      and (old self).are_writes_for(changes, planned.writes)
+      and planned.is_recoverable(@shadow.image)
+      and @shadow.writes.value <= old @shadow.writes.value + 4 * changes.size + 4
+      and if succeeds {
+        planned.is_finished(@shadow.image) and @is_intact()
+      } else {
+        fails PowerCut(_)
+      }
+  }
+
   @check_current()
-  writes = changes.map(change => @write_for(change))
+  writes = @writes_for(changes)
+  @shadow.start_group(@status, writes)
+  spec planned = @shadow.plan
+  prove if reads_agree() and was_intact {
+    planned.is_sound() and planned.is_untouched(@shadow.image)
+  }
+
   match writes {
     [] => {}
     [only] => @write(only.at, only.word)
@@ -557,10 +607,45 @@ pub fn PersistentHeap.apply(edit self, changes: [Change]) fails Refusal | Damage
       _ = group.finish(edit @shadow, committed, size)
     }
   }
+
+  proof if reads_agree() and was_intact { plan.records_stay(planned, @shadow.image, writes.size) }
+}
+
+// Checks every change before any is made, and fails as the first bad one would.
+fn PersistentHeap.writes_for(self, changes: [Change]) -> List<Write> {
+  claim never uses Memory.write
+  claim if succeeds {
+    result.size == changes.size and every change in changes { @accepts_handles(change) }
+  }
+
+  claim if reads_agree() and @is_intact() {
+    if succeeds {
+      @are_writes_for(changes, result) and every write in result { @is_harmless(write) }
+    } else {
+      (fails Refusal.stale_record or fails Refusal.out_of_range)
+        and any change in changes { not @is_valid(change) }
+    }
+  }
+
+  changes.map(change => @write_for(change))
 }
 
 // Checks a change as `set_link` or `set_word` would, and returns the write that it would make.
 fn PersistentHeap.write_for(self, change: Change) -> Write {
+  claim if succeeds { @accepts_handles(change) }
+  claim if reads_agree() and @is_intact() {
+    if @is_valid(change) {
+      succeeds and @is_write_for(change, result) and @is_harmless(result)
+    } else {
+      fails Refusal.stale_record or fails Refusal.out_of_range
+    }
+  }
+
+  spec changed = match change {
+    :set_link(record, _, _) | :set_word(record, _, _) => record
+  }
+
+  proof if @is_usable(changed) { snapshot.whole_record(@snapshot(), changed.address) }
   match change {
     :set_link(record, index, target) => Write {
       at: @link_address(record, index),

@@ -16,8 +16,35 @@ pub fn room_for(count: Size) -> Int { 2 * count + 2 }
 pub fn commit(edit shadow: Shadow, status: Status, writes: [Write]) -> Status {
   proved require status.top + room_for(writes.size) <= layout.max_words
   claim if succeeds { result == Status { ..status, phase: :applying } }
+  claim before Memory.write(at, _) {
+    at == status_at or 0 <= at - status.top < room_for(writes.size)
+  }
+
+  claim never uses Memory except [Shadow.write]
+  claim never uses Shadow.new
+  claim shadow.writes.value <= old shadow.writes.value + 2 * writes.size + 2
+
+  // A cut at any write leaves none of the group, or a log that has all of it.
+  spec plan = old shadow.plan
+  spec is_sound = plan.is_untouched(old shadow.image)
+    and plan.writes == writes
+    and root_at <= status.top
+    and status.epoch == plan.heap.epoch
+    and status.top == plan.heap.top
+  claim if is_sound {
+    plan.is_under_way(shadow.image) or fails and plan.is_untouched(shadow.image)
+  }
+
+  claim if is_sound and succeeds {
+    layout.entries_left(shadow.image.word(status.top)) == writes.size
+  }
 
   for index in 0..writes.size {
+    invariant shadow.writes.value == old shadow.writes.value + 2 * index
+    invariant if is_sound {
+      plan.is_untouched(shadow.image) and plan.is_logged(shadow.image, index)
+    }
+
     write = writes[writes.size - 1 - index]
     shadow.write(entry_at(status.top, index), u64(write.at))
     shadow.write(entry_at(status.top, index) + 1, write.word)

@@ -1,9 +1,10 @@
 // Lets claims say what the memory holds. The prover knows nothing about the words behind a port, so
-// compaction reads and writes through a Shadow, which follows each write in a copy of the memory.
+// the heap reads and writes through a Shadow, which follows each write in a copy of the memory.
 //
 // That copy is only for proofs, and a Shadow has no size at run time. A function's claims are
 // proved for every Shadow that it could be given, and so for the one that matches the real memory.
 
+import ./group { Write }
 import ./layout { Status }
 import ./memory { Memory }
 import ./plan { Plan }
@@ -56,6 +57,13 @@ pub fn Shadow.start_from(edit self, status: Status) {
   claim identical(@original, (old self).snapshot(status))
 
   @original = proof_only(@snapshot(status))
+}
+
+// Takes these writes as the group that's to be made to the heap that the memory holds now.
+pub fn Shadow.start_group(edit self, status: Status, writes: [Write]) {
+  claim identical(@plan, Plan { heap: (old self).snapshot(status), writes })
+
+  @plan = proof_only(Plan { heap: @snapshot(status), writes })
 }
 
 pub fn Shadow.read(self, at: Size) -> u64 {

@@ -79,6 +79,45 @@ spec fn found_word(record: Record, index: Int, address: Int) -> Bool {
   }
 }
 
+// The change would go ahead singly, since its handles are good and its index is in range.
+spec fn PersistentHeap.is_valid(self, change: Change) -> Bool {
+  @accepts_handles(change) and match change {
+    :set_link(record, index, _) => 0 <= index < @shape(record).links
+    :set_word(record, index, _) => 0 <= index < @shape(record).words
+  }
+}
+
+spec fn PersistentHeap.accepts_handles(self, change: Change) -> Bool {
+  match change {
+    :set_link(record, _, target) => @accepts(record) and @accepts(target)
+    :set_word(record, _, _) => @accepts(record)
+  }
+}
+
+// This is the write that `set_link` or `set_word` would make for the change.
+spec fn PersistentHeap.is_write_for(self, change: Change, write: Write) -> Bool {
+  match change {
+    :set_link(record, index, target) => {
+      write.at == record.address + 1 + index
+        and write.word == layout.link_to(address_or_nowhere(target))
+    }
+    :set_word(record, index, word) => {
+      write.at == record.address + 1 + @shape(record).links + index and write.word == word
+    }
+  }
+}
+
+spec fn PersistentHeap.are_writes_for(self, changes: [Change], writes: [Write]) -> Bool {
+  writes.size == changes.size and every index, change in changes {
+    @is_valid(change) and @is_write_for(change, writes[index])
+  }
+}
+
+// The write is inside the records, and leaves the heap sound.
+spec fn PersistentHeap.is_harmless(self, write: Write) -> Bool {
+  root_at < write.at < @status.top and @snapshot().is_harmless(write.at, write.word)
+}
+
 spec fn address_or_nowhere(target: Record?) -> Address { target?.address else nowhere }
 
 // A record with these links and words has `word` at this offset from its start.
