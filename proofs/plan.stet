@@ -24,7 +24,6 @@ pub proof fn records_stay(plan: Plan, image: Image, count: Int) {
   claim image.word(root_at) == plan.heap.image.word(root_at)
 
   writes_are_harmless(plan, count)
-  snapshot.root_is_kept(plan.heap)
   snapshot.changing_keeps_it_sound(plan.heap, image)
 }
 
@@ -36,6 +35,4 @@ pub proof fn root_stays(plan: Plan, image: Image) {
 
   made = plan.writes.size - (layout.entries_left(image.word(plan.heap.top)) else 0)
   records_stay(plan, image, if plan.has_made(image, made) { made } else { made + 1 })
-  snapshot.root_is_kept(plan.heap)
-  snapshot.whole_record(plan.heap, root_at)
 }
