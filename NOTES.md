@@ -22,7 +22,7 @@ None.
 - Words have 64 bits. A link uses both of its 32-bit halves, so a memory can have at most 2^32 - 1 words.
 - Marks may be kept in RAM. They're worked out again after a cut, so nothing in RAM is needed to recover.
 - A write is durable when it returns. A memory with a write-back cache has to flush in its `write`.
-- There are no checksums. Correcting wrong bits is the job of whoever provides the memory. A wrong status, cursor or header that looks right can lose records with no error.
+- There are no checksums. Correcting wrong bits is the job of whoever provides the memory. A wrong status, cursor, header or group's log that looks right can lose records, or leave part of a group, with no error.
 - There's no lock. The caller keeps calls on one memory from overlapping. Two calls of `allocate` that overlap can be given the same words, and one record is then lost with no error.
 - A cut before a compaction's first write leaves the heap uncompacted, since there's no work to finish.
 - A cut during `format` may leave no heap at all, and `open` then fails with `:not_formatted`.

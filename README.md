@@ -1,5 +1,5 @@
 # compactor
-A heap of linked records for persistent memory, with a sliding compactor that can lose power after any word is written. Opening the heap finishes whatever was cut short. It needs no free space and no second copy of the heap, just a journal of two words.
+A heap of linked records for persistent memory, with a sliding compactor that can lose power after any word is written. Opening the heap finishes whatever was cut short. Compaction needs no free space and no second copy of the heap, just a journal of two words.
 
 Add it to a Stet project with `stet add PATH/TO/compactor plant/compactor`.
 
@@ -49,16 +49,48 @@ A record is some links and some 64-bit words, and takes one more word for its he
 | `allocate(links, words)` | Adds a record, or fails with `:full`. It never compacts by itself. |
 | `link`, `word`, `words`, `link_count`, `word_count` | Read a record. |
 | `set_link`, `set_word` | Change one link or one word. |
+| `apply(changes)` | Changes several links and words as one. See [Groups](#groups). |
 | `free_words()` | Says how much room is left. |
 | `compact()` | Frees the unreachable records, and returns how many words that gained. **Every handle is stale afterward,** so start again from `root()`. |
 
-A call that writes can fail with `PowerCut`. Open the heap again after that. To change several words as one, allocate a new record and then set the link to it.
+A call that writes can fail with `PowerCut`. Open the heap again after that.
 
 A controller can call `open` at each start, and `format` if the answer is `:not_formatted`. One word can't always tell a new chip from a damaged one, so that has two limits:
 - A new chip that holds some other pattern is reported as damaged, until someone formats it on purpose.
 - A signature that's wholly wiped, to all zeros or all ones, looks blank, though the records may still be there.
 
 To use a real device, provide the `Memory` port in memory.stet. Its writes have to be indivisible, and durable when they return, and correcting wrong bits is its job. Use a heap and its handles only with the memory that they came from. There's no lock, so keep calls on one memory from overlapping.
+
+## Groups
+`apply` takes a list of changes, each of which is `:set_link(record, index, target)` or `:set_word(record, index, word)`. The result is the same as making them singly, in order, but after a cut `open` gives all of them or none. This moves a batch from one list to another:
+
+```stet
+import plant/compactor { PersistentHeap }
+
+// The root's two links, and a batch's first.
+const waiting = 0
+const finished = 1
+const next = 0
+
+fn finish_first_batch(edit heap: PersistentHeap) {
+  root = heap.root()
+  batch = heap.link(root, waiting) else return
+  heap.apply([
+    :set_link(root, waiting, heap.link(batch, next)),
+    :set_link(batch, next, heap.link(root, finished)),
+    :set_link(root, finished, batch),
+  ])
+}
+```
+
+To bring in a new record, allocate it first, and link it in the group.
+
+**Keep 2n + 2 words free, where n is the number of changes in your largest group,** counting repeats. That's 8 words for this move. A group only borrows them, but without them it fails with `:full`, and it never compacts by itself. So a full memory can refuse the very group that would drop old records. `allocate` doesn't hold any room back, so check `free_words()` before you add a record, and compact or drop old ones if too few would be left. A single change, a group of one and `compact` all work in a completely full memory.
+
+- **A refused group writes nothing.** A stale heap is reported first, then the first bad change, and `:full` last.
+- **It makes at most 4n + 4 writes,** and its time doesn't depend on the heap's size. No record moves, and every handle and every other open heap stays good.
+- **After a cut,** a heap that was already open has all of the group or none, or fails with `:stale_heap` until `open` has finished the group.
+- **The version from before groups** opens any memory in which no group is unfinished. Otherwise it reports damage at word 1 and writes nothing, so let this version open the heap before you roll back.
 
 ## How it works
 The journal is a status word (the phase, a count of compactions, and where the records end) and a cursor word.
@@ -70,7 +102,9 @@ The journal is a status word (the phase, a count of compactions, and where the r
 
 A word that already has the right value isn't written, so recovery makes only the writes that were left.
 
-An open heap uses RAM equal to about 2% of its size, and up to about 8% while it compacts. With a simulated memory of 128 MiB, a compaction took 0.1 to 0.2 s, and with 2 GiB, 2 to 6 s (bench/main.stet). The narrowest gap is the worst case for wear: behind a gap of one word, the cursor is written once for each word that moves.
+A group (group.stet) checks all of its changes, and logs their addresses and new words in the free space. One write to the status commits it. It then makes the logged writes, counting them off in the log, and puts the status back. `open` resumes at that count.
+
+An open heap uses RAM equal to about 2% of its size, and up to about 8% while it compacts. A group takes two words of RAM for each change. With a simulated memory of 128 MiB, a compaction took 0.1 to 0.2 s, and with 2 GiB, 2 to 6 s (bench/main.stet). The narrowest gap is the worst case for wear: behind a gap of one word, the cursor is written once for each word that moves.
 
 ## What's proved
 These hold for every undamaged heap, and for any number of cuts, whether or not the write that's cut lands. They assume that a read gives the last word that was written there, and that the memory keeps its size.
@@ -79,6 +113,9 @@ These hold for every undamaged heap, and for any number of cuts, whether or not 
 - **All the other space is freed,** and the records stay in order. It needs no free space, since nothing past the last record is written.
 - **Recovery finishes.** Only another cut can make it fail. Each write that lands leaves fewer to make, so starts that last for one write each are enough.
 - **A change happens whole or not at all.** `set_link` and `set_word` make one write, to the word that was named. `allocate` fills free space inside the memory, and only then writes the status. Cut or not, each leaves a sound heap, and so does a `format` that returns. A `format` stays inside the memory, wipes the signature first, and writes it back last.
+- **A group happens whole or not at all.** After a cut at any write of `apply`, the records are as they were, or as the changes would leave them singly, or the group is committed and the status is one that no open heap accepts. `open` then finishes it, however often that's cut, even with one write at each start. No other word of any record changes.
+- **A group never undoes a later change.** One that returns has finished, and `open` writes nothing to a heap with no unfinished work. That `format` discards an unfinished group is only tested.
+- **A group costs no room and no handles,** and makes at most 4n + 4 writes. One that's refused or empty makes none. It's refused if any change is bad or it lacks the room, and otherwise only a cut makes it fail. Which refusal comes first is only tested.
 - **A cut in `format` doesn't look like damage.** It leaves the memory as it was, or with a first word of 0, which `open` calls unformatted, or with a sound heap. That this heap is the new one is only tested.
 - **A good handle works.** It reads just what its record holds, and reading writes nothing. Only a cut makes a valid change or `format` fail.
 
@@ -91,21 +128,22 @@ These hold even if the memory is damaged, or gives wrong answers.
 - **No index or sum in the package can panic,** apart from `SimulatedMemory`'s count of writes. That memory also panics, on purpose, at an address outside it. Running out of RAM isn't covered.
 
 ### Where the proofs stop
-- **They rest on the definitions in snapshot.stet,** of a sound heap, a reachable record and the heap that a compaction should give. Those read words with the same functions as the code, in layout.stet. It's proved that each kind of word reads back as it was written, but the exact bits are only tested.
-- **Each claim is about one call.** It says that the call leaves the memory in a state that the next one's claim starts from, as stages.stet defines them. Calls mustn't overlap, and nothing else may write to the heap.
+- **They rest on the definitions in snapshot.stet,** of a sound heap, a reachable record and the heap that a compaction should give, and on those in plan.stet, of what a group should give. Those read words with the same functions as the code, in layout.stet. It's proved that each kind of word reads back as it was written, but the exact bits are only tested.
+- **Each claim is about one call.** It says that the call leaves the memory in a state that the next one's claim starts from, as stages.stet and plan.stet define them. Calls mustn't overlap, and nothing else may write to the heap.
 - **They follow the memory in a copy that only the prover has** (shadow.stet), and hold whatever that copy starts as. That a provider really behaves like it is assumed. For `SimulatedMemory` it's tested.
 
-The main claims are on `recover` and `compact`, in compactor.stet.
+The main claims are on `recover`, `compact` and `apply`, in compactor.stet.
 
 ## What's tested
 - **Compaction agrees with a plain model,** which shares no code with the proofs. Thousands of small heaps, and larger random ones, are compacted in a full memory. Each is cut at every write, and also run with power for just one write at each start. The memory and the number of writes have to end up exactly as they do with no cut.
-- **Long random histories** of changes, compactions and cuts agree with that model too.
+- **Long random histories** of changes, groups, compactions and cuts agree with that model too.
+- **Groups,** cut at every write and recovered with one write at each start, and what heaps that were open at the cut then show and do. A cut leaves the very words that single changes would, or a status that the version from before groups calls damage.
 - **Which refusal a call gives,** for every call with a stale handle or on a stale heap, also after another caller's cut, and what `open` finds after a cut in `format`.
-- **Damage** to each word, at each point of a compaction, is reported or leaves a heap that's kept like any other, though it may not have the old contents. A new compaction finds a bad header or link before it writes anything. A header that `open` would refuse is refused by a heap that's already open too.
+- **Damage** to each word, at each point of a compaction or a group, is reported or leaves a heap that's kept like any other, though it may not have the old contents. A new compaction finds a bad header or link before it writes anything. A header that `open` would refuse is refused by a heap that's already open too.
 - **The signature,** with each bit wrong in turn, with random words in its place, and as a later version's at each point of a compaction. `format` works on such memories, and on new chips.
-- **Large heaps,** of a million words with cuts, and the largest memory that the format allows.
+- **Large heaps,** of a million words with cuts, a group of a million changes, and the largest memory that the format allows.
 
 ## What's checked as it runs
-A stale handle, an index outside a record, and a heap that needs opening again are refused. A first word that's neither blank nor the signature fails `open` with `Damaged`, and a heap that was already open with `:stale_heap`. A header that doesn't fit the records around it, a link that doesn't lead to a record, a status that points outside the memory and a cursor that points outside the heap fail with `Damaged`.
+A stale handle, an index outside a record, and a heap that needs opening again are refused. A first word that's neither blank nor the signature fails `open` with `Damaged`, and a heap that was already open with `:stale_heap`. A header that doesn't fit the records around it, a link that doesn't lead to a record, a status that points outside the memory, a cursor that points outside the heap, and a group's log that's missing or points outside the records fail with `Damaged`.
 
-A power cut never causes damage, but a faulty memory can, and there are no checksums. **A wrong word that looks right is believed,** and a wrong status or cursor can lose records. `open` doesn't always check the links, so a bad one may only be reported when it's followed, or by the next compaction. If a new record has taken its address by then, the link leads to that.
+A power cut never causes damage, but a faulty memory can, and there are no checksums. **A wrong word that looks right is believed,** and a wrong status, cursor or log can lose records or leave part of a group. `open` doesn't always check the links, so a bad one may only be reported when it's followed, or by the next compaction. If a new record has taken its address by then, the link leads to that.
