@@ -1,7 +1,7 @@
 # Notes
 
 ## Open questions
-None.
+- **Should `allocate_making_room` keep a record that's among its links, if the root doesn't lead to it?** A recipe that was added just before its first batch is one. A plain `compact` would discard it, and the batch's link would have nothing to lead to, against rules 2 and 14. So I count it as a record that you can reach, for that one compaction. The cost is that such a call frees fewer words than `compact` would, and may make more writes. The other choice is to refuse the call, which would only happen on the rare occasions when it has to compact.
 
 ## Rules that must always hold
 1. After a power cut at any write, even during recovery, every record that I can reach comes back with exactly the contents that it had.
@@ -17,6 +17,9 @@ None.
 11. If the power fails during a group or its recovery, I get all of its changes or none, and nothing else in my records changes.
 12. A group that's refused writes nothing, and no group costs me any room for good.
 13. I'm never shown part of a group, and a group never undoes a later change.
+14. When `allocate_making_room` returns, my record is there, its links lead to the records that I named, and at least the spare words are free.
+15. It never compacts when the record already fits with its spare words.
+16. If it's refused, it writes nothing, and every handle stays good.
 
 ## Other rules
 - Words have 64 bits. A link uses both of its 32-bit halves, so a memory can have at most 2^32 - 1 words.
@@ -37,4 +40,7 @@ None.
 - A group reports a stale heap first, even if it's empty, then its first bad change, as that would fail singly, and `:full` last.
 - A group that's cut is unfinished from the write that commits it until the one that ends it. In between, every open heap on that memory is refused with `:stale_heap`. They all work again once `open` has finished the group.
 - The version from before groups opens any memory in which no group is unfinished. Otherwise it reports damage at word 1, and writes nothing. If it then formats, it finds the status damaged.
+- `allocate_making_room` only looks for damage if the record doesn't fit as things are. It then reports what `compact` would, after a stale heap or handle and before `:full`. After that comes damage in the records that only its links lead to.
+- If its own compaction leaves a memory that refuses the record, the memory is faulty, and it reports damage at word 1.
+- If it's cut, `open` may or may not discard the records that only its links led to. The next compaction frees any that are left.
 - Freed words aren't erased, and nor are the copies of its words that a group leaves in the free space.
