@@ -37,8 +37,9 @@ pub spec fn Marks.are_right(self, heap: Snapshot) -> Bool {
   }
 }
 
-// Marks every record that links lead to from the root. `starts` has the address of each record.
-pub fn Marks.find(shadow: Shadow, status: Status, starts: BitSet) -> Marks {
+// Marks every record that links lead to from the root, or from one of the `held` records, and those
+// too. `starts` has the address of each record.
+pub fn Marks.find(shadow: Shadow, status: Status, starts: BitSet, held: [Address] = []) -> Marks {
   proved require every at: Int {
     if starts.has(at) { at < status.top }
   }
@@ -55,65 +56,20 @@ pub fn Marks.find(shadow: Shadow, status: Status, starts: BitSet) -> Marks {
   var live = List.filled(block_count, u64(0)), pending = Pending.new(block_count)
   set_bits(edit live, 0, root_at + 1)
   pending.add(root_at)
-
-  var batch: [Address; batch_size] = [nowhere; batch_size]
   proof if is_sound { snapshot.root_is_kept(heap) }
-  while not pending.blocks.is_empty() {
-    invariant if reads_agree() and is_sound {
-      are_kept(heap, live, pending) and are_followed(heap, live, pending, batch, 0, 0)
+  mark_pending(shadow, status, starts, edit live, edit pending)
+
+  // These come second, so that they don't change which damage is found first.
+  for record in held {
+    if record == nowhere { continue }
+    if not starts.has(record) { fail Damaged { at: record } }
+    if not is_set(live, record) {
+      set_bit(edit live, record)
+      pending.add(record)
     }
-
-    invariant are_marked(pending, live, status.top)
-    decreases block_count * block_size - taken_before(live, pending, block_count * block_size)
-
-    spec live_at_start = live
-    spec pending_at_start = pending
-    var count = 0
-    while count < batch_size and pending.take_one() is some(record) {
-      invariant if reads_agree() and is_sound { are_followed(heap, live, pending, batch, 0, count) }
-      invariant every index in 0..count { pending_at_start.has(batch[index]) }
-      invariant every at in 0..block_count * block_size {
-        if pending.has(at) { pending_at_start.has(at) }
-      }
-
-      invariant if count == 0 {
-        not pending.blocks.is_empty()
-      } else {
-        pending_at_start.has(batch[0]) and not pending.has(batch[0])
-      }
-
-      Memory.prefetch(record)
-      batch[count] = record
-      count += 1
-    }
-
-    for index, record in batch[..count] {
-      invariant if reads_agree() and is_sound {
-        are_kept(heap, live, pending) and are_followed(heap, live, pending, batch, index, count)
-      }
-
-      // The batch's first record stays taken, which is why the outer loop ends.
-      invariant is_taken(live, pending, batch[0])
-        and has_taken_all(live, pending, live_at_start, pending_at_start)
-
-      spec live_before = live
-      spec pending_before = pending
-      mark_record(shadow, record, status, starts, edit live, edit pending)
-      proof if reads_agree() and is_sound {
-        one_more_is_followed(heap, live, pending, live_before, pending_before, batch, index, count)
-      }
-    }
-
-    proof more_are_taken(
-      live,
-      pending,
-      live_at_start,
-      pending_at_start,
-      batch[0],
-      block_count * block_size,
-    )
   }
 
+  mark_pending(shadow, status, starts, edit live, edit pending)
   proof if reads_agree() and is_sound {
     prove every at in 0..block_count * block_size { not pending.has(at) }
     all_kept_are_marked(heap, live)
@@ -157,6 +113,75 @@ pub fn Marks.destination(self, at: Address) -> Address {
 
   proof count_in_block(@live, at / block_size, at % block_size)
   Int(@live_before[at / block_size]) + (@live[at / block_size] & (bit(at) - 1)).count_ones()
+}
+
+// Marks the pending records, and all that they lead to.
+fn mark_pending(
+  shadow: Shadow,
+  status: Status,
+  starts: BitSet,
+  edit live: [u64],
+  edit pending: Pending,
+) {
+  spec heap = shadow.original
+  spec is_sound = can_mark(shadow, status, starts)
+
+  var batch: [Address; batch_size] = [nowhere; batch_size]
+  while not pending.blocks.is_empty() {
+    invariant if reads_agree() and is_sound {
+      are_kept(heap, live, pending) and are_followed(heap, live, pending, batch, 0, 0)
+    }
+
+    invariant are_marked(pending, live, status.top)
+    decreases live.size * block_size - taken_before(live, pending, live.size * block_size)
+
+    spec live_at_start = live
+    spec pending_at_start = pending
+    var count = 0
+    while count < batch_size and pending.take_one() is some(record) {
+      invariant if reads_agree() and is_sound { are_followed(heap, live, pending, batch, 0, count) }
+      invariant every index in 0..count { pending_at_start.has(batch[index]) }
+      invariant every at in 0..live.size * block_size {
+        if pending.has(at) { pending_at_start.has(at) }
+      }
+
+      invariant if count == 0 {
+        not pending.blocks.is_empty()
+      } else {
+        pending_at_start.has(batch[0]) and not pending.has(batch[0])
+      }
+
+      Memory.prefetch(record)
+      batch[count] = record
+      count += 1
+    }
+
+    for index, record in batch[..count] {
+      invariant if reads_agree() and is_sound {
+        are_kept(heap, live, pending) and are_followed(heap, live, pending, batch, index, count)
+      }
+
+      // The batch's first record stays taken, which is why the outer loop ends.
+      invariant is_taken(live, pending, batch[0])
+        and has_taken_all(live, pending, live_at_start, pending_at_start)
+
+      spec live_before = live
+      spec pending_before = pending
+      mark_record(shadow, record, status, starts, edit live, edit pending)
+      proof if reads_agree() and is_sound {
+        one_more_is_followed(heap, live, pending, live_before, pending_before, batch, index, count)
+      }
+    }
+
+    proof more_are_taken(
+      live,
+      pending,
+      live_at_start,
+      pending_at_start,
+      batch[0],
+      live.size * block_size,
+    )
+  }
 }
 
 // Marks all of a record's words, and the first word of each record that it links to.

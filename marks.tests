@@ -4,10 +4,10 @@ import ./memory { SimulatedMemory }
 
 with Memory = SimulatedMemory.new(1000)
 
-fn find_marks() -> Marks {
+fn find_marks(held: [Address] = []) -> Marks {
   status = Status.decode(Memory.read(status_at))
   shadow = Shadow.new()
-  Marks.find(shadow, status, records.find_starts(shadow, status))
+  Marks.find(shadow, status, records.find_starts(shadow, status), held)
 }
 
 test "a cycle is kept if the root leads to it, and not otherwise" {
@@ -49,4 +49,30 @@ test "a link into the middle of a record is damage" {
   record = heap.allocate([], [0, 0])
   Memory.write(root_at + 1, layout.link_to(record.address + 1))
   expect find_marks() fails Damaged { at: 4 }
+}
+
+test "a record that's held is kept, with all that it leads to" {
+  var heap = PersistentHeap.format(1)
+  lost = heap.allocate([], [1])
+  recipe = heap.allocate([], [845, 45])
+  batch = heap.allocate([recipe], [104])
+
+  marks = find_marks([batch.address, nowhere, root_at, batch.address])
+  expect not marks.is_live(lost.address)
+  expect marks.destination(recipe.address) == 5 and marks.destination(batch.address) == 8
+  expect marks.destination(batch.address + 3) == 11
+}
+
+test "damage that the root leads to is found before any in the records that are held" {
+  var heap = PersistentHeap.format(1)
+  held = heap.allocate([none], [0]).address
+  linked = heap.allocate([none], [])
+  heap.set_link(heap.root(), 0, linked)
+  expect find_marks([held + 2]) fails Damaged { at: 7 }
+
+  Memory.write(held + 1, layout.link_to(held + 2))
+  expect find_marks([held]) fails Damaged { at: 6 }
+
+  Memory.write(linked.address + 1, layout.link_to(held + 2))
+  expect find_marks([each(held, held + 2)]) fails Damaged { at: 9 }
 }
