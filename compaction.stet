@@ -46,14 +46,7 @@ pub fn finish(edit shadow: Shadow, status: Status) -> Status {
   if status.phase is not :sliding {
     // This checks every header and every reachable link, so damage is found before any write.
     marks = Marks.find(shadow, status, records.find_starts(shadow, status))
-    proof progress.writing_the_journal(heap, shadow.image)
-    save_phase(edit shadow, status, :relinking)
-    prove if reads_agree() and is_sound { stages.is_relinking(heap, shadow.image) }
-    relink(edit shadow, status, marks)
-    proof progress.writing_the_journal(heap, shadow.image)
-    shadow.write_if_changed(cursor_at, Cursor { from: root_at, to: root_at }.encode())
-    proof if is_sound { snapshot.root_is_kept(heap) }
-    save_phase(edit shadow, status, :sliding)
+    prepare_to_slide(edit shadow, status, marks)
   }
 
   prove if reads_agree() and is_sound {
@@ -74,6 +67,23 @@ pub fn finish(edit shadow: Shadow, status: Status) -> Status {
 
   shadow.write_if_changed(status_at, finished.encode())
   finished
+}
+
+// Takes a compaction that keeps the marked words as far as the phase :sliding.
+pub fn prepare_to_slide(edit shadow: Shadow, status: Status, marks: Marks) {
+  proved require root_at <= status.top and marks.covers(status.top)
+
+  spec heap = old shadow.original
+  spec is_sound = stages.is_in_place(heap, old shadow.image, status)
+
+  proof progress.writing_the_journal(heap, shadow.image)
+  save_phase(edit shadow, status, :relinking)
+  prove if reads_agree() and is_sound { stages.is_relinking(heap, shadow.image) }
+  relink(edit shadow, status, marks)
+  proof progress.writing_the_journal(heap, shadow.image)
+  shadow.write_if_changed(cursor_at, Cursor { from: root_at, to: root_at }.encode())
+  proof if is_sound { snapshot.root_is_kept(heap) }
+  save_phase(edit shadow, status, :sliding)
 }
 
 fn save_phase(edit shadow: Shadow, status: Status, phase: Phase) {

@@ -12,6 +12,7 @@ import bitset { BitSet }
 import ./compaction
 import ./group { Write }
 import ./layout { Epoch, Header, Status, max_words, nowhere, root_at, status_at }
+import ./marks { Marks }
 import ./memory { Memory, PowerCut }
 import ./plan
 import ./records
@@ -60,8 +61,8 @@ pub unique type PersistentHeap { status: Status, starts: BitSet, shadow: Shadow 
   // It's never handed out in the middle of a compaction.
   claim @status.phase is :idle and root_at <= @status.top
   // A change leaves a sound heap even if it's cut, which is what compaction starts from. A cut
-  // in `compact` or `apply` may leave work for `open`, so those have claims of their own.
-  claim every pub method except [compact, apply] {
+  // in a compaction or a group may leave work for `open`, so those calls have claims of their own.
+  claim every pub method except [compact, apply, allocate_making_room] {
     if reads_agree() and (old self).is_intact() {
       @shadow.image.holds_a_heap() and if succeeds { @is_intact() }
     }
@@ -299,7 +300,12 @@ pub fn PersistentHeap.compact(edit self) -> ignorable Int fails Refusal | Damage
 
   @check_current()
   @shadow.start_from(@status)
-  status = compaction.finish(edit @shadow, @status)
+  @finish_compaction(@status.phase)
+}
+
+// Compacts the heap from the phase that it has reached. Returns how many words that freed.
+fn PersistentHeap.finish_compaction(edit self, phase: layout.Phase) -> Int {
+  status = compaction.finish(edit @shadow, Status { ..@status, phase })
   @shadow.start_from(status)
   freed = @status.top - status.top
   @starts = records.find_starts(@shadow, status)
@@ -416,6 +422,40 @@ pub fn PersistentHeap.allocate(edit self, links: [Record?], words: [u64]) -> Rec
   @status = status
   @starts.add(at)
   @record_at(at)
+}
+
+// Adds a record and leaves at least `spare` words free, compacting first only if it has to. Returns
+// the record, and how many words were freed. Unless that's 0, every earlier handle is stale.
+// The records in `links` are kept, even if the root doesn't lead to them yet.
+pub fn PersistentHeap.allocate_making_room(
+  edit self,
+  links: [Record?],
+  words: [u64],
+  spare: Size,
+) -> (Record, Int) fails Refusal | Damaged | PowerCut uses Memory {
+  needed = 1 + links.size + words.size + spare
+  if @status.top + needed <= Memory.size() { return (@allocate(links, words), 0) }
+
+  targets = @start_making_room(links, needed)
+  freed = @finish_compaction(:sliding)
+  moved = targets.map(at => if at == nowhere { none } else { some(@record_at(at)) })
+
+  // Only a faulty memory could refuse it now, and a refusal would say that nothing was written.
+  record = @allocate(moved, words) catch Refusal(_) { fail Damaged { at: status_at } }
+  (record, freed)
+}
+
+// Starts a compaction, unless it would leave fewer than `needed` words free. Returns the address
+// that each link will have to lead to afterward.
+fn PersistentHeap.start_making_room(edit self, links: [Record?], needed: Int) -> List<Address> {
+  @check_current()
+  size = memory_size()
+  held = links.map(link => @address_of(link))
+  marks = Marks.find(@shadow, @status, records.find_starts(@shadow, @status), held)
+  if needed > size - marks.destination(@status.top) { fail Refusal.full }
+
+  compaction.prepare_to_slide(edit @shadow, @status, marks)
+  held.map(at => marks.destination(at))
 }
 
 pub fn PersistentHeap.link_count(self, record: Record) -> Size fails Refusal | Damaged uses Memory {

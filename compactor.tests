@@ -151,6 +151,10 @@ fn expect_handle_is_refused(edit heap: PersistentHeap, record: Record, refusal: 
   expect heap.set_link(heap.root(), 0, record) fails Refusal(found) and found == refusal
   expect heap.allocate([none, record], []) fails Refusal(found) and found == refusal
   expect heap.apply([:set_word(record, 0, 3); 2]) fails Refusal(found) and found == refusal
+  for spare in [0, 100] {
+    expect heap.allocate_making_room([none, record], [], spare) fails Refusal(found)
+      and found == refusal
+  }
 }
 
 fn expect_every_call_is_refused(edit heap: PersistentHeap, record: Record) {

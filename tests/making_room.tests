@@ -1,0 +1,159 @@
+// Adding a batch to a plant's memory, which is compacted first if there's too little room.
+
+import compactor { PersistentHeap, Record, Refusal }
+import compactor/memory { Memory, PowerCut, SimulatedMemory }
+import ./model { open_with_one_write_at_each_start }
+
+// The root's links, and a batch's.
+const waiting = 0
+const finished = 1
+const next = 0
+const batch_recipe = 1
+
+// Takes 27 words, of which 6 are garbage.
+fn new_plant() -> PersistentHeap {
+  var heap = PersistentHeap.format(2)
+  _ = heap.allocate([], [1, 2, 3, 4, 5])
+  recipe = heap.allocate([], [845, 45])
+  heap.set_link(heap.root(), finished, heap.allocate([none, recipe], [103]))
+  last = heap.allocate([none, recipe], [105])
+  heap.set_link(heap.root(), waiting, heap.allocate([last, recipe], [104]))
+  heap
+}
+
+fn follow(heap: PersistentHeap, record: Record, index: Int) -> Record {
+  heap.link(record, index) else panic("the link is empty")
+}
+
+data Handles { batch_104: Record, recipe: Record }
+
+fn find_handles(heap: PersistentHeap) -> Handles {
+  batch_104 = follow(heap, heap.root(), waiting)
+  Handles { batch_104, recipe: follow(heap, batch_104, batch_recipe) }
+}
+
+fn expect_handles_work(heap: PersistentHeap, handles: Handles) {
+  expect heap.words(handles.batch_104) == [104] and heap.words(handles.recipe) == [845, 45]
+}
+
+fn add_106(edit heap: PersistentHeap) -> (Record, Int) {
+  handles = find_handles(heap)
+  heap.allocate_making_room([handles.batch_104, handles.recipe], [106], spare: 8)
+}
+
+// Reads a list, and checks each batch's recipe.
+fn batch_numbers(heap: PersistentHeap, list: Int) -> List<u64> {
+  var numbers = List<u64>(), link = heap.link(heap.root(), list)
+  while link is some(batch) {
+    numbers.push(heap.word(batch, 0))
+    expect heap.words(follow(heap, batch, batch_recipe)) == [845, 45]
+    link = heap.link(batch, next)
+  }
+
+  numbers
+}
+
+test "a record that fits with its spare words is just allocated" {
+  with Memory = SimulatedMemory.new(39) {
+    var heap = new_plant()
+    (handles, writes_before) = (find_handles(heap), Memory.writes)
+    (batch, freed) = add_106(edit heap)
+    expect freed == 0 and Memory.writes - writes_before == 5 and heap.free_words() == 8
+    expect heap.words(batch) == [106] and heap.link(batch, next) == handles.batch_104
+    expect_handles_work(heap, handles)
+  }
+}
+
+test "with one word less, the heap is compacted first" with Memory = SimulatedMemory.new(38) {
+  var heap = new_plant()
+  (handles, writes_before) = (find_handles(heap), Memory.writes)
+  (batch, freed) = add_106(edit heap)
+  expect freed == 6 and Memory.writes - writes_before <= 34 and heap.free_words() == 13
+  expect heap.words(handles.recipe) fails Refusal.stale_record
+
+  heap.set_link(heap.root(), waiting, batch)
+  expect batch_numbers(heap, waiting) == [106, 104, 105]
+}
+
+test "the spare words leave room for a group" with Memory = SimulatedMemory.new(33) {
+  var heap = new_plant()
+  (batch, freed) = add_106(edit heap)
+  expect freed == 6 and heap.free_words() == 8
+
+  heap.apply([
+    :set_link(batch, next, heap.link(heap.root(), finished)),
+    :set_link(heap.root(), finished, batch),
+    :set_word(batch, 0, 107),
+  ])
+
+  expect batch_numbers(heap, finished) == [107, 103]
+}
+
+test "if a compaction wouldn't be enough, none is made" with Memory = SimulatedMemory.new(32) {
+  var heap = new_plant()
+  (handles, writes_before) = (find_handles(heap), Memory.writes)
+  expect add_106(edit heap) fails Refusal.full
+  expect heap.allocate_making_room([], [], spare: 1 << 56) fails Refusal.full
+  expect Memory.writes == writes_before and heap.free_words() == 5
+  expect_handles_work(heap, handles)
+}
+
+test "a full memory takes a record as large as its garbage" with Memory = SimulatedMemory.new(27) {
+  var heap = new_plant()
+  (handles, writes_before) = (find_handles(heap), Memory.writes)
+  expect heap.allocate([handles.batch_104, handles.recipe], [106]) fails Refusal.full
+  expect heap.allocate_making_room([handles.recipe], [1, 2, 3, 4, 5], spare: 0) fails Refusal.full
+  expect Memory.writes == writes_before
+
+  (record, freed) = heap.allocate_making_room([handles.recipe], [1, 2, 3, 4], spare: 0)
+  expect freed == 6 and heap.free_words() == 0
+  expect heap.words(record) == [1, 2, 3, 4] and heap.words(follow(heap, record, 0)) == [845, 45]
+}
+
+test "a cut at any write leaves the heap as it was, or compacted, or with the record too" {
+  var chip = SimulatedMemory.new(38)
+  var heap = with Memory = edit chip { new_plant() }
+  writes = each(0..=34)
+  chip.cut_power_after(writes)
+  with Memory = edit chip { expect add_106(edit heap) fails PowerCut {} }
+
+  heap = open_with_one_write_at_each_start(edit chip)
+  with Memory = edit chip {
+    expect batch_numbers(heap, waiting) == [104, 105] and batch_numbers(heap, finished) == [103]
+    expect heap.free_words() == if writes == 0 { 11 } else if writes < 34 { 17 } else { 13 }
+  }
+}
+
+test "a stale heap is reported first, and then a stale handle"
+    with Memory = SimulatedMemory.new(38) {
+  var first = new_plant(), second = PersistentHeap.open()
+  stale = find_handles(first).recipe
+  first.compact()
+
+  writes_before = Memory.writes
+  expect first.allocate_making_room([stale], [], spare: 100) fails Refusal.stale_record
+  expect second.allocate_making_room([stale], [], spare: 100) fails Refusal.stale_heap
+  expect Memory.writes == writes_before
+}
+
+test "a log of 5,000 batches compacts only when it must" with Memory = SimulatedMemory.new(4096) {
+  (newest, recipe) = (0, 1)
+  var heap = PersistentHeap.format(2), compactions = List<(u64, Int)>()
+  heap.set_link(heap.root(), recipe, heap.allocate([], [845, 45]))
+  for number in u64(1)..=5000 {
+    links = [heap.link(heap.root(), newest), heap.link(heap.root(), recipe)]
+    (batch, freed) = heap.allocate_making_room(links, [number], spare: 8)
+    if freed != 0 { compactions.push((number, freed)) }
+    heap.set_link(heap.root(), newest, batch)
+    if number >= 300 {
+      var oldest = batch
+      for _ in 1..300 { oldest = follow(heap, oldest, next) }
+      heap.set_link(oldest, next, none)
+    }
+  }
+
+  expect compactions.map(((number, _)) => number) == [1020, 1739, 2458, 3177, 3896, 4615]
+  expect compactions.all(((_, freed)) => freed == 2876)
+  expect batch_numbers(heap, newest) == List.filled_by(300, index => u64(5000 - index))
+  expect heap.free_words() == 1343
+}
