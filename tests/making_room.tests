@@ -157,3 +157,27 @@ test "a log of 5,000 batches compacts only when it must" with Memory = Simulated
   expect batch_numbers(heap, newest) == List.filled_by(300, index => u64(5000 - index))
   expect heap.free_words() == 1343
 }
+
+test "a new recipe that nothing links to yet is kept for its first batch" {
+  with Memory = SimulatedMemory.new(38) {
+    var heap = new_plant()
+    (recipe, _) = heap.allocate_making_room([], [205, 120], spare: 8)
+    (batch, freed) = heap.allocate_making_room([none, recipe], [106], spare: 8)
+    expect freed == 6 and heap.free_words() == 10 and heap.link(batch, next) is none
+    expect heap.words(follow(heap, batch, batch_recipe)) == [205, 120]
+
+    // It's only kept that once.
+    expect heap.compact() == 7
+  }
+}
+
+test "a record isn't discarded to make room for a link to it" {
+  with Memory = SimulatedMemory.new(30) {
+    var heap = new_plant()
+    recipe = heap.allocate([], [205, 120])
+    writes_before = Memory.writes
+    expect heap.allocate_making_room([recipe], [106], spare: 4) fails Refusal.full
+    expect Memory.writes == writes_before and heap.words(recipe) == [205, 120]
+    expect heap.allocate_making_room([none], [106], spare: 4).1 == 9
+  }
+}
