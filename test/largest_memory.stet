@@ -53,4 +53,20 @@ fn main() {
       panic("a change was lost")
     }
   }
+
+  // So can a record that has to be kept, though only the new one's link leads to it.
+  with Memory = SparseMemory {} {
+    _ = PersistentHeap.format(1)
+    add_garbage_up_to(max_words - 3)
+
+    var heap = PersistentHeap.open()
+    links = [some(heap.allocate([], [845, 45]))]
+    (batch, freed) = heap.allocate_making_room(links, [104], spare: max_words - 11)
+    if freed != max_words - 8 or heap.free_words() != max_words - 11 {
+      panic("the record should just have fitted")
+    }
+
+    recipe = heap.link(batch, 0) else panic("the recipe was lost")
+    if heap.words(recipe) != [845, 45] { panic("the recipe has changed") }
+  }
 }

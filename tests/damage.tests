@@ -1,6 +1,6 @@
 // A power cut never damages a heap, but a faulty memory or a stray write might.
 
-import compactor { Damaged, PersistentHeap, Record }
+import compactor { Damaged, PersistentHeap, Record, Refusal }
 import compactor/memory { Memory, PowerCut, SimulatedMemory }
 import ./model { Node, contents, full_memory, reachable_records }
 
@@ -30,8 +30,20 @@ test "damage that appears while a heap is open stops a compaction before it writ
   var heap = with Memory = edit chip { PersistentHeap.open() }
   with Memory = edit chip { Memory.write(at, word) }
   before = copy chip.words
-  with Memory = edit chip { expect heap.compact() fails Damaged { at: found_at } }
+  with Memory = edit chip {
+    expect heap.compact() fails Damaged { at: found_at }
+
+    // Damage comes before :full, and a stale handle before damage.
+    links: List<Record?> = [heap.root()]
+    expect heap.allocate_making_room(links, [], spare: each(0, 100)) fails Damaged { at: found_at }
+    expect heap.allocate_making_room([stale_handle()], [], spare: 0) fails Refusal.stale_record
+  }
+
   expect chip.words == before
+}
+
+fn stale_handle() -> Record {
+  with Memory = sample() { PersistentHeap.format(0).root() }
 }
 
 test "a link that doesn't lead to a record isn't followed" with Memory = sample() {
@@ -209,5 +221,24 @@ test "a link that goes bad after marking is reported" with Memory = sample() {
   with Memory = FadingMemory {} {
     var heap = PersistentHeap.open()
     expect heap.compact() fails Damaged { at: 4 }
+  }
+}
+
+// Once a compaction has finished, the status reads as it did before.
+type ForgetfulMemory { status: u64 }
+
+ForgetfulMemory is Memory {
+  forward size, prefetch, write
+
+  fn read(self, at: Size) -> u64 {
+    word = Memory.read(at)
+    if at == 1 and word >> 62 == 0 { @status } else { word }
+  }
+}
+
+test "making room doesn't call it a refusal if its compaction is lost" with Memory = sample() {
+  with Memory = ForgetfulMemory { status: Memory.read(1) } {
+    var heap = PersistentHeap.open()
+    expect heap.allocate_making_room([], [], spare: 0) fails Damaged { at: 1 }
   }
 }

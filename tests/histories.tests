@@ -10,6 +10,7 @@ const memory_size = 90
 // A number picks a reachable record or one of its fields, counting round as often as it needs to.
 type Change =
   | add(u8, u8, u8, List<u64>)
+  | add_making_room(u8, u8, u8, List<u64>, u8)
   | set_link(u8, u8, u8?)
   | set_word(u8, u8, u64)
   | group(List<Member>)
@@ -34,6 +35,14 @@ fn model_states(nodes: List<Node>, change: Change) -> List<List<Node>> {
       if used_words(next) > memory_size { return states }
       states.push(next)
       next[pick(found, parent)].links[slot % 2] = nodes.size
+    }
+    :add_making_room(parent, slot, child, words, spare) => {
+      node = Node { links: [pick(found, child), none], words }
+      next = model.with_room_made(nodes, node, spare, memory_size) else return states
+      if next.size <= nodes.size { states.push(survivors(nodes)) }
+      states.push(next)
+      linker = pick(reachable(next), parent)
+      next[linker].links[slot % 2] = next.size - 1
     }
     :set_link(record, slot, target) => {
       next[pick(found, record)].links[slot % 2] = target.map(number => pick(found, number))
@@ -87,6 +96,12 @@ fn apply(edit heap: PersistentHeap, change: Change) {
     :add(parent, slot, child, words) => {
       added = heap.allocate([pick(found, child), none], words) catch Refusal.full { return }
       heap.set_link(pick(found, parent), slot % 2, added)
+    }
+    :add_making_room(parent, slot, child, words, spare) => {
+      links: List<Record?> = [pick(found, child), none]
+      (added, freed) = heap.allocate_making_room(links, words, spare) catch Refusal.full { return }
+      linker = if freed == 0 { pick(found, parent) } else { pick(reachable_records(heap), parent) }
+      heap.set_link(linker, slot % 2, added)
     }
     :set_link(record, slot, target) => {
       heap.set_link(pick(found, record), slot % 2, target.map(number => pick(found, number)))
@@ -156,16 +171,17 @@ fn random_member(edit rng: random.Rng) -> Member {
 
 fn random_step(edit rng: random.Rng) -> Step {
   [a, b, c] = [u8(rng.below(256)), u8(rng.below(256)), u8(rng.below(256))]
-  change: Change = match rng.below(15) {
+  change: Change = match rng.below(18) {
     0 => :compact
     1 => :set_link(a, b, if c < 64 { none } else { c })
     2 | 3 => :set_word(a, b, u64(rng.below(1000)))
     4..=6 => :group(List.filled_by(rng.below(8), _ => random_member(edit rng)))
+    7..=9 => :add_making_room(a, b, c, List.filled(rng.below(6), u64(c)), u8(rng.below(60)))
     else => :add(a, b, c, List.filled_by(rng.below(6), _ => u64(rng.below(1000))))
   }
 
   longest = match change {
-    :compact => 60
+    :compact | :add_making_room(_, _, _, _, _) => 60
     :group(_) => 30
     else => 12
   }
