@@ -72,9 +72,28 @@ pub fn finish(edit shadow: Shadow, status: Status) -> Status {
 // Takes a compaction that keeps the marked words as far as the phase :sliding.
 pub fn prepare_to_slide(edit shadow: Shadow, status: Status, marks: Marks) {
   proved require root_at <= status.top and marks.covers(status.top)
+  claim before Memory.read(at) { at <= root_at or at < status.top }
+  claim before Memory.write(at, _) { at <= root_at or at < status.top }
+  claim before Memory.write(_, _) { Memory.write never failed }
+  claim if succeeds { Memory.write never failed }
 
   spec heap = old shadow.original
-  spec is_sound = stages.is_in_place(heap, old shadow.image, status)
+  spec is_sound = heap.is_sound()
+    and heap.is_saved()
+    and (identical(old shadow.image, heap.image) or is_under_way(heap, old shadow.image))
+    and Status.decode((old shadow.image).word(status_at)) == status
+    and status.phase is not :sliding
+    and marks.are_right(heap)
+  claim if reads_agree() and is_sound {
+    not fails Damaged(_)
+      and (identical(shadow.image, heap.image) or is_under_way(heap, shadow.image))
+  }
+
+  claim if reads_agree() and is_sound and succeeds {
+    Status.decode(shadow.image.word(status_at)) == Status { ..status, phase: :sliding }
+  }
+
+  claim if reads_agree() and is_sound { shadow.most_writes(heap) <= (old shadow).most_writes(heap) }
 
   proof progress.writing_the_journal(heap, shadow.image)
   save_phase(edit shadow, status, :relinking)

@@ -451,6 +451,7 @@ fn PersistentHeap.start_making_room(edit self, links: [Record?], needed: Int) ->
   @check_current()
   size = memory_size()
   held = links.map(link => @address_of(link))
+  @shadow.start_from(@status, held)
   marks = Marks.find(@shadow, @status, records.find_starts(@shadow, @status), held)
   if needed > size - marks.destination(@status.top) { fail Refusal.full }
 

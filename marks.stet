@@ -46,10 +46,14 @@ pub fn Marks.find(shadow: Shadow, status: Status, starts: BitSet, held: [Address
 
   claim terminates
   claim before Memory.read(at) { at <= root_at or at < status.top }
-  claim if succeeds { result.covers(status.top) }
+  claim if succeeds {
+    result.covers(status.top) and every record in held { result.covers(record) }
+  }
 
   spec heap = shadow.original
   spec is_sound = can_mark(shadow, status, starts)
+    and heap.held == held
+    and every record in held { heap.is_target(record) }
   claim if reads_agree() and is_sound { succeeds and result.are_right(heap) }
 
   block_count = status.top / block_size + 1
@@ -60,7 +64,15 @@ pub fn Marks.find(shadow: Shadow, status: Status, starts: BitSet, held: [Address
   mark_pending(shadow, status, starts, edit live, edit pending)
 
   // These come second, so that they don't change which damage is found first.
-  for record in held {
+  proof snapshot.held_are_kept(heap)
+  for index, record in held {
+    invariant are_marked(pending, live, status.top) and pending.bits.size == live.size
+    invariant if reads_agree() and is_sound {
+      are_kept(heap, live, pending)
+        and are_followed(heap, live, pending, [], 0, 0)
+        and every done in 0..index { has_mark(live, held[done]) }
+    }
+
     if record == nowhere { continue }
     if not starts.has(record) { fail Damaged { at: record } }
     if not is_set(live, record) {
@@ -70,10 +82,7 @@ pub fn Marks.find(shadow: Shadow, status: Status, starts: BitSet, held: [Address
   }
 
   mark_pending(shadow, status, starts, edit live, edit pending)
-  proof if reads_agree() and is_sound {
-    prove every at in 0..block_count * block_size { not pending.has(at) }
-    all_kept_are_marked(heap, live)
-  }
+  proof if reads_agree() and is_sound { all_kept_are_marked(heap, live) }
 
   Marks { live_before: running_counts(live), live }
 }
@@ -123,13 +132,37 @@ fn mark_pending(
   edit live: [u64],
   edit pending: Pending,
 ) {
+  proved require root_at < live.size * block_size and status.top < live.size * block_size
+  proved require pending.bits.size == live.size
+  proved require every at: Int {
+    if starts.has(at) { at < status.top }
+  }
+
+  proved require are_marked(pending, live, status.top)
+  claim terminates
+  claim before Memory.read(at) { at <= root_at or at < status.top }
+  claim pending.bits.size == live.size
+  claim if succeeds {
+    every at in 0..live.size * block_size { not pending.has(at) }
+  }
+
   spec heap = shadow.original
   spec is_sound = can_mark(shadow, status, starts)
+    and are_kept(heap, old live, old pending)
+    and are_followed(heap, old live, old pending, [], 0, 0)
+  claim if reads_agree() and is_sound {
+    succeeds
+      and are_kept(heap, live, pending)
+      and are_followed(heap, live, pending, [], 0, 0)
+      and has_all_marks(live, old live)
+  }
 
   var batch: [Address; batch_size] = [nowhere; batch_size]
   while not pending.blocks.is_empty() {
     invariant if reads_agree() and is_sound {
-      are_kept(heap, live, pending) and are_followed(heap, live, pending, batch, 0, 0)
+      are_kept(heap, live, pending)
+        and are_followed(heap, live, pending, batch, 0, 0)
+        and has_all_marks(live, old live)
     }
 
     invariant are_marked(pending, live, status.top)
@@ -158,7 +191,9 @@ fn mark_pending(
 
     for index, record in batch[..count] {
       invariant if reads_agree() and is_sound {
-        are_kept(heap, live, pending) and are_followed(heap, live, pending, batch, index, count)
+        are_kept(heap, live, pending)
+          and are_followed(heap, live, pending, batch, index, count)
+          and has_all_marks(live, old live)
       }
 
       // The batch's first record stays taken, which is why the outer loop ends.
@@ -233,7 +268,7 @@ fn mark_record(
 
     proof if reads_agree() and is_sound {
       snapshot.target_is_kept(heap, at)
-      stages.link_after_relinking(heap, at)
+      stages.link_after_relinking(heap, at, shadow.image.word(at))
     }
 
     target = layout.link_target(shadow.read(at), status.epoch)

@@ -11,12 +11,13 @@ import ./records
 import ./shadow { Shadow, reads_agree }
 import ./snapshot
 import ./stages { is_in_place, is_relinked, is_relinking, relinked }
+import ./memory { Memory }
 
 pub fn relink(edit shadow: Shadow, status: Status, marks: Marks) {
   proved require marks.covers(status.top)
+  claim if succeeds { Memory.write never failed }
 
-  // Wherever it's cut, each word has been relinked just once or not yet, and the journal is
-  // untouched.
+  // Wherever it's cut, only spare halves and garbage have changed, and the journal is untouched.
   spec heap = old shadow.original
   spec is_sound = is_in_place(heap, old shadow.image, status) and marks.are_right(heap)
   claim if reads_agree() and is_sound { is_relinking(heap, shadow.image) and not fails Damaged(_) }
@@ -30,6 +31,7 @@ pub fn relink(edit shadow: Shadow, status: Status, marks: Marks) {
   var at: Address = root_at
   proof if is_sound { snapshot.root_is_kept(heap) }
   while at < status.top {
+    invariant Memory.write never failed
     invariant root_at <= at and stages.has_same_journal(shadow.image, old shadow.image)
     invariant if reads_agree() and is_sound {
       stages.is_boundary(heap, at)
@@ -46,6 +48,7 @@ pub fn relink(edit shadow: Shadow, status: Status, marks: Marks) {
     if marks.is_live(at) {
       header = records.read_next_header(shadow, at, status.top)
       for link_at in at + 1..at + 1 + header.links {
+        invariant Memory.write never failed
         invariant stages.has_same_journal(shadow.image, old shadow.image)
         invariant if reads_agree() and is_sound {
           is_relinking(heap, shadow.image)
@@ -55,7 +58,7 @@ pub fn relink(edit shadow: Shadow, status: Status, marks: Marks) {
 
         proof if reads_agree() and is_sound {
           snapshot.target_is_kept(heap, link_at)
-          stages.link_after_relinking(heap, link_at)
+          stages.link_after_relinking(heap, link_at, shadow.image.word(link_at))
           unfold relinked(heap, link_at)
           progress.relinking_one(heap, shadow.image, link_at, heap.top)
         }
@@ -78,10 +81,6 @@ pub fn relink(edit shadow: Shadow, status: Status, marks: Marks) {
       proof progress.relinking_one(heap, shadow.image, at, heap.top)
       end = marks.next_live(at) else status.top
       prove if reads_agree() and is_sound { end == stages.next_kept(heap, at) }
-      prove if reads_agree() and is_sound {
-        every dead_at in at + 1..end { relinked(heap, dead_at) == heap.image.word(dead_at) }
-      }
-
       shadow.write_if_changed(at, Header { is_gap: true, links: 0, words: end - at - 1 }.encode())
       at = end
     }

@@ -5,7 +5,7 @@
 // proved for every Shadow that it could be given, and so for the one that matches the real memory.
 
 import ./group { Write }
-import ./layout { Status }
+import ./layout { Address, Status }
 import ./memory { Memory }
 import ./plan { Plan }
 import ./progress
@@ -53,10 +53,10 @@ pub spec fn Shadow.most_writes(self, heap: Snapshot) -> Int {
 pub spec fn Shadow.most_group_writes(self) -> Int { @writes.value + @plan.writes_left(@image) }
 
 // Takes the heap that the memory holds now as the original.
-pub fn Shadow.start_from(edit self, status: Status) {
-  claim identical(@original, (old self).snapshot(status))
+pub fn Shadow.start_from(edit self, status: Status, held: [Address] = []) {
+  claim identical(@original, Snapshot { ..(old self).snapshot(status), held })
 
-  @original = proof_only(@snapshot(status))
+  @original = proof_only(Snapshot { ..@snapshot(status), held })
 }
 
 // Takes these writes as the group that's to be made to the heap that the memory holds now.

@@ -14,8 +14,9 @@ pub spec fn Image.after_write(self, at: Size, word: u64) -> Image {
   Image { words: @words.with_entry(at, word) }
 }
 
-// A heap as it is between compactions.
-pub spec data Snapshot { image: Image, epoch: Epoch, top: Address }
+// A heap as it is between compactions. `held` has the targets of a record that's about to be added,
+// which count as reachable. Nothing in the memory says what they are, and mostly there are none.
+pub spec data Snapshot { image: Image, epoch: Epoch, top: Address, held: List<Address> = [] }
 
 // The image says that it holds this heap, and that no compaction is under way.
 pub spec fn Snapshot.is_saved(self) -> Bool {
@@ -73,11 +74,12 @@ pub spec fn Image.holds_a_heap(self) -> Bool {
   heap.is_sound() and heap.is_saved()
 }
 
-// No more than this many links lead from the root to the record.
+// No more than this many links lead from the root, or from a record that's held, to the record.
 pub spec fn Snapshot.is_within(self, record: Int, steps: Int) -> Bool {
   decreases steps
 
   record == root_at
+    or (any start in @held { start == record })
     or steps > 0 and any link in root_at..@top {
       @is_link(link) and @target(link) == record and @is_within(@record_of(link), steps - 1)
     }
@@ -128,6 +130,13 @@ pub spec fn Snapshot.has_survived(self, record: Int, after: Snapshot) -> Bool {
     }
 }
 
+// What was held before a compaction is still held afterward.
+pub spec fn Snapshot.holds_the_same(self, after: Snapshot) -> Bool {
+  every start in @held {
+    any moved in after.held { moved == @destination(start) }
+  }
+}
+
 // The rest is about harm that must never happen, however `destination` is worked out.
 
 // No two records become one or change places, the root stays put, and an empty link stays empty.
@@ -144,8 +153,25 @@ pub proof fn records_stay_apart(heap: Snapshot, first: Int, second: Int) {
 
 // No garbage is left: every word of the new heap can be reached there.
 pub proof fn no_garbage_is_left(heap: Snapshot, after: Snapshot) {
-  require heap.is_sound() and heap.compacts_to(after)
+  require heap.is_sound() and heap.compacts_to(after) and heap.holds_the_same(after)
   claim every at in root_at..after.top { after.is_kept(at) }
 
   moved_words_are_kept(heap, after, heap.top)
+}
+
+// Whatever is held, all that the root leads to is still kept.
+pub proof fn holding_loses_nothing(heap: Snapshot) {
+  require heap.is_sound()
+
+  spec plain = Snapshot { ..heap, held: [] }
+  claim every at in root_at..heap.top {
+    if plain.is_kept(at) { heap.is_kept(at) }
+  } by {
+    holding_changes_no_record(heap, plain)
+    prove every steps: Steps {
+      if plain.is_within(heap.record_of(at), steps.count) { heap.is_reachable(heap.record_of(at)) }
+    } by {
+      holding_keeps_paths(heap, heap.record_of(at), steps.count)
+    }
+  }
 }

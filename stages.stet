@@ -8,10 +8,17 @@ import ./layout {
 import ./snapshot { Image, Snapshot }
 
 // All that a cut can leave: the heap as it was, a compaction that's under way, or the new heap.
+// Recovery marks from the root alone, so it only keeps what was held once sliding has begun.
 pub spec fn is_recoverable(heap: Snapshot, image: Image) -> Bool {
   heap.is_sound()
     and heap.is_saved()
     and (identical(image, heap.image) or is_under_way(heap, image) or is_finished(heap, image))
+    and (heap.held.is_empty() or not needs_marking(heap, image))
+}
+
+pub spec fn needs_marking(heap: Snapshot, image: Image) -> Bool {
+  status = Status.decode(image.word(status_at))
+  status.epoch == heap.epoch and status.phase is not :sliding
 }
 
 pub spec fn is_under_way(heap: Snapshot, image: Image) -> Bool {
@@ -72,11 +79,25 @@ pub spec fn is_unchanged(heap: Snapshot, image: Image) -> Bool {
   every at in root_at..heap.top { image.word(at) == heap.image.word(at) }
 }
 
-// Each word has been relinked just once, or not yet.
+// Relinking has only changed spare halves and garbage, though it may have been keeping more
+// records.
 pub spec fn is_relinking(heap: Snapshot, image: Image) -> Bool {
-  every at in root_at..heap.top {
-    image.word(at) == heap.image.word(at) or image.word(at) == relinked(heap, at)
-  }
+  every at in root_at..heap.top { may_hold(heap, at, image.word(at)) }
+}
+
+pub spec fn may_hold(heap: Snapshot, at: Int, word: u64) -> Bool {
+  word == heap.image.word(at)
+    or heap.is_link(at) and layout.link_target(word, heap.epoch) == heap.target(at)
+    or is_gap_in_garbage(heap, at, word)
+}
+
+// The word is the header of a gap that covers whole records, and none that's kept.
+pub spec fn is_gap_in_garbage(heap: Snapshot, at: Int, word: u64) -> Bool {
+  end = at + Header.decode(word).size()
+  Header.decode(word).is_gap
+    and heap.is_record(at)
+    and (end == heap.top or heap.is_record(end))
+    and end <= next_kept(heap, at)
 }
 
 // The status is the sound heap's own, and nothing has moved yet.
@@ -88,8 +109,11 @@ pub spec fn is_in_place(heap: Snapshot, image: Image, status: Status) -> Bool {
     and (status.phase is :relinking or is_unchanged(heap, image))
 }
 
+// Nothing reads the words inside a gap, so they may hold anything.
 pub spec fn is_relinked(heap: Snapshot, image: Image, from: Int, to: Int) -> Bool {
-  every at in from..to { image.word(at) == relinked(heap, at) }
+  every at in from..to {
+    if heap.is_kept(at) or starts_gap(heap, at) { image.word(at) == relinked(heap, at) }
+  }
 }
 
 // A walk that steps over whole records and whole gaps may stop here.

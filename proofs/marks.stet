@@ -107,6 +107,12 @@ spec fn are_kept(heap: Snapshot, live: [u64], pending: Pending) -> Bool {
   }
 }
 
+spec fn has_all_marks(live: [u64], old_live: [u64]) -> Bool {
+  every at in 0..live.size * block_size {
+    if has_mark(old_live, at) { has_mark(live, at) }
+  }
+}
+
 spec fn is_followed(heap: Snapshot, live: [u64], at: Int) -> Bool {
   has_mark(live, at) and if heap.is_link(at) { has_mark(live, heap.target(at)) }
 }
@@ -165,9 +171,11 @@ proof fn one_more_is_followed(
 }
 
 spec fn is_closed(heap: Snapshot, live: [u64]) -> Bool {
-  (every at in 0..=root_at { has_mark(live, at) }) and every at in root_at..heap.top {
-    if has_mark(live, heap.record_of(at)) { is_followed(heap, live, at) }
-  }
+  (every at in 0..=root_at { has_mark(live, at) })
+    and (every start in heap.held { has_mark(live, start) })
+    and every at in root_at..heap.top {
+      if has_mark(live, heap.record_of(at)) { is_followed(heap, live, at) }
+    }
 }
 
 proof fn near_records_are_marked(heap: Snapshot, live: [u64], record: Int, steps: Int) {

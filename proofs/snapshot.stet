@@ -115,6 +115,43 @@ pub proof fn changing_keeps_it_sound(heap: Snapshot, image: Image) {
   prove every at in root_at..heap.top { after.is_sound_at(at) } by { word_has_record(heap, at) }
 }
 
+pub proof fn holding_changes_no_record(heap: Snapshot, other: Snapshot) {
+  require identical(other, Snapshot { ..heap, held: other.held }) and heap.is_sound()
+  claim other.is_sound()
+  claim every at in 0..=heap.top { other.record_of(at) == heap.record_of(at) }
+
+  same_records(heap, other, heap.top)
+  prove every at in root_at..heap.top { other.is_sound_at(at) } by { word_has_record(heap, at) }
+}
+
+proof fn holding_keeps_paths(heap: Snapshot, record: Int, steps: Int) {
+  require heap.is_sound()
+  decreases steps
+
+  spec plain = Snapshot { ..heap, held: [] }
+  claim if plain.is_within(record, steps) { heap.is_within(record, steps) }
+
+  holding_changes_no_record(heap, plain)
+  if steps > 0 {
+    prove every link in root_at..heap.top {
+      if plain.is_within(heap.record_of(link), steps - 1) {
+        heap.is_within(heap.record_of(link), steps - 1)
+      }
+    } by {
+      holding_keeps_paths(heap, heap.record_of(link), steps - 1)
+    }
+  }
+}
+
+// A record that's held is kept.
+pub proof fn held_are_kept(heap: Snapshot) {
+  claim every start in heap.held {
+    if heap.is_record(start) { heap.is_reachable(start) and heap.is_kept(start) }
+  } by {
+    is_reachable_within(heap, start, Steps { count: 0 })
+  }
+}
+
 pub proof fn adding_keeps_it_sound(heap: Snapshot, after: Snapshot) {
   require heap.is_sound() and after.epoch == heap.epoch
   require every at in root_at..heap.top { after.image.word(at) == heap.image.word(at) }
@@ -159,7 +196,7 @@ proof fn word_has_survived(heap: Snapshot, after: Snapshot, at: Int) {
 }
 
 proof fn paths_survive(heap: Snapshot, after: Snapshot, record: Int, steps: Int) {
-  require heap.is_sound() and heap.compacts_to(after)
+  require heap.is_sound() and heap.compacts_to(after) and heap.holds_the_same(after)
   decreases steps
   claim if heap.is_within(record, steps) { after.is_within(heap.destination(record), steps) }
 
@@ -179,6 +216,7 @@ proof fn paths_survive(heap: Snapshot, after: Snapshot, record: Int, steps: Int)
 
 proof fn moved_words_are_kept(heap: Snapshot, after: Snapshot, end: Int) {
   require heap.is_sound() and heap.compacts_to(after) and root_at <= end <= heap.top
+  require heap.holds_the_same(after)
   decreases end
   claim every at in root_at..heap.destination(end) { after.is_kept(at) }
 

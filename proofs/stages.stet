@@ -26,11 +26,23 @@ pub proof fn gap_ends_at_a_record(heap: Snapshot, at: Int) {
 }
 
 // Relinking doesn't change where a live link leads, and doing it again changes nothing.
-pub proof fn link_after_relinking(heap: Snapshot, at: Int) {
-  require heap.is_link(at) and heap.is_kept(at)
+pub proof fn link_after_relinking(heap: Snapshot, at: Int, word: u64) {
+  require heap.is_link(at) and heap.is_kept(at) and may_hold(heap, at, word)
+  claim layout.link_target(word, heap.epoch) == heap.target(at)
   claim layout.link_target(relinked(heap, at), heap.epoch) == heap.target(at)
-  claim with_next_target(relinked(heap, at), heap.epoch, heap.destination(heap.target(at)))
-    == relinked(heap, at)
+  claim with_next_target(word, heap.epoch, heap.destination(heap.target(at))) == relinked(heap, at)
+}
+
+// A relinking that was keeping the held records too can be finished by one that isn't.
+pub proof fn letting_go(heap: Snapshot, image: Image) {
+  require heap.is_sound() and is_relinking(heap, image)
+
+  spec plain = Snapshot { ..heap, held: [] }
+  claim plain.is_sound() and is_relinking(plain, image)
+
+  snapshot.holding_changes_no_record(heap, plain)
+  snapshot.holding_loses_nothing(heap)
+  prove every at in root_at..heap.top { next_kept(heap, at) <= next_kept(plain, at) }
 }
 
 pub proof fn journal_is_apart(heap: Snapshot, image: Image, at: Size, word: u64, end: Int) {
