@@ -373,6 +373,12 @@ pub fn PersistentHeap.allocate(edit self, links: [Record?], words: [u64]) -> Rec
     succeeds or fails PowerCut(_)
   }
 
+  // The record is wholly there or not at all, and no other has changed.
+  claim if (old self).is_intact() {
+    has_one_more(@shadow.image, (old self).snapshot(), addresses(links), words)
+      or fails and has_same_records(@shadow.image, (old self).snapshot())
+  }
+
   @check_current()
   at = @status.top
   top = at + 1 + links.size + words.size
@@ -392,6 +398,10 @@ pub fn PersistentHeap.allocate(edit self, links: [Record?], words: [u64]) -> Rec
         and every done in at + 1..at + 1 + index { heap.is_target(@snapshot().target(done)) }
     }
 
+    invariant every done in 0..index {
+      @snapshot().target(at + 1 + done) == address_or_nowhere(links[done])
+    }
+
     @write(at + 1 + index, layout.link_to(@address_of(link)))
   }
 
@@ -402,6 +412,14 @@ pub fn PersistentHeap.allocate(edit self, links: [Record?], words: [u64]) -> Rec
     invariant if was_intact {
       @is_intact()
         and every done in at + 1..=at + links.size { heap.is_target(@snapshot().target(done)) }
+    }
+
+    invariant every done, link in links {
+      @snapshot().target(at + 1 + done) == address_or_nowhere(link)
+    }
+
+    invariant every done in 0..index {
+      @shadow.image.word(at + 1 + links.size + done) == words[done]
     }
 
     @write(at + 1 + links.size + index, word)
@@ -433,10 +451,98 @@ pub fn PersistentHeap.allocate_making_room(
   words: [u64],
   spare: Size,
 ) -> (Record, Int) fails Refusal | Damaged | PowerCut uses Memory {
+  claim terminates
+  claim never uses Memory except [Shadow.read, Shadow.write, Memory.size, Memory.prefetch]
+  claim never uses Shadow.new
+  claim if fails PowerCut(_) { Memory.write failed _ }
+
+  // A stale heap or handle is refused. A refusal writes nothing, and every handle stays good.
+  spec are_accepted = every link in links { (old self).accepts(link) }
+  claim before Memory.write(_, _) { found_heap(old @status) and are_accepted }
+  claim if fails Refusal(_) {
+    Memory.write never called and @status == old @status and identical(@starts, old @starts)
+  }
+
+  // The new handle is good. So are the old ones, unless the compaction has made them all stale.
+  claim if succeeds {
+    @accepts(result.0) and every record: Record {
+      if (old self).accepts(record) { @accepts(record) == (@status.epoch == old @status.epoch) }
+    }
+  }
+
+  // If the record fits with its spare words, this is just `allocate`.
+  spec wanted = 1 + links.size + words.size + spare
+  claim if has_room(old @status.top + wanted) {
+    PersistentHeap.allocate.calls.size == 1
+      and PersistentHeap.start_making_room never called
+      and PersistentHeap.finish_compaction never called
+      and if succeeds { result.1 == 0 and @status.epoch == old @status.epoch }
+  }
+
+  claim never uses Memory.write except [
+    PersistentHeap.allocate,
+    PersistentHeap.start_making_room,
+    PersistentHeap.finish_compaction,
+  ]
+
+  // It's only refused if a compaction wouldn't be enough. Otherwise the spare words are left free.
+  spec plain = (old self).snapshot()
+  spec heap = (old self).holding(links)
+  spec is_sound = (old self).is_intact() and are_accepted
+  claim every size: Address {
+    if reads_agree() and has_size(size) and is_sound and heap.top <= size {
+      if heap.destination(heap.top) + wanted > size {
+        fails Refusal.full
+      } else if succeeds {
+        @status.top + spare <= size
+          and (result.1 == 0) == (heap.top + wanted <= size)
+          and (result.1 == 0) == (@status.epoch == heap.epoch)
+      } else {
+        fails PowerCut(_)
+      }
+    }
+  }
+
+  // The record is added to the heap as it was, or as it's compacted, and leads to the same records.
+  spec destinations = addresses(links).map(at => heap.destination(at))
+  claim if reads_agree() and is_sound and succeeds {
+    compacted = @shadow.original
+    @is_intact()
+      and if result.1 == 0 and @status.epoch == heap.epoch {
+        result.0.address == heap.top and has_one_more(@shadow.image, plain, addresses(links), words)
+      } else {
+        heap.compacts_to(compacted)
+          and result.1 == heap.top - compacted.top
+          and result.0.address == compacted.top
+          and has_one_more(@shadow.image, compacted, destinations, words)
+      }
+  }
+
+  // A cut leaves a compaction that `open` finishes, or a heap with all of the record or none.
+  claim if reads_agree() and is_sound and fails PowerCut(_) {
+    (image, compacted) = (@shadow.image, @shadow.original)
+    is_recoverable(plain, image)
+      or is_recoverable(heap, image)
+      or image.holds_a_heap()
+        and if @status.epoch == heap.epoch {
+          has_same_records(image, plain) or has_one_more(image, plain, addresses(links), words)
+        } else {
+          heap.compacts_to(compacted)
+            and (has_same_records(image, compacted)
+              or has_one_more(image, compacted, destinations, words))
+        }
+  }
+
   needed = 1 + links.size + words.size + spare
   if @status.top + needed <= Memory.size() { return (@allocate(links, words), 0) }
 
   targets = @start_making_room(links, needed)
+  proof if is_sound {
+    snapshot.held_are_kept(heap)
+    snapshot.holding_changes_no_record(plain, heap)
+    snapshot.root_is_kept(heap)
+  }
+
   freed = @finish_compaction(:sliding)
   moved = targets.map(at => if at == nowhere { none } else { some(@record_at(at)) })
 
@@ -448,6 +554,50 @@ pub fn PersistentHeap.allocate_making_room(
 // Starts a compaction, unless it would leave fewer than `needed` words free. Returns the address
 // that each link will have to lead to afterward.
 fn PersistentHeap.start_making_room(edit self, links: [Record?], needed: Int) -> List<Address> {
+  claim terminates
+  claim @status == old @status and identical(@starts, old @starts)
+  claim if fails PowerCut(_) { Memory.write failed _ }
+  claim if fails Refusal(_) { Memory.write never called }
+
+  spec are_accepted = every link in links { (old self).accepts(link) }
+  claim before Memory.write(_, _) { found_heap(old @status) and are_accepted }
+  claim if succeeds {
+    found_heap(old @status) and are_accepted and result.size == links.size
+  }
+
+  spec plain = (old self).snapshot()
+  spec heap = (old self).holding(links)
+  spec is_sound = (old self).is_intact() and are_accepted
+  claim every size: Address {
+    if reads_agree() and has_size(size) and is_sound {
+      if heap.destination(heap.top) + needed > size {
+        fails Refusal.full
+      } else {
+        succeeds or fails PowerCut(_)
+      }
+    }
+  }
+
+  claim if reads_agree() and is_sound and succeeds {
+    identical(@shadow.original, heap)
+      and is_recoverable(heap, @shadow.image)
+      and Status.decode(@shadow.image.word(status_at)) == Status { ..@status, phase: :sliding }
+      and every index, link in links { result[index] == heap.destination(address_or_nowhere(link)) }
+  }
+
+  claim if reads_agree() and is_sound and fails PowerCut(_) {
+    is_recoverable(plain, @shadow.image) or is_recoverable(heap, @shadow.image)
+  }
+
+  proof if is_sound {
+    snapshot.holding_changes_no_record(plain, heap)
+    prove every image: Image {
+      if stages.is_relinking(heap, image) { stages.is_relinking(plain, image) }
+    } by {
+      stages.letting_go(heap, image)
+    }
+  }
+
   @check_current()
   size = memory_size()
   held = links.map(link => @address_of(link))

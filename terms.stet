@@ -4,6 +4,11 @@ part of compactor
 
 spec fn PersistentHeap.snapshot(self) -> Snapshot { @shadow.snapshot(@status) }
 
+// The same heap, in which the records that these links lead to count as reachable.
+spec fn PersistentHeap.holding(self, links: [Record?]) -> Snapshot {
+  Snapshot { ..@snapshot(), held: links.map(link => address_or_nowhere(link)) }
+}
+
 spec fn PersistentHeap.is_intact(self) -> Bool { is_intact(@snapshot(), @starts) }
 
 // The memory holds a sound heap, and these are its records.
@@ -26,6 +31,10 @@ spec fn is_same_below(end: Int, image: Image, other: Image) -> Bool {
 // The memory is still large enough for a heap that ends here.
 spec fn has_room(top: Int) -> Bool {
   every Memory.size() returned size { top <= size <= max_words }
+}
+
+spec fn has_size(words: Int) -> Bool {
+  every Memory.size() returned size { size == words }
 }
 
 // The handle was made since the last compaction, and leads to the start of a record.
@@ -130,4 +139,26 @@ spec fn is_record_word(word: u64, offset: Int, links: [Record?], words: [u64]) -
   } else {
     words.get(offset - 1 - links.size) == word
   }
+}
+
+spec fn addresses(links: [Record?]) -> [Int] { links.map(link => address_or_nowhere(link)) }
+
+// The image holds this heap's records, just as they were, and no other.
+spec fn has_same_records(image: Image, heap: Snapshot) -> Bool {
+  Snapshot { ..heap, image }.is_saved() and is_same_below(heap.top, image, heap.image)
+}
+
+// The image holds this heap's records, just as they were, and then one with these links and words.
+spec fn has_one_more(image: Image, heap: Snapshot, targets: [Int], words: [u64]) -> Bool {
+  status = Status.decode(image.word(status_at))
+  header = Header.decode(image.word(heap.top))
+  status.epoch == heap.epoch
+    and status.top == heap.top + header.size()
+    and is_same_below(heap.top, image, heap.image)
+    and header.links == targets.size
+    and header.words == words.size
+    and (every index, target in targets {
+      layout.link_target(image.word(heap.top + 1 + index), heap.epoch) == target
+    })
+    and every index, word in words { image.word(heap.top + 1 + targets.size + index) == word }
 }
