@@ -47,6 +47,7 @@ A record is some links and some 64-bit words, and takes one more word for its he
 | `PersistentHeap.open()` | Returns the heap in the memory, after any recovery. It fails with `:not_formatted` if word 0 is all zeros or all ones, or if the memory has three words or fewer. Any other word 0 that isn't this version's signature gives `Damaged` at word 0, and nothing is written. |
 | `root()` | Returns the root record. |
 | `allocate(links, words)` | Adds a record, or fails with `:full`. It never compacts by itself. |
+| `allocate_making_room(links, words, spare)` | Adds a record, and compacts first if it must to leave `spare` words free. See [Making room](#making-room). |
 | `link`, `word`, `words`, `link_count`, `word_count` | Read a record. |
 | `set_link`, `set_word` | Change one link or one word. |
 | `apply(changes)` | Changes several links and words as one. See [Groups](#groups). |
@@ -85,12 +86,39 @@ fn finish_first_batch(edit heap: PersistentHeap) {
 
 To bring in a new record, allocate it first, and link it in the group.
 
-**Keep 2n + 2 words free, where n is the number of changes in your largest group,** counting repeats. That's 8 words for this move. A group only borrows them, but without them it fails with `:full`, and it never compacts by itself. So a full memory can refuse the very group that would drop old records. `allocate` doesn't hold any room back, so check `free_words()` before you add a record, and compact or drop old ones if too few would be left. A single change, a group of one and `compact` all work in a completely full memory.
+**Keep 2n + 2 words free, where n is the number of changes in your largest group,** counting repeats. That's 8 words for this move. A group only borrows them, but without them it fails with `:full`, and it never compacts by itself. So a full memory can refuse the very group that would drop old records. `allocate` doesn't hold any room back, so add records with `allocate_making_room`, and drop old ones if that's refused. A single change, a group of one and `compact` all work in a completely full memory.
 
 - **A refused group writes nothing.** A stale heap is reported first, then the first bad change, and `:full` last.
 - **It makes at most 4n + 4 writes,** and its time doesn't depend on the heap's size. No record moves, and every handle and every other open heap stays good.
 - **After a cut,** a heap that was already open has all of the group or none, or fails with `:stale_heap` until `open` has finished the group.
 - **The version from before groups** opens any memory in which no group is unfinished. Otherwise it reports damage at word 1 and writes nothing, so let this version open the heap before you roll back.
+
+## Making room
+`allocate_making_room` takes what `allocate` does, and a number of words to leave free. It returns the new record, and how many words it freed. This logs a batch, and leaves room for the move above:
+
+```stet
+import plant/compactor { PersistentHeap, Record }
+
+const waiting = 0
+const room_for_move = 8
+
+// Returns true if your handles have to be found again, including `recipe`.
+fn log_batch(edit heap: PersistentHeap, recipe: Record, number: u64) -> Bool {
+  next_batch = heap.link(heap.root(), waiting)
+  (batch, freed) = heap.allocate_making_room([next_batch, recipe], [number], spare: room_for_move)
+
+  // The root is taken again, since a compaction makes its old handle stale too.
+  heap.set_link(heap.root(), waiting, batch)
+  freed > 0
+}
+```
+
+- **If the record fits with its spare words,** it's just allocated. That frees 0 words, and every handle stays good.
+- **If it would after a compaction,** the heap is compacted once, and the record's links lead to where their targets went. **Every earlier handle is stale afterward.** The handle that's returned is good.
+- **Otherwise it fails with `:full`,** and writes nothing. Finding that out takes the marking of a compaction. A stale heap is reported first, then a stale handle among the links, then any damage that a compaction would find, and `:full` last.
+- **The records that you pass as links are kept,** with all that they lead to, even if the root doesn't lead to them yet. So you can add a recipe and then its first batch. Any other record that you haven't linked in is discarded if the call compacts.
+- **The spare words aren't reserved.** Any later call may use them.
+- **After a cut,** `open` finishes a compaction that has begun, and the record is wholly there or not at all.
 
 ## How it works
 The journal is a status word (the phase, a count of compactions, and where the records end) and a cursor word.
@@ -99,6 +127,8 @@ The journal is a status word (the phase, a count of compactions, and where the r
 2. **Relink** (relink.stet). A link holds two addresses, and the count of compactions says which is in use. The new address goes in the spare half and is worked out from the other, so it can't be adjusted twice. Each run of dead records becomes a gap. After a cut, these first two steps start over.
 3. **Slide** (slide.stet). Nothing is overwritten until a saved cursor has passed it, so a record that overlaps its destination moves in steps no longer than the gap. After a cut, this resumes at the cursor.
 4. **Finish** (compaction.stet). One write to the status frees the space and switches every link to its new address.
+
+`allocate_making_room` marks from its links as well as the root, and the marks tell it whether to go on. They aren't saved, so after a cut in step 2, `open` keeps only what the root leads to.
 
 A word that already has the right value isn't written, so recovery makes only the writes that were left.
 
@@ -116,6 +146,8 @@ These hold for every undamaged heap, and for any number of cuts, whether or not 
 - **A group happens whole or not at all.** After a cut at any write of `apply`, the records are as they were, or as the changes would leave them singly, or the group is committed and the status is one that no open heap accepts. `open` then finishes it, however often that's cut, even with one write at each start. No other word of any record changes.
 - **A group never undoes a later change.** One that returns has finished, and `open` writes nothing to a heap with no unfinished work. That `format` discards an unfinished group is only tested.
 - **A group costs no room and no handles,** and makes at most 4n + 4 writes. One that's refused or empty makes none. It's refused if any change is bad or it lacks the room, and otherwise only a cut makes it fail. Which refusal comes first is only tested.
+- **Making room gives you your record and the spare words.** When `allocate_making_room` returns, the record has your words, and its links lead to the records that you named. Every record that the root or those links led to has survived. It compacts just when the record wouldn't otherwise fit with its spare words, and only then frees more than 0 words or makes a handle stale. With good handles, it's refused just when a compaction wouldn't be enough.
+- **A cut while making room** leaves a compaction that `open` finishes, or a sound heap with all of the record or none. A refusal writes nothing, and every handle stays good. Which refusal comes first, and that a call which compacts makes the same writes as doing it by hand, are only tested.
 - **A cut in `format` doesn't look like damage.** It leaves the memory as it was, or with a first word of 0, which `open` calls unformatted, or with a sound heap. That this heap is the new one is only tested.
 - **A good handle works.** It reads just what its record holds, and reading writes nothing. Only a cut makes a valid change or `format` fail.
 
@@ -124,7 +156,7 @@ These hold even if the memory is damaged, or gives wrong answers.
 - **Every call checks for a stale handle and a stale heap,** apart from `root`. It only goes ahead if the handle has the heap's count of compactions, and the memory has the signature and the heap's status. Every compaction advances that count. A match by chance gets through, as it can with another memory, a damaged status, or after 2^30 compactions.
 - **`open` only goes ahead with exactly this version's signature.** Until it has read that in word 0, it writes nothing and returns no heap, so a later version's heap is left alone.
 - **`open` only calls a memory unformatted if it looks blank,** with a first word of all zeros or all ones, or if it has three words or fewer. In a memory of a size that a heap can use, a blank first word always gives that answer, and any other but the signature gives `Damaged` at word 0.
-- **`open` and `compact` come to an end,** as long as the memory's own calls do. `open` stays inside the memory, and `compact` inside the heap.
+- **`open`, `compact` and `allocate_making_room` come to an end,** as long as the memory's own calls do. `open` stays inside the memory, and `compact` inside the heap.
 - **No index or sum in the package can panic,** apart from `SimulatedMemory`'s count of writes. That memory also panics, on purpose, at an address outside it. Running out of RAM isn't covered.
 
 ### Where the proofs stop
@@ -132,11 +164,12 @@ These hold even if the memory is damaged, or gives wrong answers.
 - **Each claim is about one call.** It says that the call leaves the memory in a state that the next one's claim starts from, as stages.stet and plan.stet define them. Calls mustn't overlap, and nothing else may write to the heap.
 - **They follow the memory in a copy that only the prover has** (shadow.stet), and hold whatever that copy starts as. That a provider really behaves like it is assumed. For `SimulatedMemory` it's tested.
 
-The main claims are on `recover`, `compact` and `apply`, in compactor.stet.
+The main claims are on `recover`, `compact`, `apply` and `allocate_making_room`, in compactor.stet.
 
 ## What's tested
 - **Compaction agrees with a plain model,** which shares no code with the proofs. Thousands of small heaps, and larger random ones, are compacted in a full memory. Each is cut at every write, and also run with power for just one write at each start. The memory and the number of writes have to end up exactly as they do with no cut.
 - **Long random histories** of changes, groups, compactions and cuts agree with that model too.
+- **Making room** agrees with the model as well, with a cut at every write, and with links to records that the root doesn't lead to. Without such links, it leaves the very memory that checking, compacting and allocating by hand do, in as many writes.
 - **Groups,** cut at every write and recovered with one write at each start, and what heaps that were open at the cut then show and do. A cut leaves the very words that single changes would, or a status that the version from before groups calls damage.
 - **Which refusal a call gives,** for every call with a stale handle or on a stale heap, also after another caller's cut, and what `open` finds after a cut in `format`.
 - **Damage** to each word, at each point of a compaction or a group, is reported or leaves a heap that's kept like any other, though it may not have the old contents. A new compaction finds a bad header or link before it writes anything. A header that `open` would refuse is refused by a heap that's already open too.
