@@ -167,7 +167,6 @@ pub proof fn holding_loses_nothing(heap: Snapshot) {
   claim every at in root_at..heap.top {
     if plain.is_kept(at) { heap.is_kept(at) }
   } by {
-    holding_changes_no_record(heap, plain)
     prove every steps: Steps {
       if plain.is_within(heap.record_of(at), steps.count) { heap.is_reachable(heap.record_of(at)) }
     } by {

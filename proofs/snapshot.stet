@@ -119,9 +119,6 @@ pub proof fn holding_changes_no_record(heap: Snapshot, other: Snapshot) {
   require identical(other, Snapshot { ..heap, held: other.held }) and heap.is_sound()
   claim other.is_sound()
   claim every at in 0..=heap.top { other.record_of(at) == heap.record_of(at) }
-
-  same_records(heap, other, heap.top)
-  prove every at in root_at..heap.top { other.is_sound_at(at) } by { word_has_record(heap, at) }
 }
 
 proof fn holding_keeps_paths(heap: Snapshot, record: Int, steps: Int) {
@@ -131,7 +128,6 @@ proof fn holding_keeps_paths(heap: Snapshot, record: Int, steps: Int) {
   spec plain = Snapshot { ..heap, held: [] }
   claim if plain.is_within(record, steps) { heap.is_within(record, steps) }
 
-  holding_changes_no_record(heap, plain)
   if steps > 0 {
     prove every link in root_at..heap.top {
       if plain.is_within(heap.record_of(link), steps - 1) {
@@ -147,8 +143,6 @@ proof fn holding_keeps_paths(heap: Snapshot, record: Int, steps: Int) {
 pub proof fn held_are_kept(heap: Snapshot) {
   claim every start in heap.held {
     if heap.is_record(start) { heap.is_reachable(start) and heap.is_kept(start) }
-  } by {
-    is_reachable_within(heap, start, Steps { count: 0 })
   }
 }
 

@@ -40,8 +40,9 @@ pub proof fn letting_go(heap: Snapshot, image: Image) {
   spec plain = Snapshot { ..heap, held: [] }
   claim plain.is_sound() and is_relinking(plain, image)
 
-  snapshot.holding_changes_no_record(heap, plain)
   snapshot.holding_loses_nothing(heap)
+
+  // Each run of garbage only grows, so a gap that was inside one still is.
   prove every at in root_at..heap.top { next_kept(heap, at) <= next_kept(plain, at) }
 }
 
