@@ -1,7 +1,7 @@
 # Notes
 
 ## Open questions
-- **Should `allocate_making_room` keep a record that's among its links, if the root doesn't lead to it?** A recipe that was added just before its first batch is one. A plain `compact` would discard it, and the batch's link would have nothing to lead to, against rules 2 and 14. So I count it as a record that you can reach, for that one compaction. The cost is that such a call frees fewer words than `compact` would, and may make more writes. The other choice is to refuse the call, which would only happen on the rare occasions when it has to compact.
+- **Should `allocate_making_room` keep a record that's among its links, if the root doesn't lead to it?** A recipe that was added just before its first batch is one. A plain `compact` would discard it, and the batch's link would have nothing to lead to, against rules 2 and 14. So for that one compaction, I count it as a record that you can reach, in the sense of rule 4. The cost is that such a call frees fewer words than `compact` would, and may make more writes. The other choice is to refuse the call, which would only happen on the rare occasions when it has to compact.
 
 ## Rules that must always hold
 1. After a power cut at any write, even during recovery, every record that I can reach comes back with exactly the contents that it had.

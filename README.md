@@ -140,14 +140,14 @@ An open heap uses RAM equal to about 2% of its size, and up to about 8% while it
 These hold for every undamaged heap, and for any number of cuts, whether or not the write that's cut lands. They assume that a read gives the last word that was written there, and that the memory keeps its size.
 
 - **Every reachable record survives.** After a cut at any write of `compact`, or of the recovery in `open`, the memory can still be recovered. Once either call returns, each record that the root led to has the same data, and each of its links leads to the same record, so none was adjusted twice. If the cut came before the first write landed, `open` returns the heap as it was.
-- **All the other space is freed,** and the records stay in order. It needs no free space, since nothing past the last record is written.
+- **All the other space is freed,** and the records stay in order. It needs no free space, since nothing past the last record is written. In a compaction that `allocate_making_room` began, the records that its links lead to may count as reachable, even if `open` finishes it.
 - **Recovery finishes.** Only another cut can make it fail. Each write that lands leaves fewer to make, so starts that last for one write each are enough.
 - **A change happens whole or not at all.** `set_link` and `set_word` make one write, to the word that was named. `allocate` fills free space inside the memory, and only then writes the status. Cut or not, each leaves a sound heap, and so does a `format` that returns. A `format` stays inside the memory, wipes the signature first, and writes it back last.
 - **A group happens whole or not at all.** After a cut at any write of `apply`, the records are as they were, or as the changes would leave them singly, or the group is committed and the status is one that no open heap accepts. `open` then finishes it, however often that's cut, even with one write at each start. No other word of any record changes.
 - **A group never undoes a later change.** One that returns has finished, and `open` writes nothing to a heap with no unfinished work. That `format` discards an unfinished group is only tested.
 - **A group costs no room and no handles,** and makes at most 4n + 4 writes. One that's refused or empty makes none. It's refused if any change is bad or it lacks the room, and otherwise only a cut makes it fail. Which refusal comes first is only tested.
 - **Making room gives you your record and the spare words.** When `allocate_making_room` returns, the record has your words, and its links lead to the records that you named. Every record that the root or those links led to has survived. It compacts just when the record wouldn't otherwise fit with its spare words, and only then frees more than 0 words or makes a handle stale. With good handles, it's refused just when a compaction wouldn't be enough.
-- **A cut while making room** leaves a compaction that `open` finishes, or a sound heap with all of the record or none. A refusal writes nothing, and every handle stays good. Which refusal comes first, and that a call which compacts makes the same writes as doing it by hand, are only tested.
+- **A cut while making room** leaves a compaction that `open` finishes, or a sound heap with all of the record or none. A refusal writes nothing, and every handle stays good. Which refusal comes first, and how many writes a call that compacts makes, are only tested.
 - **A cut in `format` doesn't look like damage.** It leaves the memory as it was, or with a first word of 0, which `open` calls unformatted, or with a sound heap. That this heap is the new one is only tested.
 - **A good handle works.** It reads just what its record holds, and reading writes nothing. Only a cut makes a valid change or `format` fail.
 
