@@ -140,27 +140,30 @@ An open heap uses RAM equal to about 2% of its size, and up to about 8% while it
 These hold for every undamaged heap, and for any number of cuts, whether or not the write that's cut lands. They assume that a read gives the last word that was written there, and that the memory keeps its size.
 
 - **Every reachable record survives.** After a cut at any write of `compact`, or of the recovery in `open`, the memory can still be recovered. Once either call returns, each record that the root led to has the same data, and each of its links leads to the same record, so none was adjusted twice. If the cut came before the first write landed, `open` returns the heap as it was.
-- **All the other space is freed,** and the records stay in order. It needs no free space, since nothing past the last record is written. In a compaction that `allocate_making_room` began, the records that its links lead to may count as reachable, even if `open` finishes it.
-- **Recovery finishes.** Only another cut can make it fail. Each write that lands leaves fewer to make, so starts that last for one write each are enough.
+- **`compact` frees every unreachable record,** and keeps the others in order. It needs no free space, since nothing past the last record is written.
+- **Recovery finishes,** even if the power lasts for just one write at each start. Only another cut can make it fail.
 - **A change happens whole or not at all.** `set_link` and `set_word` make one write, to the word that was named. `allocate` fills free space inside the memory, and only then writes the status. Cut or not, each leaves a sound heap, and so does a `format` that returns. A `format` stays inside the memory, wipes the signature first, and writes it back last.
-- **A group happens whole or not at all.** After a cut at any write of `apply`, the records are as they were, or as the changes would leave them singly, or the group is committed and the status is one that no open heap accepts. `open` then finishes it, however often that's cut, even with one write at each start. No other word of any record changes.
+- **A group happens whole or not at all.** After a cut at any write of `apply`, `open` gives all of the changes or none, however often it's cut too. While only some have been made, every heap that's already open is refused. No other word of any record changes.
 - **A group never undoes a later change.** One that returns has finished, and `open` writes nothing to a heap with no unfinished work. That `format` discards an unfinished group is only tested.
-- **A group costs no room and no handles,** and makes at most 4n + 4 writes. One that's refused or empty makes none. It's refused if any change is bad or it lacks the room, and otherwise only a cut makes it fail. Which refusal comes first is only tested.
-- **Making room gives you your record and the spare words.** When `allocate_making_room` returns, the record has your words, and its links lead to the records that you named. Every record that the root or those links led to has survived. It compacts just when the record wouldn't otherwise fit with its spare words, and only then frees more than 0 words or makes a handle stale. With good handles, it's refused just when a compaction wouldn't be enough.
-- **A cut while making room** leaves a compaction that `open` finishes, or a sound heap with all of the record or none. A refusal writes nothing, and every handle stays good. Which refusal comes first, and how many writes a call that compacts makes, are only tested.
+- **A group costs no room and no handles,** and makes at most 4n + 4 writes. One that's refused or empty makes none. It's refused if any change is bad or it lacks the room, and otherwise only a cut makes it fail.
+- **Making room gives you your record and the spare words.** When `allocate_making_room` returns, the record has your words, and its links lead to the records that you named. Every record that the root or those links led to has survived.
+- **Making room only compacts if the record and its spare words don't fit.** If it says that it freed 0 words, it didn't compact, and every handle stays good. How many writes it makes when it compacts is only tested.
+- **Making room is only refused as full if compacting wouldn't be enough.** It keeps the records that your links lead to, so it may have less to free than `compact` would. A refusal writes nothing, and every handle stays good.
+- **After a cut while making room,** `open` gives every record that the root led to, and all of the new record or none. A record that only your links led to may be kept or discarded.
 - **A cut in `format` doesn't look like damage.** It leaves the memory as it was, or with a first word of 0, which `open` calls unformatted, or with a sound heap. That this heap is the new one is only tested.
 - **A good handle works.** It reads just what its record holds, and reading writes nothing. Only a cut makes a valid change or `format` fail.
 
 These hold even if the memory is damaged, or gives wrong answers.
 
-- **Every call checks for a stale handle and a stale heap,** apart from `root`. It only goes ahead if the handle has the heap's count of compactions, and the memory has the signature and the heap's status. Every compaction advances that count. A match by chance gets through, as it can with another memory, a damaged status, or after 2^30 compactions.
+- **Every call checks for a stale handle and a stale heap,** apart from `root`. It only goes ahead if the handle has the heap's count of compactions, and the memory has the signature and the heap's status. Every compaction changes that count. A match by chance gets through, as it can with another memory, a damaged status, or once the count comes round again. That takes 2^30 compactions, though that number is neither proved nor tested.
 - **`open` only goes ahead with exactly this version's signature.** Until it has read that in word 0, it writes nothing and returns no heap, so a later version's heap is left alone.
 - **`open` only calls a memory unformatted if it looks blank,** with a first word of all zeros or all ones, or if it has three words or fewer. In a memory of a size that a heap can use, a blank first word always gives that answer, and any other but the signature gives `Damaged` at word 0.
-- **`open`, `compact` and `allocate_making_room` come to an end,** as long as the memory's own calls do. `open` stays inside the memory, and `compact` inside the heap.
+- **`open`, `compact` and `allocate_making_room` come to an end,** as long as the memory's own calls do. `open` only reads and writes inside the memory, and `compact` inside the heap. Any of them may give `prefetch` an address past the memory's end, which your provider has to ignore.
 - **No index or sum in the package can panic,** apart from `SimulatedMemory`'s count of writes. That memory also panics, on purpose, at an address outside it. Running out of RAM isn't covered.
 
 ### Where the proofs stop
 - **They rest on the definitions in snapshot.stet,** of a sound heap, a reachable record and the heap that a compaction should give, and on those in plan.stet, of what a group should give. Those read words with the same functions as the code, in layout.stet. It's proved that each kind of word reads back as it was written, but the exact bits are only tested.
+- **If a call could be refused for several reasons,** which one it gives is only tested.
 - **Each claim is about one call.** It says that the call leaves the memory in a state that the next one's claim starts from, as stages.stet and plan.stet define them. Calls mustn't overlap, and nothing else may write to the heap.
 - **They follow the memory in a copy that only the prover has** (shadow.stet), and hold whatever that copy starts as. That a provider really behaves like it is assumed. For `SimulatedMemory` it's tested.
 
