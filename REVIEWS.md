@@ -22,3 +22,23 @@ None of these breaks a stated rule, but each could hurt a user. I saw each one, 
 
 ### A gap in the checks
 Nothing checks that the count of compactions takes 2^30 steps to come round. The code is right today. But in a copy where `next_epoch` wraps at 256, every claim was still proved and all 99 tests passed, though a handle would then be accepted again after 256 compactions.
+
+## 2027-01-08, at 1ccb5cb
+**I found no bug.** I read the code again, and tried from another project what the review above didn't:
+- **A real file, and real kills.** A controller that kept its heap in a file logged 97,191 batches, by making room and by groups, and was killed 4,000 times. 2,487 of the kills left a compaction unfinished, and 176 a group. After each, the newest 20 batches and their recipes were exact, and no batch that had been acknowledged was lost.
+- **Three heaps open on one memory.** In 3 million random steps, with good and stale handles, and cuts in `format` too, no handle read another record, no heap worked on unfinished work, and no refusal wrote anything. Each call that wasn't cut or refused as a stale heap gave the answer and the memory that a newly opened heap did.
+- **The real version from before groups** (6bbd5c6), at each of those steps. It recovered 79,026 unfinished compactions to the same words as today's does. It reported all 28,505 unfinished groups as damage at word 1, with no write. Today's also finished the compactions that it began.
+- **A memory that's cut short or enlarged,** to each size from 0 to 49 words, at every cut of a compaction and of a group. `open` gave the right records or an error.
+- **A heap inside a record of another,** with both compactions cut, in 2,914 combinations.
+- The demo, the benchmark at its smallest and default sizes, and `stet release` all work.
+
+### For the owner to decide
+These are in addition to the seven above. None breaks a stated rule. I saw each one, and the worst is first. "The plant" is that of the ticket on making room, in 40 words.
+
+1. **A provider can't say that a read failed, and a compaction acts on what it gives instead.** `Memory.read` has to return a word, so my file's provider could only panic. With one that gives 0 for an unreadable word, here the plant's word 4, `compact` succeeds and frees 14 words, not 6. Batches 104 and 105 are gone for good. README.md could tell providers to stop rather than guess.
+2. **One wrong bit in a group's log can lose a batch, with no error.** README.md names this gap. In the plant, cut README.md's batch move after 8 writes, flip bit 0 of word 27, and open. Both lists hold 104 and 103, and nothing leads to 105.
+3. **One wrong bit in garbage locks you out of every good record.** Word 6 of the plant is the header of the record that's never used. With any one of its 64 bits flipped, `open` fails with `Damaged`, and the only call left is `format`. For 8 of the bits, the error names a healthy word, from 13 to 21, so it would mislead a repair by hand.
+4. **Old handles work again after a backup is put back, or the chip is erased.** Save the plant's words, allocate [205, 120], and put the words back. The heap is refused as stale, so open it again, and allocate [300, 60]. `set_word(…, 0, 900)` with the first handle succeeds, and leaves [900, 60]. Erasing and formatting does the like. NOTES.md lists the erased chip, but not the backup.
+5. **A start may need a long time to make its one write.** Before the slide, each start marks the whole heap again. With a chain of small records in a simulated 128 MiB, that write came after 0.24 s, where a whole compaction took 0.44 s. If every start is shorter than that, recovery never finishes, so a watchdog has to allow for it.
+6. **Every allocation writes the status word.** In the ticket's case 7, word 1 is written 5,020 times, and no word outside the journal and the root more than 14. README.md's note on wear names only the cursor.
+7. **RAM can be well above README.md's 2% and 8%.** For a chain of three-word records in 17 million words, the process grew by 5.7% of the heap's size as it filled, and by 12% over six compactions. In 2^24 words it was 2.9% and 7.6%. Those figures include whatever the allocator holds on to.
