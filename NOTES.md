@@ -1,13 +1,13 @@
 # Notes
 
 ## Open questions
-- **Should `allocate_making_room` keep a record that's among its links, if the root doesn't lead to it?** A recipe that was added just before its first batch is one. A plain `compact` would discard it, and the batch's link would have nothing to lead to, against rules 2 and 14. So for that one compaction, I count it as a record that you can reach, in the sense of rule 4. The cost is that such a call frees fewer words than `compact` would, and may make more writes. The other choice is to refuse the call, which would only happen on the rare occasions when it has to compact.
+There are none.
 
 ## Rules that must always hold
 1. After a power cut at any write, even during recovery, every record that I can reach comes back with exactly the contents that it had.
 2. Every link still leads to the same record. No link is adjusted twice.
 3. The heap that I'm handed is never half compacted, and recovery finishes however often the power fails, if each start lasts for one write.
-4. Compaction gives back all the space of the records that I can't reach, and keeps the others in order.
+4. Compaction gives back all the space of the records that I can't reach, apart from those that rule 17 keeps, and keeps the others in order.
 5. Compaction works in a memory that's completely full. It needs a fixed journal, and no second copy of the heap.
 6. If the power fails while I add or change a record, that change has either happened or not, and nothing else is touched.
 7. A handle from before a compaction is refused. It never reads or changes whatever has moved into its place.
@@ -20,6 +20,7 @@
 14. When `allocate_making_room` returns, my record is there, its links lead to the records that I named, and at least the spare words are free.
 15. It never compacts when the record already fits with its spare words.
 16. If it's refused, it writes nothing, and every handle stays good.
+17. It keeps the records among its links, with all that they lead to, for that one compaction, even if it then frees less or writes more than compacting by hand.
 
 ## Other rules
 - Words have 64 bits. A link uses both of its 32-bit halves, so a memory can have at most 2^32 - 1 words.

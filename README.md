@@ -116,7 +116,7 @@ fn log_batch(edit heap: PersistentHeap, recipe: Record, number: u64) -> Bool {
 - **If the record fits with its spare words,** it's just allocated. That frees 0 words, and every handle stays good.
 - **If it would after a compaction,** the heap is compacted once, and the record's links lead to where their targets went. **Every earlier handle is stale afterward.** The handle that's returned is good.
 - **Otherwise it fails with `:full`,** and writes nothing. Finding that out takes the marking of a compaction. A stale heap is reported first, then a stale handle among the links, then any damage that a compaction would find, and `:full` last.
-- **The records that you pass as links are kept,** with all that they lead to, even if the root doesn't lead to them yet. So you can add a recipe and then its first batch. Any other record that you haven't linked in is discarded if the call compacts.
+- **The records that you pass as links are kept,** with all that they lead to, even if the root doesn't lead to them yet. So you can add a recipe and then its first batch. That's for this one compaction, which may then free less or write more than `compact` would. Any other record that you haven't linked in is discarded if the call compacts.
 - **The spare words aren't reserved.** Any later call may use them.
 - **After a cut,** `open` finishes a compaction that has begun, and the record is wholly there or not at all.
 

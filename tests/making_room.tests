@@ -181,3 +181,13 @@ test "a record isn't discarded to make room for a link to it" {
     expect heap.allocate_making_room([none], [106], spare: 4).1 == 9
   }
 }
+
+test "a record that's kept for a link to it isn't counted as freed" {
+  with Memory = SimulatedMemory.new(30) {
+    var heap = new_plant()
+    recipe = heap.allocate([], [205, 120])
+    (batch, freed) = heap.allocate_making_room([recipe], [106], spare: 3)
+    expect freed == 6 and heap.free_words() == 3
+    expect heap.words(batch) == [106] and heap.words(follow(heap, batch, 0)) == [205, 120]
+  }
+}
