@@ -3,27 +3,7 @@
 import compactor { PersistentHeap, Record, Refusal }
 import compactor/memory { Memory, PowerCut, SimulatedMemory }
 import ./model { open_with_one_write_at_each_start }
-
-// The root's links, and a batch's.
-const waiting = 0
-const finished = 1
-const next = 0
-const batch_recipe = 1
-
-// Takes 27 words, of which 6 are garbage.
-fn new_plant() -> PersistentHeap {
-  var heap = PersistentHeap.format(2)
-  _ = heap.allocate([], [1, 2, 3, 4, 5])
-  recipe = heap.allocate([], [845, 45])
-  heap.set_link(heap.root(), finished, heap.allocate([none, recipe], [103]))
-  last = heap.allocate([none, recipe], [105])
-  heap.set_link(heap.root(), waiting, heap.allocate([last, recipe], [104]))
-  heap
-}
-
-fn follow(heap: PersistentHeap, record: Record, index: Int) -> Record {
-  heap.link(record, index) else panic("the link is empty")
-}
+import ./plant { batch_numbers, batch_recipe, finished, follow, new_plant, next, waiting }
 
 data Handles { batch_104: Record, recipe: Record }
 
@@ -39,18 +19,6 @@ fn expect_handles_work(heap: PersistentHeap, handles: Handles) {
 fn add_106(edit heap: PersistentHeap) -> (Record, Int) {
   handles = find_handles(heap)
   heap.allocate_making_room([handles.batch_104, handles.recipe], [106], spare: 8)
-}
-
-// Reads a list, and checks each batch's recipe.
-fn batch_numbers(heap: PersistentHeap, list: Int) -> List<u64> {
-  var numbers = List<u64>(), link = heap.link(heap.root(), list)
-  while link is some(batch) {
-    numbers.push(heap.word(batch, 0))
-    expect heap.words(follow(heap, batch, batch_recipe)) == [845, 45]
-    link = heap.link(batch, next)
-  }
-
-  numbers
 }
 
 test "a record that fits with its spare words is just allocated" {
