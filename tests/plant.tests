@@ -34,3 +34,7 @@ pub fn batch_numbers(heap: PersistentHeap, list: Int) -> List<u64> {
 
   numbers
 }
+
+pub fn expect_lists_are_as_new(heap: PersistentHeap) {
+  expect batch_numbers(heap, waiting) == [104, 105] and batch_numbers(heap, finished) == [103]
+}
