@@ -21,11 +21,13 @@ There are none.
 15. It never compacts when the record already fits with its spare words.
 16. If it's refused, it writes nothing, and every handle stays good.
 17. It keeps the records among its links, with all that they lead to, for that one compaction, even if it then frees less or writes more than compacting by hand.
+18. If my program stops at any read, I get my records back just as after a power cut.
 
 ## Other rules
 - Words have 64 bits. A link uses both of its 32-bit halves, so a memory can have at most 2^32 - 1 words.
 - Marks may be kept in RAM. They're worked out again after a cut, so nothing in RAM is needed to recover.
 - A write is durable when it returns. A memory with a write-back cache has to flush in its `write`.
+- A provider that can't read a word stops the program, and never guesses. A guess is believed, and can make a compaction discard records for good, with no error.
 - There are no checksums. Correcting wrong bits is the job of whoever provides the memory. A wrong status, cursor, header or group's log that looks right can lose records, or leave part of a group, with no error.
 - There's no lock. The caller keeps calls on one memory from overlapping. Two calls of `allocate` that overlap can be given the same words, and one record is then lost with no error.
 - A cut before a compaction's first write leaves the heap uncompacted, since there's no work to finish.

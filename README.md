@@ -62,6 +62,8 @@ A controller can call `open` at each start, and `format` if the answer is `:not_
 
 To use a real device, provide the `Memory` port in memory.stet. Its writes have to be indivisible, and durable when they return, and correcting wrong bits is its job. Use a heap and its handles only with the memory that they came from. There's no lock, so keep calls on one memory from overlapping.
 
+**A provider that can't read a word has to stop the program, and must never guess.** Stopping at any read is as safe as a power cut: once the word can be read again, `open` gives your records back. A guess looks like a real word, so it's believed. If you give 0 for a link, a compaction takes that link for empty, and discards every record that only it led to, for good and with no error.
+
 ## Groups
 `apply` takes a list of changes, each of which is `:set_link(record, index, target)` or `:set_word(record, index, word)`. The result is the same as making them singly, in order, but after a cut `open` gives all of them or none. This moves a batch from one list to another:
 
@@ -174,6 +176,7 @@ The main claims are on `recover`, `compact`, `apply` and `allocate_making_room`,
 - **Long random histories** of changes, groups, compactions and cuts agree with that model too.
 - **Making room** agrees with the model as well, with a cut at every write, and with links to records that the root doesn't lead to. Without such links, it leaves the very memory that checking, compacting and allocating by hand do, in as many writes.
 - **Groups,** cut at every write and recovered with one write at each start, and what heaps that were open at the cut then show and do. A cut leaves the very words that single changes would, or a status that the version from before groups calls damage.
+- **A stop at any read** of each kind of call on a small heap, and then at any read of its recovery, gives the same records and the same memory as a power cut there.
 - **Which refusal a call gives,** for every call with a stale handle or on a stale heap, also after another caller's cut, and what `open` finds after a cut in `format`.
 - **Damage** to each word, at each point of a compaction or a group, is reported or leaves a heap that's kept like any other, though it may not have the old contents. A new compaction finds a bad header or link before it writes anything. A header that `open` would refuse is refused by a heap that's already open too.
 - **The signature,** with each bit wrong in turn, with random words in its place, and as a later version's at each point of a compaction. `format` works on such memories, and on new chips.

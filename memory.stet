@@ -10,10 +10,16 @@ PowerCut is Shown {
 }
 
 // A row of words that survives power loss. Each write is indivisible, and is durable by the time
-// that it returns. The size never changes, and a heap only uses addresses below it.
+// that it returns. The size never changes, and a heap only uses addresses below it. A read gives
+// the last word that was written there, or doesn't return.
 pub port Memory {
   size() readonly -> Size
+
+  // A provider that can't read the word has to stop the program, which is as safe as a power cut.
+  // It must never guess. A guess looks like a real word, and can make a compaction discard records
+  // for good, with no error.
   read(at: Size) readonly -> u64
+
   write(at: Size, word: u64) fails PowerCut
 
   // Says that a word may be read soon. It's free to do nothing, and `at` may be out of range.
