@@ -3,6 +3,7 @@
 import compactor { Damaged, PersistentHeap, Record, Refusal }
 import compactor/memory { Memory, PowerCut, SimulatedMemory }
 import ./model { Node, contents, full_memory, reachable_records }
+import ./plant { expect_lists_are_as_new, new_plant }
 
 // The records are at 3, 6, 8, 12 and 14, and those at 6 and 12 can't be reached.
 fn sample() -> SimulatedMemory {
@@ -240,5 +241,40 @@ test "making room doesn't call it a refusal if its compaction is lost" with Memo
   with Memory = ForgetfulMemory { status: Memory.read(1) } {
     var heap = PersistentHeap.open()
     expect heap.allocate_making_room([], [], spare: 0) fails Damaged { at: 1 }
+  }
+}
+
+fn report_from_open() -> Text {
+  _ = PersistentHeap.open() catch Damaged(damage) { return "{damage}" }
+  panic("the damage wasn't noticed")
+}
+
+// This is the header of the plant's one unreachable record.
+const garbage_header = 6
+
+test "a report doesn't blame the healthy word where damage was noticed" {
+  (bit, report) = each(
+    (0, "the heap is damaged (noticed at word 17)"),
+    (4, "the heap is damaged (noticed at word 6)"),
+  )
+
+  with Memory = SimulatedMemory.new(40) {
+    _ = new_plant()
+    Memory.write(garbage_header, Memory.read(garbage_header) ^ (u64(1) << bit))
+    expect report_from_open() == report
+  }
+}
+
+test "any wrong bit in a garbage header stops the heap from opening until it's put right" {
+  with Memory = SimulatedMemory.new(40) {
+    _ = new_plant()
+    header = Memory.read(garbage_header)
+    Memory.write(garbage_header, header ^ (u64(1) << each(0..64)))
+    writes_before = Memory.writes
+    expect PersistentHeap.open() fails Damaged(_)
+    expect Memory.writes == writes_before
+
+    Memory.write(garbage_header, header)
+    expect_lists_are_as_new(PersistentHeap.open())
   }
 }
