@@ -278,3 +278,14 @@ test "any wrong bit in a garbage header stops the heap from opening until it's p
     expect_lists_are_as_new(PersistentHeap.open())
   }
 }
+
+test "whichever word is wrong, a report only says where the damage was noticed" {
+  with Memory = SimulatedMemory.new(40) {
+    _ = new_plant()
+    at = each(0..27)
+    Memory.write(at, Memory.read(at) ^ (u64(1) << each(0..64)))
+    expect_compaction_changes_nothing() catch Damaged(damage) {
+      expect "{damage}" == "the heap is damaged (noticed at word {damage.at})"
+    }
+  }
+}
