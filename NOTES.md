@@ -44,6 +44,6 @@ There are none.
 - A group that's cut is unfinished from the write that commits it until the one that ends it. In between, every open heap on that memory is refused with `:stale_heap`. They all work again once `open` has finished the group.
 - The version from before groups opens any memory in which no group is unfinished. Otherwise it reports damage at word 1, and writes nothing. If it then formats, it finds the status damaged.
 - `allocate_making_room` only looks for damage if the record doesn't fit as things are. It then reports what `compact` would, after a stale heap or handle and before `:full`. After that comes damage in the records that only its links lead to.
-- If its own compaction leaves a memory that refuses the record, the memory is faulty, and it reports damage at word 1.
+- If its own compaction leaves a memory that refuses the record, the memory is faulty, and it reports damage, noticed at word 1.
 - If it's cut, `open` may or may not discard the records that only its links led to. The next compaction frees any that are left.
 - Freed words aren't erased, and nor are the copies of its words that a group leaves in the free space.

@@ -178,11 +178,13 @@ The main claims are on `recover`, `compact`, `apply` and `allocate_making_room`,
 - **Groups,** cut at every write and recovered with one write at each start, and what heaps that were open at the cut then show and do. A cut leaves the very words that single changes would, or a status that the version from before groups calls damage.
 - **A stop at any read** of each kind of call on a small heap, and then at any read of its recovery, gives the same records and the same memory as a power cut there.
 - **Which refusal a call gives,** for every call with a stale handle or on a stale heap, also after another caller's cut, and what `open` finds after a cut in `format`.
-- **Damage** to each word, at each point of a compaction or a group, is reported or leaves a heap that's kept like any other, though it may not have the old contents. A new compaction finds a bad header or link before it writes anything. A header that `open` would refuse is refused by a heap that's already open too.
+- **Damage** to each word, at each point of a compaction or a group, is reported or leaves a heap that's kept like any other, though it may not have the old contents. A new compaction finds a bad header or link before it writes anything. A header that `open` would refuse is refused by a heap that's already open too. The report's wording is checked with each bit of a small heap wrong in turn.
 - **The signature,** with each bit wrong in turn, with random words in its place, and as a later version's at each point of a compaction. `format` works on such memories, and on new chips.
 - **Large heaps,** of a million words with cuts, a group of a million changes, and the largest memory that the format allows.
 
 ## What's checked as it runs
 A stale handle, an index outside a record, and a heap that needs opening again are refused. A first word that's neither blank nor the signature fails `open` with `Damaged`, and a heap that was already open with `:stale_heap`. A header that doesn't fit the records around it, a link that doesn't lead to a record, a status that points outside the memory, a cursor that points outside the heap, and a group's log that's missing or points outside the records fail with `Damaged`.
+
+A report reads "the heap is damaged (noticed at word 17)". **Its address is only where the damage was noticed, and the wrong word may be another,** so don't repair a word just because it's named. Each header says where the next one is, and a wrong one can send `open` to a healthy word further on. **One bad header, even in garbage, can keep the whole heap from opening.**
 
 A power cut never causes damage, but a faulty memory can, and there are no checksums. **A wrong word that looks right is believed,** and a wrong status, cursor or log can lose records or leave part of a group. `open` doesn't always check the links, so a bad one may only be reported when it's followed, or by the next compaction. If a new record has taken its address by then, the link leads to that.

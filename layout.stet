@@ -28,11 +28,12 @@ pub const max_words = (1 << 32) - 1
 pub type Address = Int where 0 <= it <= max_words
 pub type Length = Int where 0 <= it <= max_words
 
-// The memory holds something at this address that a heap would never have written there.
+// The memory holds something that a heap would never have written. `at` is only where that was
+// noticed, and the wrong word may be another. A bad header, say, makes data look like the next one.
 pub data Damaged { at: Int }
 
 Damaged is Shown {
-  fn text(self) -> Text { "the heap is damaged at word {@at}" }
+  fn text(self) -> Text { "the heap is damaged (noticed at word {@at})" }
 }
 
 fn join(high: Address, low: Address) -> u64 { (u64(high) << 32) | u64(low) }
