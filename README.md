@@ -88,7 +88,7 @@ fn finish_first_batch(edit heap: PersistentHeap) {
 
 To bring in a new record, allocate it first, and link it in the group.
 
-**Keep 2n + 2 words free, where n is the number of changes in your largest group,** counting repeats. That's 8 words for this move. A group only borrows them, but without them it fails with `:full`, and it never compacts by itself. So a full memory can refuse the very group that would drop old records. `allocate` doesn't hold any room back, so add records with `allocate_making_room`, and drop old ones if that's refused. A single change, a group of one and `compact` all work in a completely full memory.
+**Keep 2n + 2 words free, where n is the number of changes in your largest group,** counting repeats. That's 8 words for this move. A group only borrows them, but without them it fails with `:full`, and it never compacts by itself. So a full memory can refuse the very group that would drop old records. `allocate` doesn't hold any room back, so add records with `allocate_making_room`, and if that's refused, drop [many old ones at once](#a-full-log). A single change, a group of one and `compact` all work in a completely full memory.
 
 - **A refused group writes nothing.** A stale heap is reported first, then the first bad change, and `:full` last.
 - **It makes at most 4n + 4 writes,** and its time doesn't depend on the heap's size. No record moves, and every handle and every other open heap stays good.
@@ -122,6 +122,57 @@ fn log_batch(edit heap: PersistentHeap, recipe: Record, number: u64) -> Bool {
 - **The spare words aren't reserved.** Any later call may use them.
 - **After a cut,** `open` finishes a compaction that has begun, and the record is wholly there or not at all.
 
+## A full log
+**When making room is refused, drop many old records at once.** A compaction rewrites the records that lie after the first gap, which in a log is nearly all of them, however little it frees. If you drop just the oldest batch and try again, every later batch compacts, and that can wear out a chip. So can dropping one old batch for each new one, in a log that nearly fills its memory.
+
+In 4,096 words, logging 2,000 batches takes 4,012,518 writes if you drop one at a time, and 21,204 if you drop 255. This log, from demo/batch_log.stet, drops its oldest quarter, which is 255 batches there, so its writes for each batch don't grow with the memory:
+
+```stet
+import plant/compactor { PersistentHeap, Refusal }
+
+// The root and each batch have these two links. `next` leads from the root to the newest batch, and
+// from there to older ones.
+const next = 0
+const recipe = 1
+
+// Returns how many words were freed. Unless that's 0, your handles have to be found again.
+pub fn log_batch(edit heap: PersistentHeap, number: u64) -> Int {
+  add_batch(edit heap, number) catch Refusal.full {
+    drop_oldest_quarter(edit heap)
+    add_batch(edit heap, number)
+  }
+}
+
+fn add_batch(edit heap: PersistentHeap, number: u64) -> Int {
+  links = [heap.link(heap.root(), next), heap.link(heap.root(), recipe)]
+  (batch, freed) = heap.allocate_making_room(links, [number], spare: 8)
+  heap.set_link(heap.root(), next, batch)
+  freed
+}
+
+// Emptying one link drops every batch behind it.
+fn drop_oldest_quarter(edit heap: PersistentHeap) {
+  var last_kept = heap.root()
+  for _ in 0..batch_count(heap) * 3 / 4 {
+    last_kept = heap.link(last_kept, next) else panic("these batches were just counted")
+  }
+
+  heap.set_link(last_kept, next, none)
+}
+
+fn batch_count(heap: PersistentHeap) -> Int {
+  var count = 0, record = heap.root()
+  while heap.link(record, next) is some(batch) {
+    count += 1
+    record = batch
+  }
+
+  count
+}
+```
+
+Wear isn't spread evenly. Each new record, each compaction and each group of two or more changes writes the status, in word 1. The cursor, in word 2, wears most behind a narrow gap: if that's one word wide, it's written once for each word that moves.
+
 ## How it works
 The journal is a status word (the phase, a count of compactions, and where the records end) and a cursor word.
 
@@ -136,7 +187,7 @@ A word that already has the right value isn't written, so recovery makes only th
 
 A group (group.stet) checks all of its changes, and logs their addresses and new words in the free space. One write to the status commits it. It then makes the logged writes, counting them off in the log, and puts the status back. `open` resumes at that count.
 
-An open heap uses RAM equal to about 2% of its size, and up to about 8% while it compacts. A group takes two words of RAM for each change. With a simulated memory of 128 MiB, a compaction took 0.1 to 0.2 s, and with 2 GiB, 2 to 6 s (bench/main.stet). The narrowest gap is the worst case for wear: behind a gap of one word, the cursor is written once for each word that moves.
+An open heap uses RAM equal to about 2% of its size, and up to about 8% while it compacts. A group takes two words of RAM for each change. With a simulated memory of 128 MiB, a compaction took 0.1 to 0.2 s, and with 2 GiB, 2 to 6 s (bench/main.stet).
 
 ## What's proved
 These hold for every undamaged heap, and for any number of cuts, whether or not the write that's cut lands. They assume that a read gives the last word that was written there, and that the memory keeps its size.
@@ -175,6 +226,7 @@ The main claims are on `recover`, `compact`, `apply` and `allocate_making_room`,
 - **Compaction agrees with a plain model,** which shares no code with the proofs. Thousands of small heaps, and larger random ones, are compacted in a full memory. Each is cut at every write, and also run with power for just one write at each start. The memory and the number of writes have to end up exactly as they do with no cut.
 - **Long random histories** of changes, groups, compactions and cuts agree with that model too.
 - **Making room** agrees with the model as well, with a cut at every write, and with links to records that the root doesn't lead to. Without such links, it leaves the very memory that checking, compacting and allocating by hand do, in as many writes.
+- **The example of a full log** makes just the 21,204 writes above, and at most 30 for each batch in memories of up to 2,048 words. A test checks that this page shows the code that's tested.
 - **Groups,** cut at every write and recovered with one write at each start, and what heaps that were open at the cut then show and do. A cut leaves the very words that single changes would, or a status that the version from before groups calls damage.
 - **A stop at any read** of each kind of call on a small heap, and then at any read of its recovery, gives the same records and the same memory as a power cut there.
 - **Which refusal a call gives,** for every call with a stale handle or on a stale heap, also after another caller's cut, and what `open` finds after a cut in `format`.

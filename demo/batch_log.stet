@@ -1,13 +1,17 @@
+// README.md's example of a log that fills its memory. It drops many batches at once, since dropping
+// just the oldest would make every later batch compact.
+
 import compactor { PersistentHeap, Refusal }
 
-// The root's two links, and a batch's. The root starts the chain, so it has the same layout.
+// The root and each batch have these two links. `next` leads from the root to the newest batch, and
+// from there to older ones.
 const next = 0
 const recipe = 1
 
 // Returns how many words were freed. Unless that's 0, your handles have to be found again.
 pub fn log_batch(edit heap: PersistentHeap, number: u64) -> Int {
   add_batch(edit heap, number) catch Refusal.full {
-    drop_old_batches(edit heap)
+    drop_oldest_quarter(edit heap)
     add_batch(edit heap, number)
   }
 }
@@ -19,9 +23,10 @@ fn add_batch(edit heap: PersistentHeap, number: u64) -> Int {
   freed
 }
 
-fn drop_old_batches(edit heap: PersistentHeap) {
+// Emptying one link drops every batch behind it.
+fn drop_oldest_quarter(edit heap: PersistentHeap) {
   var last_kept = heap.root()
-  for _ in 0..batch_count(heap) - 1 {
+  for _ in 0..batch_count(heap) * 3 / 4 {
     last_kept = heap.link(last_kept, next) else panic("these batches were just counted")
   }
 

@@ -44,3 +44,11 @@ test "a log's wear for each batch doesn't grow with its memory" (size: MemorySiz
     expect 2 * kept.size > (size - 17) / 4
   }
 }
+
+const readme: Str = embed "../README.md"
+const source: Str = embed "batch_log.stet"
+
+test "README.md shows this very code" {
+  code = source.cut_text("import compactor").1 else panic("the example imports the package")
+  expect readme.contains("```stet\nimport plant/compactor{code}```")
+}
