@@ -1,7 +1,7 @@
 # Notes
 
 ## Open questions
-There are none.
+- **Does rule 19 have to hold if the count of compactions is lost, or a `format` is cut?** The count is only kept in word 1, and I took the rule to be about a count that's still there. It starts again at 0 if a `format` finds that word erased, and goes back if a backup is restored. So take a handle after one compaction, erase the chip, format and compact, and that handle is accepted again. A `format` also counts once it has written word 1, even if it's cut before it finishes. Closing either gap would change what's stored or written, so I left both.
 
 ## Rules that must always hold
 1. After a power cut at any write, even during recovery, every record that I can reach comes back with exactly the contents that it had.
@@ -22,6 +22,7 @@ There are none.
 16. If it's refused, it writes nothing, and every handle stays good.
 17. It keeps the records among its links, with all that they lead to, for that one compaction, even if it then frees less or writes more than compacting by hand.
 18. If my program stops at any read, I get my records back just as after a power cut.
+19. Compacting never makes an old handle good again, unless 2^30 compactions and formats have finished since I was given it.
 
 ## Other rules
 - Words have 64 bits. A link uses both of its 32-bit halves, so a memory can have at most 2^32 - 1 words.
@@ -35,7 +36,7 @@ There are none.
 - The root's number of links is fixed by `format`, and a record's size by `allocate`.
 - A handle stays good when the heap is opened again, unless a compaction or a `format` has finished since.
 - A heap has no identity. A heap and its handles are used only with the memory that they came from.
-- A handle may be taken for the record that now has its address if it's from another memory's heap, from before a `format` that found the status damaged or erased, or from an exact multiple of 2^30 compactions and formats ago. It can't lead into the middle of one.
+- A handle may be taken for the record that now has its address if it's from another memory's heap, from before a `format` that found the status damaged or erased, from before a backup was restored, or from an exact multiple of 2^30 compactions and formats ago. It can't lead into the middle of one.
 - A `PersistentHeap` that's used with another memory is only refused if the two differ in their count of compactions or in where their records end. Otherwise it can write into the middle of a record there.
 - If two `PersistentHeap` values share a memory, and one allocates or compacts, the other is refused with `:stale_heap`. So is one from before a `format` that wrote anything, and one whose memory's first word has been damaged.
 - A group gives what its changes would give singly, in order. No record moves, and no handle goes stale. A group of n changes makes at most 4n + 4 writes, in a time that doesn't grow with the heap, and an empty one makes none.

@@ -208,7 +208,8 @@ These hold for every undamaged heap, and for any number of cuts, whether or not 
 
 These hold even if the memory is damaged, or gives wrong answers.
 
-- **Every call checks for a stale handle and a stale heap,** apart from `root`. It only goes ahead if the handle has the heap's count of compactions, and the memory has the signature and the heap's status. Every compaction changes that count. A match by chance gets through, as it can with another memory, a damaged status, or once the count comes round again. That takes 2^30 compactions, though that number is neither proved nor tested.
+- **Every call checks for a stale handle and a stale heap,** apart from `root`. It only goes ahead if the handle has the heap's count of compactions, and the memory has the signature and the heap's status. A match by chance gets through, as it can with another memory, a status that was damaged, erased or put back from a backup, or once the count comes round again.
+- **The count of compactions takes 2^30 steps to come round.** Each compaction takes one step. So does a `format`, if the memory gives it the old status intact.
 - **`open` only goes ahead with exactly this version's signature.** Until it has read that in word 0, it writes nothing and returns no heap, so a later version's heap is left alone.
 - **`open` only calls a memory unformatted if it looks blank,** with a first word of all zeros or all ones, or if it has three words or fewer. In a memory of a size that a heap can use, a blank first word always gives that answer, and any other but the signature gives `Damaged` at word 0.
 - **`open`, `compact` and `allocate_making_room` come to an end,** as long as the memory's own calls do. `open` only reads and writes inside the memory, and `compact` inside the heap. Any of them may give `prefetch` an address past the memory's end, which your provider has to ignore.
@@ -229,6 +230,7 @@ The main claims are on `recover`, `compact`, `apply` and `allocate_making_room`,
 - **The example of a full log** makes just the 21,204 writes above, and at most 30 for each batch in memories of up to 2,048 words. A test checks that this page shows the code that's tested.
 - **Groups,** cut at every write and recovered with one write at each start, and what heaps that were open at the cut then show and do. A cut leaves the very words that single changes would, or a status that the version from before groups calls damage.
 - **A stop at any read** of each kind of call on a small heap, and then at any read of its recovery, gives the same records and the same memory as a power cut there.
+- **An old handle** is refused after each of 1,000 compactions, and as the count carries into each of its 30 bits. Compacting, recovering, making room and formatting each add just one to it.
 - **Which refusal a call gives,** for every call with a stale handle or on a stale heap, also after another caller's cut, and what `open` finds after a cut in `format`.
 - **Damage** to each word, at each point of a compaction or a group, is reported or leaves a heap that's kept like any other, though it may not have the old contents. A new compaction finds a bad header or link before it writes anything. A header that `open` would refuse is refused by a heap that's already open too. The report's wording is checked with each bit of a small heap wrong in turn.
 - **The signature,** with each bit wrong in turn, with random words in its place, and as a later version's at each point of a compaction. `format` works on such memories, and on new chips.

@@ -51,6 +51,19 @@ pub type Epoch = Int where 0 <= it < epoch_count
 
 pub fn next_epoch(epoch: Epoch) -> Epoch { (epoch + 1) % epoch_count }
 
+// The epoch after this many compactions and formats.
+spec fn epoch_after(epoch: Epoch, steps: Size) -> Epoch {
+  claim result == (epoch + steps) % epoch_count
+
+  if steps == 0 { epoch } else { next_epoch(epoch_after(epoch, steps - 1)) }
+}
+
+// An old handle's epoch doesn't come back for 2^30 steps. That number is a promise to callers, so
+// it's spelled out here, where a change to `epoch_count` can't shorten it.
+claim every epoch: Epoch {
+  every steps in 1..1 << 30 { epoch_after(epoch, steps) != epoch }
+}
+
 // The records end at `top`.
 pub data Status { phase: Phase, epoch: Epoch, top: Address }
 
