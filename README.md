@@ -187,7 +187,22 @@ A word that already has the right value isn't written, so recovery makes only th
 
 A group (group.stet) checks all of its changes, and logs their addresses and new words in the free space. One write to the status commits it. It then makes the logged writes, counting them off in the log, and puts the status back. `open` resumes at that count.
 
-An open heap uses RAM equal to about 2% of its size, and up to about 8% while it compacts. A group takes two words of RAM for each change. With a simulated memory of 128 MiB, a compaction took 0.1 to 0.2 s, and with 2 GiB, 2 to 6 s (bench/main.stet).
+With a simulated memory of 128 MiB, a compaction took 0.1 to 0.2 s, and with 2 GiB, 2 to 6 s (bench/main.stet).
+
+## RAM
+**Allow 16% of the memory's size, plus 256 KiB.** Until the first compaction, 8% plus 256 KiB is enough, but making room and `open` can compact too. Don't count on getting any back afterward. On top of that, a group takes two words for each change, and making room about three for each link.
+
+Those figures are measured, with a margin, and not proved. bench/ram.stet fills a simulated memory with a chain of three-word records, behind one word of garbage, and compacts it six times. It reports the process's peak resident RAM, less what it had with just the simulated memory:
+
+| Words | Once it's filled | After six compactions |
+|-:|-:|-:|
+| 4,096 | 20 KiB | 20 KiB |
+| 4,200,000 | 1.7% | 9.3% |
+| 8,400,000 | 4.6% | 10.9% |
+| 16,777,216 | 2.9% | 7.6% |
+| 17,000,000 | 4.7% to 5.8%, from run to run | 12.2% |
+
+It was run for 99 sizes, from 1,000 to 2^28 words, and also with a root that links to records all over the memory. From 300,000 words up, the highest figures were 6.1% and 14.1%, and below that the peak was at most 64 KiB. They're uneven because they include what the allocator holds on to. That was an optimized build on x86-64 Linux, so measure on your own controller too: `stet build bench/ram.stet -o tmp/ram && tmp/ram chain 17000000`.
 
 ## What's proved
 These hold for every undamaged heap, and for any number of cuts, whether or not the write that's cut lands. They assume that a read gives the last word that was written there, and that the memory keeps its size.

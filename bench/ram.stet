@@ -5,10 +5,10 @@ import compactor { PersistentHeap }
 import io
 import compactor/memory { Memory, SimulatedMemory }
 
-// README.md's figures, as percentages of the memory's size.
-const percent_when_filled = 2
-const percent_when_compacted = 8
-const extra_bytes = 0
+// README.md's figures, as percentages of the memory's size, and an amount to add to each.
+const percent_when_filled = 8
+const percent_when_compacted = 16
+const extra_bytes = 256 * 1024
 
 // In a fan, the root links to a record in every 64 words, so marking has the most to keep track of.
 type Shape = chain | fan
