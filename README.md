@@ -244,7 +244,7 @@ The main claims are on `recover`, `compact`, `apply` and `allocate_making_room`,
 - **Making room** agrees with the model as well, with a cut at every write, and with links to records that the root doesn't lead to. Without such links, it leaves the very memory that checking, compacting and allocating by hand do, in as many writes.
 - **The example of a full log** makes just the 21,204 writes above, and at most 30 for each batch in memories of up to 2,048 words. A test checks that this page shows the code that's tested.
 - **Groups,** cut at every write and recovered with one write at each start, and what heaps that were open at the cut then show and do. A cut leaves the very words that single changes would, or a status that the version from before groups calls damage.
-- **A stop at any read** of each kind of call on a small heap, and then at any read of its recovery, gives the same records and the same memory as a power cut there.
+- **A stop at any read** of each call that changes a small heap, and then at any read of its recovery, gives the same records and the same memory as a power cut there.
 - **An old handle** is refused after each of 1,000 compactions, and as the count carries into each of its 30 bits. Compacting, recovering, making room and formatting each add just one to it.
 - **Which refusal a call gives,** for every call with a stale handle or on a stale heap, also after another caller's cut, and what `open` finds after a cut in `format`.
 - **Damage** to each word, at each point of a compaction or a group, is reported or leaves a heap that's kept like any other, though it may not have the old contents. A new compaction finds a bad header or link before it writes anything. A header that `open` would refuse is refused by a heap that's already open too. The report's wording is checked with each bit of a small heap wrong in turn.

@@ -34,7 +34,7 @@ WatchedMemory is Memory {
   }
 }
 
-type Call = open | format | set_word | allocate | make_room | move_batch | compact
+type Call = open | format | set_link | set_word | allocate | make_room | move_batch | compact
 
 // Opens the heap and makes the call.
 fn Call.make(self) {
@@ -43,6 +43,7 @@ fn Call.make(self) {
   match self {
     :open => {}
     :format => _ = PersistentHeap.format(2)
+    :set_link => heap.set_link(batch, next, none)
     :set_word => heap.set_word(batch, 0, 107)
     :allocate => _ = heap.allocate([batch], [106])
     :make_room => _ = heap.allocate_making_room([heap.allocate([], [205, 120])], [106], spare: 8)
