@@ -1,28 +1,19 @@
 # Notes
 
-## Open questions
-- **Does rule 19 have to hold if the count of compactions is lost, or a `format` is cut?** The count is only kept in word 1, and I took the rule to be about a count that's still there. It starts again at 0 if a `format` finds that word erased, and goes back if a backup is restored. So take a handle after one compaction, erase the chip, format and compact, and that handle is accepted again. A `format` also counts once it has written word 1, even if it's cut before it finishes. Closing either gap would change what's stored or written, so I left both.
-
 ## Rules that must always hold
-1. After a power cut at any write, even during recovery, every record that I can reach comes back with exactly the contents that it had.
+1. After a power cut at any write, even during recovery, every record that I can reach comes back with exactly the contents that it had. The same goes if my program stops at any read.
 2. Every link still leads to the same record. No link is adjusted twice.
 3. The heap that I'm handed is never half compacted, and recovery finishes however often the power fails, if each start lasts for one write.
-4. Compaction gives back all the space of the records that I can't reach, apart from those that rule 17 keeps, and keeps the others in order.
+4. Compaction keeps the records that I can reach in order, and gives back all the space of the others. The one exception is that making room keeps the records among its links, with all that they lead to, for that one compaction, even if it then frees less or writes more than compacting by hand.
 5. Compaction works in a memory that's completely full. It needs a fixed journal, and no second copy of the heap.
-6. If the power fails while I add or change a record, that change has either happened or not, and nothing else is touched.
-7. A handle from before a compaction is refused. It never reads or changes whatever has moved into its place.
-8. A memory that could hold a heap is only called unformatted if its first word is all zeros or all ones.
-9. `open` never writes to a memory, or hands me a heap from it, unless its first word is exactly this version's signature.
-10. Power cuts alone never make `open` report damage, even cuts during `format`.
-11. If the power fails during a group or its recovery, I get all of its changes or none, and nothing else in my records changes.
-12. A group that's refused writes nothing, and no group costs me any room for good.
-13. I'm never shown part of a group, and a group never undoes a later change.
-14. When `allocate_making_room` returns, my record is there, its links lead to the records that I named, and at least the spare words are free.
-15. It never compacts when the record already fits with its spare words.
-16. If it's refused, it writes nothing, and every handle stays good.
-17. It keeps the records among its links, with all that they lead to, for that one compaction, even if it then frees less or writes more than compacting by hand.
-18. If my program stops at any read, I get my records back just as after a power cut.
-19. Compacting never makes an old handle good again, unless 2^30 compactions and formats have finished since I was given it.
+6. If the power fails while I add a record, change one or apply a group of changes, or during recovery, all of that call has happened or none of it, and nothing else in my records changes. I'm never shown part of a group.
+7. A group never undoes a later change, and never costs me any room for good.
+8. If a group or making room is refused, it writes nothing, and every handle stays good.
+9. When `allocate_making_room` returns, my record is there, its links lead to the records that I named, and at least the spare words are free. It never compacts when the record already fits with its spare words.
+10. A handle from before a compaction is refused, and never reads or changes whatever has moved into its place, unless 2^30 compactions and formats have been counted since I was given it. That holds as long as the count in word 1 hasn't been damaged, erased or put back from a backup. A format counts once it has written that word, even if it's then cut.
+11. A memory that could hold a heap is only called unformatted if its first word is all zeros or all ones.
+12. `open` never writes to a memory, or hands me a heap from it, unless its first word is exactly this version's signature.
+13. Power cuts alone never make `open` report damage, even cuts during `format`.
 
 ## Other rules
 - Words have 64 bits. A link uses both of its 32-bit halves, so a memory can have at most 2^32 - 1 words.
