@@ -2,82 +2,25 @@
 
 import compactor { Change, PersistentHeap, Record, Refusal }
 import compactor/memory { Memory, PowerCut, SimulatedMemory }
+import ./plant { Handles, batch_numbers, batch_recipe, find_handles, finished, new_plant, waiting }
 
-// The root's links, and a batch's.
-const waiting = 0
-const finished = 1
-const next = 0
-const batch_recipe = 1
-
-with Memory = SimulatedMemory.new(64)
-
-// Takes 21 words, and 4 more with garbage.
-fn new_plant(has_garbage: Bool = false) -> PersistentHeap {
-  var heap = PersistentHeap.format(2)
-  if has_garbage { _ = heap.allocate([], [1, 2, 3]) }
-  recipe = heap.allocate([], [845, 45])
-  heap.set_link(heap.root(), finished, heap.allocate([none, recipe], [103]))
-  last = heap.allocate([none, recipe], [105])
-  heap.set_link(heap.root(), waiting, heap.allocate([last, recipe], [104]))
-  heap
-}
-
-data Handles {
-  root: Record,
-  recipe: Record,
-  batch_103: Record,
-  batch_104: Record,
-  batch_105: Record,
-}
-
-fn follow(heap: PersistentHeap, record: Record, index: Int) -> Record {
-  heap.link(record, index) else panic("the link is empty")
-}
-
-// Finds the records of a plant in which nothing has moved yet.
-fn find_handles(heap: PersistentHeap) -> Handles {
-  batch_104 = follow(heap, heap.root(), waiting)
-  Handles {
-    root: heap.root(),
-    recipe: follow(heap, batch_104, batch_recipe),
-    batch_103: follow(heap, heap.root(), finished),
-    batch_104,
-    batch_105: follow(heap, batch_104, next),
-  }
-}
-
-fn Handles.move(self) -> List<Change> {
-  [
-    :set_link(@root, waiting, @batch_105),
-    :set_link(@batch_104, next, @batch_103),
-    :set_link(@root, finished, @batch_104),
-  ]
-}
+with Memory = SimulatedMemory.new(70)
 
 data View { waiting: List<u64>, finished: List<u64>, recipe: List<u64> }
 
 const at_first = View { waiting: [104, 105], finished: [103], recipe: [845, 45] }
 const moved = View { waiting: [105], finished: [104, 103], recipe: [845, 45] }
 
-fn batch_numbers(heap: PersistentHeap, list: Int) -> List<u64> {
-  var numbers = List<u64>(), link = heap.link(heap.root(), list)
-  while link is some(batch) {
-    numbers.push(heap.word(batch, 0))
-    link = heap.link(batch, next)
-  }
-
-  numbers
-}
-
 // Reads the plant, and checks that the handles still work.
 fn view(heap: PersistentHeap, handles: Handles) -> View {
   batches = [handles.batch_103, handles.batch_104, handles.batch_105]
   expect batches.map(batch => heap.word(batch, 0)) == [103, 104, 105]
   expect batches.all(batch => heap.link(batch, batch_recipe) == handles.recipe)
+  recipe = heap.words(handles.recipe)
   View {
-    waiting: batch_numbers(heap, waiting),
-    finished: batch_numbers(heap, finished),
-    recipe: heap.words(handles.recipe),
+    waiting: batch_numbers(heap, waiting, recipe),
+    finished: batch_numbers(heap, finished, recipe),
+    recipe,
   }
 }
 
@@ -95,26 +38,25 @@ test "a batch moves from one list to the other, and a later group drops it" {
   expect view(heap, handles) == moved and view(second, handles) == moved
 
   heap.apply([:set_link(handles.root, finished, none), :set_word(handles.batch_105, 0, 106)])
-  expect heap.compact() == 8 and heap.free_words() == 51
+  expect heap.compact() == 14 and heap.free_words() == 57
   expect batch_numbers(heap, waiting) == [106] and batch_numbers(heap, finished).is_empty()
-  expect heap.words(follow(heap, follow(heap, heap.root(), waiting), batch_recipe)) == [845, 45]
 }
 
 test "three changes need eight free words, and give them back" {
-  with Memory = SimulatedMemory.new(29) {
+  with Memory = SimulatedMemory.new(35) {
     var heap = new_plant()
     handles = find_handles(heap)
     heap.apply(handles.move())
     expect view(heap, handles) == moved and heap.free_words() == 8
   }
 
-  with Memory = SimulatedMemory.new(28) {
+  with Memory = SimulatedMemory.new(34) {
     var heap = new_plant()
     expect_refused(edit heap, find_handles(heap).move(), :full)
   }
 }
 
-test "a full memory takes a group of one change or none" with Memory = SimulatedMemory.new(21) {
+test "a full memory takes a group of one change or none" with Memory = SimulatedMemory.new(27) {
   var heap = new_plant()
   (handles, writes_before) = (find_handles(heap), Memory.writes)
   heap.apply([])
@@ -126,17 +68,18 @@ test "a full memory takes a group of one change or none" with Memory = Simulated
 }
 
 test "a group doesn't compact to make room" with Memory = SimulatedMemory.new(29) {
-  var heap = new_plant(has_garbage: true)
+  var heap = new_plant()
   expect_refused(edit heap, find_handles(heap).move(), :full)
   heap.compact()
   expect heap.apply(find_handles(heap).move()) succeeds
 }
 
 test "the first bad change is reported, wherever it stands, even in a full memory" {
-  with Memory = SimulatedMemory.new(each(21, 64)) {
+  with Memory = SimulatedMemory.new(each(27, 70)) {
     var heap = new_plant()
     stale = find_handles(heap)
     heap.compact()
+    _ = heap.allocate([], [0; 5])  // This takes back the words that were freed.
     fresh = find_handles(heap)
     bad: List<(Change, Refusal)> = [
       (:set_word(fresh.recipe, 2, 1), :out_of_range),
@@ -159,7 +102,7 @@ test "the first bad change is reported, wherever it stands, even in a full memor
 }
 
 test "a stale heap is reported first, even for an empty group" {
-  with Memory = SimulatedMemory.new(22) {
+  with Memory = SimulatedMemory.new(28) {
     var heap = new_plant()
     handles = find_handles(heap)
     var second = PersistentHeap.open()
@@ -210,9 +153,9 @@ fn open_with_one_write_at_each_start() -> PersistentHeap {
 }
 
 test "a group that's cut at any write gives all of its changes or none, also after a compaction" {
-  has_garbage = each(false, true)
-  var heap = new_plant(has_garbage)
-  if has_garbage { expect heap.compact() == 4 }
+  var heap = new_plant()
+  is_compacted = each(false, true)
+  if is_compacted { expect heap.compact() == 6 }
   handles = find_handles(heap)
   writes = each(0..=25)
   was_cut = is_cut(edit heap, handles.move_and_change(), writes)
@@ -221,7 +164,7 @@ test "a group that's cut at any write gives all of its changes or none, also aft
   heap = open_with_one_write_at_each_start()
   shown = view(heap, handles)
   expect shown == moved_and_changed or was_cut and shown == at_first
-  expect heap.free_words() == 43
+  expect heap.free_words() == if is_compacted { 49 } else { 43 }
 
   writes_before = Memory.writes
   expect view(PersistentHeap.open(), handles) == shown and Memory.writes == writes_before
@@ -265,7 +208,7 @@ test "heaps that were open at a cut show no part of the group, and a format disc
 
   _ = PersistentHeap.format(1)
   formatted = PersistentHeap.open()
-  expect formatted.link(formatted.root(), 0) is none and formatted.free_words() == 59
+  expect formatted.link(formatted.root(), 0) is none and formatted.free_words() == 65
   expect formatted.words(handles.root) fails Refusal.stale_record
 }
 
@@ -293,28 +236,26 @@ test "what a heap does after a cut in a group is refused, or is still there afte
   edit shown = expected else panic("a heap that can't be read was changed")
   if call is :set_word | :apply { shown.recipe[0] = 870 }
   reopened = PersistentHeap.open()
-  expect batch_numbers(reopened, waiting) == shown.waiting
-  expect batch_numbers(reopened, finished) == shown.finished
-  recipe = follow(reopened, follow(reopened, reopened.root(), waiting), batch_recipe)
-  expect reopened.words(recipe) == shown.recipe
+  expect batch_numbers(reopened, waiting, shown.recipe) == shown.waiting
+  expect batch_numbers(reopened, finished, shown.recipe) == shown.finished
 }
 
 // That version reads nothing past the records, and calls a status with both top bits set damaged.
 test "the version before groups finds a memory that it could have written, or reports damage" {
   var heap = new_plant()
   handles = find_handles(heap)
-  before = copy Memory.words[..21]
+  before = copy Memory.words[..27]
   after = with Memory = SimulatedMemory.of(copy before) {
     for change in handles.move_and_change() { heap.apply([change]) }
     copy Memory.words
   }
 
   was_cut = is_cut(edit heap, handles.move_and_change(), each(0..=25))
-  found = copy Memory.words[..21]
+  found = copy Memory.words[..27]
   expect found == after or was_cut and (found == before or found[1] >> 62 == 3)
 
   _ = open_with_one_write_at_each_start()
-  expect Memory.words[..21] == before or Memory.words[..21] == after
+  expect Memory.words[..27] == before or Memory.words[..27] == after
 }
 
 test "a group of 10,000 changes fits in 20,003 free words, and survives cuts" {

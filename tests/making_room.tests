@@ -3,13 +3,8 @@
 import compactor { PersistentHeap, Record, Refusal }
 import compactor/memory { Memory, PowerCut, SimulatedMemory }
 import ./model { open_with_one_write_at_each_start }
-import ./plant { batch_numbers, batch_recipe, finished, follow, new_plant, next, waiting }
-
-data Handles { batch_104: Record, recipe: Record }
-
-fn find_handles(heap: PersistentHeap) -> Handles {
-  batch_104 = follow(heap, heap.root(), waiting)
-  Handles { batch_104, recipe: follow(heap, batch_104, batch_recipe) }
+import ./plant {
+  Handles, batch_numbers, batch_recipe, find_handles, finished, follow, new_plant, next, waiting,
 }
 
 fn expect_handles_work(heap: PersistentHeap, handles: Handles) {

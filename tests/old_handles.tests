@@ -1,18 +1,11 @@
 // An old handle is refused until the count of compactions comes round, which takes 2^30 of them.
 // These tests spell that number out, so that they don't share a slip in the package's own.
 
-import compactor { PersistentHeap, Record, Refusal }
+import compactor { PersistentHeap, Refusal }
 import compactor/memory { Memory, PowerCut, SimulatedMemory }
+import ./plant { format_with_recipe }
 
 with Memory = SimulatedMemory.new(64)
-
-// Returns a handle from when the count is 0.
-fn format_with_recipe() -> Record {
-  var heap = PersistentHeap.format(1)
-  recipe = heap.allocate([], [845, 45])
-  heap.set_link(heap.root(), 0, recipe)
-  recipe
-}
 
 // The count is the high half of an idle heap's status, in word 1.
 fn saved_count() -> Int { Int(Memory.read(1) >> 32) }

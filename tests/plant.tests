@@ -1,6 +1,7 @@
-// A small heap with a recipe, a list of waiting batches and a list of finished ones.
+// The small heaps that the tests share. A plant has a recipe, a list of waiting batches and a list
+// of finished ones.
 
-import compactor { PersistentHeap, Record }
+import compactor { Change, PersistentHeap, Record }
 
 // The root's links, and a batch's.
 pub const waiting = 0
@@ -23,12 +24,41 @@ pub fn follow(heap: PersistentHeap, record: Record, index: Int) -> Record {
   heap.link(record, index) else panic("the link is empty")
 }
 
-// Reads a list, and checks each batch's recipe.
-pub fn batch_numbers(heap: PersistentHeap, list: Int) -> List<u64> {
+pub data Handles {
+  root: Record,
+  recipe: Record,
+  batch_103: Record,
+  batch_104: Record,
+  batch_105: Record,
+}
+
+// Finds the records of a plant whose lists are as new.
+pub fn find_handles(heap: PersistentHeap) -> Handles {
+  batch_104 = follow(heap, heap.root(), waiting)
+  Handles {
+    root: heap.root(),
+    recipe: follow(heap, batch_104, batch_recipe),
+    batch_103: follow(heap, heap.root(), finished),
+    batch_104,
+    batch_105: follow(heap, batch_104, next),
+  }
+}
+
+// The group that moves batch 104 to the front of the finished list.
+pub fn Handles.move(self) -> List<Change> {
+  [
+    :set_link(@root, waiting, @batch_105),
+    :set_link(@batch_104, next, @batch_103),
+    :set_link(@root, finished, @batch_104),
+  ]
+}
+
+// Reads a list, and checks that each batch leads to this recipe.
+pub fn batch_numbers(heap: PersistentHeap, list: Int, recipe: [u64] = [845, 45]) -> List<u64> {
   var numbers = List<u64>(), link = heap.link(heap.root(), list)
   while link is some(batch) {
     numbers.push(heap.word(batch, 0))
-    expect heap.words(follow(heap, batch, batch_recipe)) == [845, 45]
+    expect heap.words(follow(heap, batch, batch_recipe)) == recipe
     link = heap.link(batch, next)
   }
 
@@ -37,4 +67,12 @@ pub fn batch_numbers(heap: PersistentHeap, list: Int) -> List<u64> {
 
 pub fn expect_lists_are_as_new(heap: PersistentHeap) {
   expect batch_numbers(heap, waiting) == [104, 105] and batch_numbers(heap, finished) == [103]
+}
+
+// Starts a heap of 8 words, whose root has one link, to a recipe. Returns that recipe.
+pub fn format_with_recipe() -> ignorable Record {
+  var heap = PersistentHeap.format(1)
+  recipe = heap.allocate([], [845, 45])
+  heap.set_link(heap.root(), 0, recipe)
+  recipe
 }

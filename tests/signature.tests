@@ -3,16 +3,12 @@
 
 import compactor { Damaged, PersistentHeap, Refusal }
 import compactor/memory { Memory, PowerCut, SimulatedMemory }
+import ./plant { format_with_recipe }
 
 const signature: u64 = 0x534c_4944_4552_0001
 const all_ones: u64 = 0xffff_ffff_ffff_ffff
 
 with Memory = SimulatedMemory.new(64)
-
-fn format_with_recipe() {
-  var heap = PersistentHeap.format(1)
-  heap.set_link(heap.root(), 0, heap.allocate([], [845, 45]))
-}
 
 fn expect_opens_with_recipe() {
   heap = PersistentHeap.open()

@@ -4,7 +4,7 @@ import compactor { Damaged, PersistentHeap }
 import compactor/memory { Memory, PowerCut, SimulatedMemory }
 import ./model { contents }
 import ./plant {
-  batch_numbers, expect_lists_are_as_new, finished, follow, new_plant, next, waiting,
+  batch_numbers, expect_lists_are_as_new, find_handles, follow, new_plant, next, waiting,
 }
 
 fn plant_words() -> List<u64> {
@@ -39,7 +39,7 @@ type Call = open | format | set_link | set_word | allocate | make_room | move_ba
 // Opens the heap and makes the call.
 fn Call.make(self) {
   var heap = PersistentHeap.open()
-  (root, batch) = (heap.root(), follow(heap, heap.root(), waiting))
+  batch = follow(heap, heap.root(), waiting)
   match self {
     :open => {}
     :format => _ = PersistentHeap.format(2)
@@ -47,11 +47,7 @@ fn Call.make(self) {
     :set_word => heap.set_word(batch, 0, 107)
     :allocate => _ = heap.allocate([batch], [106])
     :make_room => _ = heap.allocate_making_room([heap.allocate([], [205, 120])], [106], spare: 8)
-    :move_batch => heap.apply([
-      :set_link(root, waiting, heap.link(batch, next)),
-      :set_link(batch, next, heap.link(root, finished)),
-      :set_link(root, finished, batch),
-    ])
+    :move_batch => heap.apply(find_handles(heap).move())
     :compact => heap.compact()
   }
 }
