@@ -2,6 +2,7 @@
 
 import compactor { Change, PersistentHeap, Record, Refusal }
 import compactor/memory { Memory, PowerCut, SimulatedMemory }
+import ./helpers { open_with_one_write_at_each_start }
 import ./plant { Handles, batch_numbers, batch_recipe, find_handles, finished, new_plant, waiting }
 
 with Memory = SimulatedMemory.new(70)
@@ -119,71 +120,58 @@ fn Handles.move_and_change(self) -> List<Change> {
   @move() + [:set_word(@recipe, 0, 860), :set_word(@recipe, 1, 50)]
 }
 
-// Passes this many writes on to the memory. The last one lands, but doesn't return.
-type FailingPower { writes_left: Size }
-
-FailingPower is Memory {
-  forward size, read, prefetch
-
-  fn write(edit self, at: Size, word: u64) fails PowerCut {
-    if @writes_left == 0 { fail PowerCut {} }
-    @writes_left -= 1
-    Memory.write(at, word)
-    if @writes_left == 0 { fail PowerCut {} }
-  }
-}
-
-// Gives the group power for this many writes. Returns whether it was cut.
-fn is_cut(edit heap: PersistentHeap, changes: [Change], writes: Size) -> Bool {
-  with Memory = FailingPower { writes_left: writes } {
-    heap.apply(changes) catch PowerCut(_) { return true }
-  }
-
+// Applies the group, and returns whether the power was cut.
+fn is_cut(edit heap: PersistentHeap, changes: [Change]) -> Bool {
+  heap.apply(changes) catch PowerCut(_) { return true }
   false
 }
 
-fn open_with_one_write_at_each_start() -> PersistentHeap {
-  for _ in 0..25 {
-    with Memory = FailingPower { writes_left: 1 } {
-      return PersistentHeap.open() catch PowerCut(_) { continue }
-    }
-  }
-
-  panic("recovery doesn't finish")
-}
+// A group of five changes makes at most 24 writes, and its recovery has no more to make.
+const most_starts = 25
 
 test "a group that's cut at any write gives all of its changes or none, also after a compaction" {
-  var heap = new_plant()
-  is_compacted = each(false, true)
-  if is_compacted { expect heap.compact() == 6 }
-  handles = find_handles(heap)
-  writes = each(0..=25)
-  was_cut = is_cut(edit heap, handles.move_and_change(), writes)
+  var chip = SimulatedMemory.new(70)
+  (is_compacted, writes) = (each(false, true), each(0..=25))
+  (handles, was_cut) = with Memory = edit chip {
+    var heap = new_plant()
+    if is_compacted { expect heap.compact() == 6 }
+    found = find_handles(heap)
+    Memory.cut_power_after(writes)
+    (found, is_cut(edit heap, found.move_and_change()))
+  }
+
   expect writes <= 24 or not was_cut
 
-  heap = open_with_one_write_at_each_start()
-  shown = view(heap, handles)
-  expect shown == moved_and_changed or was_cut and shown == at_first
-  expect heap.free_words() == if is_compacted { 49 } else { 43 }
+  recovered = open_with_one_write_at_each_start(edit chip, most_starts)
+  with Memory = edit chip {
+    shown = view(recovered, handles)
+    expect shown == moved_and_changed or was_cut and shown == at_first
+    expect recovered.free_words() == if is_compacted { 49 } else { 43 }
 
-  writes_before = Memory.writes
-  expect view(PersistentHeap.open(), handles) == shown and Memory.writes == writes_before
+    writes_before = Memory.writes
+    expect view(PersistentHeap.open(), handles) == shown and Memory.writes == writes_before
+  }
 }
 
 test "the last change to a word wins, and the group never undoes a later one" {
-  var heap = new_plant()
-  recipe = find_handles(heap).recipe
+  var chip = SimulatedMemory.new(70)
+  var heap = with Memory = edit chip { new_plant() }
+  recipe = with Memory = edit chip { find_handles(heap).recipe }
   changes: List<Change> = [
     :set_word(recipe, 0, 900),
     :set_word(recipe, 1, 50),
     :set_word(recipe, 0, 860),
   ]
-  was_cut = is_cut(edit heap, changes, each(0..=17))
 
-  heap = open_with_one_write_at_each_start()
-  expect heap.words(recipe) == [860, 50] or was_cut and heap.words(recipe) == [845, 45]
-  heap.set_word(recipe, 0, 870)
-  expect PersistentHeap.open().word(recipe, 0) == 870
+  chip.cut_power_after(each(0..=17))
+  was_cut = with Memory = edit chip { is_cut(edit heap, changes) }
+
+  heap = open_with_one_write_at_each_start(edit chip, most_starts)
+  with Memory = edit chip {
+    expect heap.words(recipe) == [860, 50] or was_cut and heap.words(recipe) == [845, 45]
+    heap.set_word(recipe, 0, 870)
+    expect PersistentHeap.open().word(recipe, 0) == 870
+  }
 }
 
 fn view_unless_stale(heap: PersistentHeap, handles: Handles) -> View? {
@@ -194,7 +182,9 @@ fn view_unless_stale(heap: PersistentHeap, handles: Handles) -> View? {
 test "heaps that were open at a cut show no part of the group, and a format discards it" {
   var heap = new_plant()
   (second, handles) = (PersistentHeap.open(), find_handles(heap))
-  _ = is_cut(edit heap, handles.move_and_change(), each(0..=25))
+  Memory.cut_power_after(each(0..=25))
+  _ = is_cut(edit heap, handles.move_and_change())
+  Memory.restore_power()
 
   shown = view_unless_stale(heap, handles)
   expect shown is none or shown == at_first or shown == moved_and_changed
@@ -217,7 +207,9 @@ type Call = set_word | apply | allocate | compact
 test "what a heap does after a cut in a group is refused, or is still there after recovery" {
   var first = new_plant(), second = PersistentHeap.open()
   handles = find_handles(first)
-  _ = is_cut(edit first, handles.move_and_change(), each(0..=25))
+  Memory.cut_power_after(each(0..=25))
+  _ = is_cut(edit first, handles.move_and_change())
+  Memory.restore_power()
 
   edit heap = if each(false, true) { first } else { second }
   var expected = view_unless_stale(heap, handles)
@@ -250,12 +242,14 @@ test "the version before groups finds a memory that it could have written, or re
     copy Memory.words
   }
 
-  was_cut = is_cut(edit heap, handles.move_and_change(), each(0..=25))
+  Memory.cut_power_after(each(0..=25))
+  was_cut = is_cut(edit heap, handles.move_and_change())
   found = copy Memory.words[..27]
   expect found == after or was_cut and (found == before or found[1] >> 62 == 3)
 
-  _ = open_with_one_write_at_each_start()
-  expect Memory.words[..27] == before or Memory.words[..27] == after
+  var chip = SimulatedMemory.of(Memory.words)
+  _ = open_with_one_write_at_each_start(edit chip, most_starts)
+  expect chip.words[..27] == before or chip.words[..27] == after
 }
 
 test "a group of 10,000 changes fits in 20,003 free words, and survives cuts" {
@@ -267,7 +261,9 @@ test "a group of 10,000 changes fits in 20,003 free words, and survives cuts" {
 
     changes = List.filled_by(10_000, index => Change.set_word(record, index, u64(index + 1)))
     writes = each(1, 10_000, 20_000, 25_000, 30_000, 40_005)
-    was_cut = is_cut(edit heap, changes, writes)
+    Memory.cut_power_after(writes)
+    was_cut = is_cut(edit heap, changes)
+    Memory.restore_power()
     expect writes <= 40_004 or not was_cut
 
     heap = PersistentHeap.open()

@@ -2,7 +2,7 @@
 
 import compactor { PersistentHeap, Record, Refusal }
 import compactor/memory { Memory, PowerCut, SimulatedMemory }
-import ./model { open_with_one_write_at_each_start }
+import ./helpers { open_with_one_write_at_each_start }
 import ./plant {
   Handles, batch_numbers, batch_recipe, find_handles, finished, follow, new_plant, next, waiting,
 }

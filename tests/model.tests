@@ -1,7 +1,7 @@
 // A plain model of a heap, written from the spec, and the means to compare a real one with it.
 
 import compactor { PersistentHeap, Record }
-import compactor/memory { Memory, PowerCut, SimulatedMemory }
+import compactor/memory { Memory, SimulatedMemory }
 
 // A model is a list of nodes in the order that they were added, with the root first. A link is a
 // position in that list.
@@ -98,19 +98,4 @@ pub fn contents(heap: PersistentHeap, held: Record? = none) -> List<Node> {
     ),
     words: heap.words(record),
   })
-}
-
-// Starts again until the heap opens, and then leaves the power on.
-pub fn open_with_one_write_at_each_start(edit chip: SimulatedMemory) -> PersistentHeap {
-  for _ in 0..3 * chip.words.size + 5 {
-    chip.cut_power_after(1)
-    with Memory = edit chip {
-      _ = PersistentHeap.open() catch PowerCut(_) { continue }
-    }
-
-    chip.restore_power()
-    return with Memory = edit chip { PersistentHeap.open() }
-  }
-
-  panic("recovery doesn't finish")
 }

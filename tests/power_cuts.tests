@@ -1,9 +1,8 @@
 import compactor { PersistentHeap, Record, Refusal }
 import random
 import compactor/memory { Memory, PowerCut, SimulatedMemory }
-import ./model {
-  Node, contents, full_memory, open_with_one_write_at_each_start, survivors, used_words,
-}
+import ./helpers { open_with_one_write_at_each_start }
+import ./model { Node, contents, full_memory, survivors, used_words }
 
 // Cuts a compaction at each of its writes in turn, and then recovery at each of its own.
 fn expect_survives_every_cut(image: [u64], expected: [Node]) -> List<u64> {
