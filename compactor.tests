@@ -1,4 +1,5 @@
 import ./memory { SimulatedMemory }
+import ./tests/helpers { expect_no_writes }
 
 with Memory = SimulatedMemory.new(16)
 
@@ -81,11 +82,11 @@ test "another heap's handle can't lead into the middle of a record" {
 
   var heap = PersistentHeap.format(1)
   _ = heap.allocate([], [1, 1, 1])
-  before = copy Memory.words
-  expect heap.set_word(foreign, 0, 9) fails Refusal.stale_record
-  expect heap.set_link(heap.root(), 0, foreign) fails Refusal.stale_record
-  expect heap.allocate([foreign], []) fails Refusal.stale_record
-  expect Memory.words == before
+  expect_no_writes(() => {
+    expect heap.set_word(foreign, 0, 9) fails Refusal.stale_record
+    expect heap.set_link(heap.root(), 0, foreign) fails Refusal.stale_record
+    expect heap.allocate([foreign], []) fails Refusal.stale_record
+  })
 }
 
 test "two heaps on one memory don't hand out the same words" {
@@ -173,9 +174,7 @@ test "a heap that lost power while compacting refuses calls until it's opened ag
   expect heap.compact() fails PowerCut {}
   Memory.restore_power()
 
-  writes_before = Memory.writes
-  expect_every_call_is_refused(edit heap, batch)
-  expect Memory.writes == writes_before
+  expect_no_writes(() => expect_every_call_is_refused(edit heap, batch))
   expect_compacted(PersistentHeap.open())
 }
 
@@ -185,9 +184,7 @@ test "a heap refuses calls once another has allocated or compacted in its memory
   var second = PersistentHeap.open()
   if each(false, true) { second.compact() } else { _ = second.allocate([], []) }
 
-  writes_before = Memory.writes
-  expect_every_call_is_refused(edit first, record)
-  expect Memory.writes == writes_before
+  expect_no_writes(() => expect_every_call_is_refused(edit first, record))
 }
 
 test "a handle from before a compaction doesn't reach the record that took its place" {
@@ -198,9 +195,7 @@ test "a handle from before a compaction doesn't reach the record that took its p
   if each(false, true) { heap = PersistentHeap.open() }
 
   expect heap.link(heap.root(), 0)?.address == discarded.address
-  writes_before = Memory.writes
-  expect_handle_is_refused(edit heap, discarded, :stale_record)
-  expect Memory.writes == writes_before
+  expect_no_writes(() => expect_handle_is_refused(edit heap, discarded, :stale_record))
 }
 
 test "a heap or a handle from before a format doesn't reach the new heap's records" {
@@ -261,14 +256,14 @@ test "wherever another caller is cut, a heap carries on just if it's the one tha
   make_call(each(Call.format(0), :format(1), :format(5), :allocate, :compact)) catch PowerCut(_) {}
   Memory.restore_power()
 
-  writes_before = Memory.writes
-  if would_open_as(heap) {
-    expect heap.link(heap.root(), 0) == record and heap.words(record) == [1]
-  } else {
-    expect_every_call_is_refused(edit heap, record)
-  }
-
-  expect Memory.writes == writes_before
+  is_current = would_open_as(heap)
+  expect_no_writes(() => {
+    if is_current {
+      expect heap.link(heap.root(), 0) == record and heap.words(record) == [1]
+    } else {
+      expect_every_call_is_refused(edit heap, record)
+    }
+  })
 }
 
 test "every bit of the count of compactions tells an old handle from a new one" {

@@ -2,6 +2,7 @@
 
 import ./compactor { PersistentHeap, Refusal }
 import ./memory { Memory, PowerCut, SimulatedMemory }
+import ./tests/helpers { expect_no_writes }
 
 const idle: u64 = 0x0000_0000_0000_0008
 const applying: u64 = 0xc000_0000_0000_0008
@@ -57,9 +58,7 @@ test "a log that can't be right is reported, and no heap is handed out" {
 test "a finished group's log doesn't hide damage to the status" {
   expect_finished()
   Memory.write(1, applying)
-  before = copy Memory.words
-  expect PersistentHeap.open() fails Damaged { at: 1 }
-  expect Memory.words == before
+  expect_no_writes(() => { expect PersistentHeap.open() fails Damaged { at: 1 } })
 }
 
 test "a format discards an unfinished group, and the old heap's handles" {

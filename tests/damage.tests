@@ -2,6 +2,7 @@
 
 import compactor { Damaged, PersistentHeap, Record, Refusal }
 import compactor/memory { Memory, PowerCut, SimulatedMemory }
+import ./helpers { expect_no_writes }
 import ./model { Node, contents, full_memory, reachable_records }
 import ./plant { expect_lists_are_as_new, new_plant }
 
@@ -27,20 +28,18 @@ test "damage that appears while a heap is open stops a compaction before it writ
     (6, gap_of_two, 6),      // A gap, when no compaction is under way.
   )
 
-  var chip = sample()
-  var heap = with Memory = edit chip { PersistentHeap.open() }
-  with Memory = edit chip { Memory.write(at, word) }
-  before = copy chip.words
-  with Memory = edit chip {
-    expect heap.compact() fails Damaged { at: found_at }
+  with Memory = sample() {
+    var heap = PersistentHeap.open()
+    (links, stale) = ([some(heap.root())], [some(stale_handle())])
+    Memory.write(at, word)
+    expect_no_writes(() => {
+      expect heap.compact() fails Damaged { at: found_at }
 
-    // Damage comes before :full, and a stale handle before damage.
-    links: List<Record?> = [heap.root()]
-    expect heap.allocate_making_room(links, [], spare: each(0, 100)) fails Damaged { at: found_at }
-    expect heap.allocate_making_room([stale_handle()], [], spare: 0) fails Refusal.stale_record
+      // Damage comes before :full, and a stale handle before damage.
+      expect heap.allocate_making_room(links, [], each(0, 100)) fails Damaged { at: found_at }
+      expect heap.allocate_making_room(stale, [], spare: 0) fails Refusal.stale_record
+    })
   }
-
-  expect chip.words == before
 }
 
 fn stale_handle() -> Record {
@@ -73,9 +72,7 @@ test "a header that would stop a heap from opening also stops each call on its r
     links = u64(if each(false, true) { each(0..16) } else { 0xffff_ffff })  // The last is a gap's.
     Memory.write(record.address, (links << 32) | u64(each(0..16)))
     _ = PersistentHeap.open() catch Damaged(_) {
-      writes_before = Memory.writes
-      expect_record_is_damaged(edit heap, record)
-      expect Memory.writes == writes_before
+      expect_no_writes(() => expect_record_is_damaged(edit heap, record))
       return
     }
   }
@@ -110,9 +107,7 @@ test "recovery doesn't follow a cursor that would slide over the root" with Memo
   (status_at, cursor_at, sliding) = (1, 2, u64(0x8000_0000_0000_0012))
   Memory.write(status_at, sliding)
   Memory.write(cursor_at, (u64(each(8, 18)) << 32) | 3)
-  before = copy Memory.words
-  expect PersistentHeap.open() fails Damaged { at: 2 }
-  expect Memory.words == before
+  expect_no_writes(() => { expect PersistentHeap.open() fails Damaged { at: 2 } })
 }
 
 // Cuts a compaction of the sample just as it starts to slide.
@@ -143,9 +138,7 @@ test "recovery writes nothing for any cursor that points outside the records" {
 
   with Memory = sliding_sample() {
     Memory.write(2, (u64(from) << 32) | u64(to))
-    before = copy Memory.words
-    expect PersistentHeap.open() fails Damaged { at: 2 }
-    expect Memory.words == before
+    expect_no_writes(() => { expect PersistentHeap.open() fails Damaged { at: 2 } })
   }
 }
 
@@ -270,9 +263,7 @@ test "any wrong bit in a garbage header stops the heap from opening until it's p
     _ = new_plant()
     header = Memory.read(garbage_header)
     Memory.write(garbage_header, header ^ (u64(1) << each(0..64)))
-    writes_before = Memory.writes
-    expect PersistentHeap.open() fails Damaged(_)
-    expect Memory.writes == writes_before
+    expect_no_writes(() => { expect PersistentHeap.open() fails Damaged(_) })
 
     Memory.write(garbage_header, header)
     expect_lists_are_as_new(PersistentHeap.open())

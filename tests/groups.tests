@@ -2,7 +2,7 @@
 
 import compactor { Change, PersistentHeap, Record, Refusal }
 import compactor/memory { Memory, PowerCut, SimulatedMemory }
-import ./helpers { open_with_one_write_at_each_start }
+import ./helpers { expect_no_writes, open_with_one_write_at_each_start }
 import ./plant { Handles, batch_numbers, batch_recipe, find_handles, finished, new_plant, waiting }
 
 with Memory = SimulatedMemory.new(70)
@@ -26,9 +26,9 @@ fn view(heap: PersistentHeap, handles: Handles) -> View {
 }
 
 fn expect_refused(edit heap: PersistentHeap, changes: [Change], refusal: Refusal) {
-  writes_before = Memory.writes
-  expect heap.apply(changes) fails Refusal(found) and found == refusal
-  expect Memory.writes == writes_before
+  expect_no_writes(() => {
+    expect heap.apply(changes) fails Refusal(found) and found == refusal
+  })
 }
 
 test "a batch moves from one list to the other, and a later group drops it" {
@@ -59,9 +59,8 @@ test "three changes need eight free words, and give them back" {
 
 test "a full memory takes a group of one change or none" with Memory = SimulatedMemory.new(27) {
   var heap = new_plant()
-  (handles, writes_before) = (find_handles(heap), Memory.writes)
-  heap.apply([])
-  expect Memory.writes == writes_before
+  handles = find_handles(heap)
+  expect_no_writes(() => heap.apply([]))
   heap.apply([:set_word(handles.recipe, 0, 860)])
   heap.apply([:set_link(handles.root, finished, none)])
   expect view(heap, handles) == View { ..at_first, finished: [], recipe: [860, 45] }
@@ -147,9 +146,7 @@ test "a group that's cut at any write gives all of its changes or none, also aft
     shown = view(recovered, handles)
     expect shown == moved_and_changed or was_cut and shown == at_first
     expect recovered.free_words() == if is_compacted { 49 } else { 43 }
-
-    writes_before = Memory.writes
-    expect view(PersistentHeap.open(), handles) == shown and Memory.writes == writes_before
+    expect_no_writes(() => { expect view(PersistentHeap.open(), handles) == shown })
   }
 }
 
@@ -204,6 +201,15 @@ test "heaps that were open at a cut show no part of the group, and a format disc
 
 type Call = set_word | apply | allocate | compact
 
+fn Call.make(self, edit heap: PersistentHeap, recipe: Record) {
+  match self {
+    :set_word => heap.set_word(recipe, 0, 870)
+    :apply => heap.apply([:set_word(recipe, 0, 870); 2])
+    :allocate => _ = heap.allocate([], [870; 12])
+    :compact => heap.compact()
+  }
+}
+
 test "what a heap does after a cut in a group is refused, or is still there after recovery" {
   var first = new_plant(), second = PersistentHeap.open()
   handles = find_handles(first)
@@ -212,20 +218,16 @@ test "what a heap does after a cut in a group is refused, or is still there afte
   Memory.restore_power()
 
   edit heap = if each(false, true) { first } else { second }
-  var expected = view_unless_stale(heap, handles)
   call = each(Call.all)
-  writes_before = Memory.writes
-  match call {
-    :set_word => heap.set_word(handles.recipe, 0, 870)
-    :apply => heap.apply([:set_word(handles.recipe, 0, 870); 2])
-    :allocate => _ = heap.allocate([], [870; 12])
-    :compact => heap.compact()
-  } catch Refusal.stale_heap {
-    expect expected is none and Memory.writes == writes_before
+  var shown = view_unless_stale(heap, handles) else {
+    expect_no_writes(() => {
+      expect call.make(edit heap, handles.recipe) fails Refusal.stale_heap
+    })
+
     return
   }
 
-  edit shown = expected else panic("a heap that can't be read was changed")
+  call.make(edit heap, handles.recipe)
   if call is :set_word | :apply { shown.recipe[0] = 870 }
   reopened = PersistentHeap.open()
   expect batch_numbers(reopened, waiting, shown.recipe) == shown.waiting

@@ -2,7 +2,7 @@
 
 import compactor { PersistentHeap, Record, Refusal }
 import compactor/memory { Memory, PowerCut, SimulatedMemory }
-import ./helpers { open_with_one_write_at_each_start }
+import ./helpers { expect_no_writes, open_with_one_write_at_each_start }
 import ./plant {
   Handles, batch_numbers, batch_recipe, find_handles, finished, follow, new_plant, next, waiting,
 }
@@ -54,19 +54,23 @@ test "the spare words leave room for a group" with Memory = SimulatedMemory.new(
 
 test "if a compaction wouldn't be enough, none is made" with Memory = SimulatedMemory.new(32) {
   var heap = new_plant()
-  (handles, writes_before) = (find_handles(heap), Memory.writes)
-  expect add_106(edit heap) fails Refusal.full
-  expect heap.allocate_making_room([], [], spare: 1 << 56) fails Refusal.full
-  expect Memory.writes == writes_before and heap.free_words() == 5
+  handles = find_handles(heap)
+  expect_no_writes(() => {
+    expect add_106(edit heap) fails Refusal.full
+    expect heap.allocate_making_room([], [], spare: 1 << 56) fails Refusal.full
+  })
+
+  expect heap.free_words() == 5
   expect_handles_work(heap, handles)
 }
 
 test "a full memory takes a record as large as its garbage" with Memory = SimulatedMemory.new(27) {
   var heap = new_plant()
-  (handles, writes_before) = (find_handles(heap), Memory.writes)
-  expect heap.allocate([handles.batch_104, handles.recipe], [106]) fails Refusal.full
-  expect heap.allocate_making_room([handles.recipe], [1, 2, 3, 4, 5], spare: 0) fails Refusal.full
-  expect Memory.writes == writes_before
+  handles = find_handles(heap)
+  expect_no_writes(() => {
+    expect heap.allocate([handles.batch_104, handles.recipe], [106]) fails Refusal.full
+    expect heap.allocate_making_room([handles.recipe], [1, 2, 3, 4, 5], spare: 0) fails Refusal.full
+  })
 
   (record, freed) = heap.allocate_making_room([handles.recipe], [1, 2, 3, 4], spare: 0)
   expect freed == 6 and heap.free_words() == 0
@@ -93,10 +97,10 @@ test "a stale heap is reported first, and then a stale handle"
   stale = find_handles(first).recipe
   first.compact()
 
-  writes_before = Memory.writes
-  expect first.allocate_making_room([stale], [], spare: 100) fails Refusal.stale_record
-  expect second.allocate_making_room([stale], [], spare: 100) fails Refusal.stale_heap
-  expect Memory.writes == writes_before
+  expect_no_writes(() => {
+    expect first.allocate_making_room([stale], [], spare: 100) fails Refusal.stale_record
+    expect second.allocate_making_room([stale], [], spare: 100) fails Refusal.stale_heap
+  })
 }
 
 test "a log of 5,000 batches compacts only when it must" with Memory = SimulatedMemory.new(4096) {
@@ -138,9 +142,11 @@ test "a record isn't discarded to make room for a link to it" {
   with Memory = SimulatedMemory.new(30) {
     var heap = new_plant()
     recipe = heap.allocate([], [205, 120])
-    writes_before = Memory.writes
-    expect heap.allocate_making_room([recipe], [106], spare: 4) fails Refusal.full
-    expect Memory.writes == writes_before and heap.words(recipe) == [205, 120]
+    expect_no_writes(() => {
+      expect heap.allocate_making_room([recipe], [106], spare: 4) fails Refusal.full
+    })
+
+    expect heap.words(recipe) == [205, 120]
     expect heap.allocate_making_room([none], [106], spare: 4).1 == 9
   }
 }

@@ -1,7 +1,7 @@
 import compactor { PersistentHeap, Record, Refusal }
 import random
 import compactor/memory { Memory, PowerCut, SimulatedMemory }
-import ./helpers { open_with_one_write_at_each_start }
+import ./helpers { expect_no_writes, open_with_one_write_at_each_start }
 import ./model { Node, contents, full_memory, survivors, used_words }
 
 // Cuts a compaction at each of its writes in turn, and then recovery at each of its own.
@@ -128,8 +128,10 @@ fn expect_addition_survives_every_cut(addition: Addition) {
   with Memory = edit uncut {
     var heap = PersistentHeap.open()
     expected = model.with_room_made(nodes, node, spare, size) else {
-      expect heap.allocate_making_room(links, node.words, spare) fails Refusal.full
-      expect Memory.writes == 0
+      expect_no_writes(() => {
+        expect heap.allocate_making_room(links, node.words, spare) fails Refusal.full
+      })
+
       return
     }
 

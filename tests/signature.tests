@@ -3,6 +3,7 @@
 
 import compactor { Damaged, PersistentHeap, Refusal }
 import compactor/memory { Memory, PowerCut, SimulatedMemory }
+import ./helpers { expect_no_writes }
 import ./plant { format_with_recipe }
 
 const signature: u64 = 0x534c_4944_4552_0001
@@ -17,9 +18,7 @@ fn expect_opens_with_recipe() {
 }
 
 fn expect_signature_is_damaged() {
-  writes_before = Memory.writes
-  expect PersistentHeap.open() fails Damaged { at: 0 }
-  expect Memory.writes == writes_before
+  expect_no_writes(() => { expect PersistentHeap.open() fails Damaged { at: 0 } })
 }
 
 fn expect_format_works() {
