@@ -1,11 +1,15 @@
-// Adding a batch to a plant's memory, which is compacted first if there's too little room.
+// Adding a record to a heap, which is compacted first if there's too little room. The examples use
+// the plant, and the tests after them compare other heaps with the model.
 
 import compactor { PersistentHeap, Record, Refusal }
+import random
 import compactor/memory { Memory, PowerCut, SimulatedMemory }
 import ./helpers { expect_no_writes, open_with_one_write_at_each_start }
+import ./model { Node, contents, survivors, used_words }
 import ./plant {
   Handles, batch_numbers, batch_recipe, find_handles, finished, follow, new_plant, next, waiting,
 }
+import ./random_heaps { random_link, random_nodes, random_word }
 
 fn expect_handles_work(heap: PersistentHeap, handles: Handles) {
   expect heap.words(handles.batch_104) == [104] and heap.words(handles.recipe) == [845, 45]
@@ -159,4 +163,107 @@ test "a record that's kept for a link to it isn't counted as freed" {
     expect freed == 6 and heap.free_words() == 3
     expect heap.words(batch) == [106] and heap.words(follow(heap, batch, 0)) == [205, 120]
   }
+}
+
+// A call of `allocate_making_room`, on a heap of these nodes that has `free` words left.
+data Addition { nodes: List<Node>, free: Size, node: Node, spare: Size }
+
+fn Addition.memory_size(self) -> Size { used_words(@nodes) + @free }
+
+// Returns a memory that's ready for the call, and the links to pass.
+fn Addition.set_up(self) -> (SimulatedMemory, List<Record?>) {
+  var chip = SimulatedMemory.new(@memory_size())
+  handles = with Memory = edit chip { model.format_with(@nodes) }
+  (SimulatedMemory.of(chip.words), @node.links.map(link => link.map(target => handles[target])))
+}
+
+fn expect_addition_survives_every_cut(addition: Addition) {
+  Addition { nodes, node, spare, .. } = addition
+  (before, links) = addition.set_up()
+  size = addition.memory_size()
+  var uncut = copy before
+  with Memory = edit uncut {
+    var heap = PersistentHeap.open()
+    expected = model.with_room_made(nodes, node, spare, size) else {
+      expect_no_writes(() => {
+        expect heap.allocate_making_room(links, node.words, spare) fails Refusal.full
+      })
+
+      return
+    }
+
+    (record, freed) = heap.allocate_making_room(links, node.words, spare)
+    expect contents(heap, held: record) == survivors(expected, held: [expected.size - 1])
+    expect heap.free_words() == size - used_words(expected)
+    expect freed == used_words(nodes + [node]) - used_words(expected)
+  }
+
+  for writes in 0..=uncut.writes {
+    var chip = copy before
+    chip.cut_power_after(writes)
+    with Memory = edit chip {
+      var heap = PersistentHeap.open()
+      expect heap.allocate_making_room(links, node.words, spare) fails PowerCut {}
+    }
+
+    var heap = open_with_one_write_at_each_start(edit chip)
+    if writes == uncut.writes { expect chip.words == uncut.words }
+    with Memory = edit chip {
+      expect contents(heap) == survivors(nodes)
+      heap.compact()
+      expect contents(heap) == survivors(nodes)
+      expect heap.free_words() == size - used_words(survivors(nodes))
+    }
+  }
+}
+
+test "a link to any record of a small heap is kept, even if the root doesn't lead to it" {
+  set_time_limit(120s)
+  var nodes: List<Node> = [Node { links: [each(some(1), some(4), none)], words: [] }]
+  for index in 1..=4 {
+    link = if index == 1 { none } else { each(none, some(1), some(index % 4 + 1)) }
+    nodes.push(Node { links: [link], words: [u64(index)] })
+  }
+
+  node = Node { links: [some(each(0..=4))], words: [106] }
+  expect_addition_survives_every_cut(Addition { nodes, free: 0, node, spare: each(0, 3) })
+}
+
+fn random_addition(edit rng: random.Rng) -> Addition {
+  nodes = random_nodes(edit rng)
+  node = Node {
+    links: List.filled_by(rng.below(4), _ => random_link(edit rng, nodes.size)),
+    words: List.filled_by(rng.below(4), _ => random_word(edit rng)),
+  }
+
+  Addition { nodes, free: rng.below(10), node, spare: rng.below(10) }
+}
+
+test "making room in a tangled heap agrees with the model, with a cut at any write" (seed: u32) {
+  set_time_limit(120s)
+  var rng = random.new(seed)
+  expect_addition_survives_every_cut(random_addition(edit rng))
+}
+
+test "making room writes just what checking, compacting and allocating by hand do" (seed: u32) {
+  var rng = random.new(seed), addition = random_addition(edit rng)
+  kept = model.reachable(addition.nodes)
+  addition.node.links.retain(link => kept.has(link else 0))
+  Addition { node, spare, .. } = addition
+  (before, links) = addition.set_up()
+
+  var chip = copy before, by_hand = copy before
+  with Memory = edit chip {
+    var heap = PersistentHeap.open()
+    _ = heap.allocate_making_room(links, node.words, spare) catch Refusal.full { return }
+  }
+
+  with Memory = edit by_hand {
+    var heap = PersistentHeap.open()
+    if heap.free_words() < 1 + links.size + node.words.size + spare { heap.compact() }
+    found = model.reachable_records(heap)
+    _ = heap.allocate(node.links.map(link => found[try kept.find(try link)]), node.words)
+  }
+
+  expect chip.words == by_hand.words and chip.writes == by_hand.writes
 }

@@ -1,0 +1,81 @@
+// Compacting a heap, with the power cut at every write.
+
+import compactor { PersistentHeap }
+import random
+import compactor/memory { Memory, PowerCut, SimulatedMemory }
+import ./model { Node, contents, full_memory, survivors, used_words }
+import ./random_heaps { random_nodes }
+
+// Cuts a compaction at each of its writes in turn, and then recovery at each of its own.
+fn expect_survives_every_cut(image: [u64], expected: [Node]) -> List<u64> {
+  var uncut = SimulatedMemory.of(copy image)
+  with Memory = edit uncut {
+    var heap = PersistentHeap.open()
+    heap.compact()
+    expect contents(heap) == expected
+    expect heap.free_words() == image.size - used_words(expected)
+  }
+
+  // This one never has power for more than a single write.
+  var flickering = SimulatedMemory.of(copy image)
+  for writes in 1..=uncut.writes {
+    flickering.cut_power_after(1)
+    with Memory = edit flickering {
+      if writes == 1 {
+        expect open_and_compact() fails PowerCut {}
+      } else {
+        expect PersistentHeap.open() fails PowerCut {}
+      }
+    }
+
+    var chip = SimulatedMemory.of(copy image)
+    chip.cut_power_after(writes)
+    with Memory = edit chip { expect open_and_compact() fails PowerCut {} }
+    expect chip.words == flickering.words
+
+    // Recovery makes just the writes that were left, so no link is adjusted again.
+    chip.restore_power()
+    with Memory = edit chip {
+      expect PersistentHeap.open().free_words() == image.size - used_words(expected)
+    }
+
+    expect chip.words == uncut.words and chip.writes == uncut.writes
+  }
+
+  uncut.words
+}
+
+fn open_and_compact() {
+  var heap = PersistentHeap.open()
+  heap.compact()
+}
+
+test "every heap of a root and three small records survives a cut at every write" {
+  set_time_limit(120s)
+  var nodes: List<Node> = [Node { links: [each(some(1), some(2), some(3), none)], words: [] }]
+  for index in 1..=3 {
+    links: List<Int?> = if each(false, true) { [some(each(0..=3))] } else { [] }
+    nodes.push(Node { links, words: List.filled_by(each(0, 2), at => u64(10 * index + at)) })
+  }
+
+  _ = expect_survives_every_cut(full_memory(nodes).words, survivors(nodes))
+}
+
+test "tangled heaps survive a cut at every write, in even and odd epochs" (seed: u32) {
+  var rng = random.new(seed)
+  nodes = random_nodes(edit rng)
+  var kept = survivors(nodes)
+  var chip = SimulatedMemory.of(expect_survives_every_cut(full_memory(nodes).words, kept))
+
+  // The links that were adjusted now have two different halves.
+  for slot in 0..2 {
+    with Memory = edit chip {
+      var heap = PersistentHeap.open()
+      heap.set_link(heap.root(), slot, none)
+    }
+
+    kept[0].links[slot] = none
+    kept = survivors(kept)
+    chip = SimulatedMemory.of(expect_survives_every_cut(chip.words, kept))
+  }
+}
