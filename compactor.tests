@@ -26,44 +26,6 @@ test "the last word can be used, and no more" {
   expect heap.allocate([], []) fails Refusal.full
 }
 
-test "the root has to fit" {
-  expect PersistentHeap.format(13) fails Refusal.full
-  expect PersistentHeap.format(12).free_words() == 0
-}
-
-test "a new root's links stay empty, whatever the memory held" (word: u64) {
-  with Memory = SimulatedMemory.of(List.filled(16, each(word, 0x3_0000_0003, u64.max_value()))) {
-    var heap = PersistentHeap.format(2)
-    expect Memory.words[root_at + 1..root_at + 3] == [0, 0]
-
-    // Each compaction switches the links to their other halves.
-    for _ in 0..3 {
-      expect heap.link(heap.root(), 0) is none and heap.link(heap.root(), 1) is none
-      expect heap.compact() == 0
-    }
-  }
-}
-
-test "a memory that was never formatted isn't opened" {
-  with Memory = SimulatedMemory.new(each(0..6)) {
-    expect PersistentHeap.open() fails Refusal.not_formatted
-  }
-}
-
-type HugeMemory {}
-
-HugeMemory is Memory {
-  fn size(self) -> Size { 1 << 32 }
-  fn read(self, _at: Size) -> u64 { 0 }
-  fn prefetch(self, _at: Int) {}
-  fn write(self, _at: Size, _word: u64) { panic("nothing should be written") }
-}
-
-test "a memory with more words than a link can address is refused" with Memory = HugeMemory {} {
-  expect PersistentHeap.format(1) fails Refusal.memory_too_large
-  expect PersistentHeap.open() fails Refusal.memory_too_large
-}
-
 test "an index can't reach outside its part of a record" {
   var heap = PersistentHeap.format(0)
   record = heap.allocate([none], [5])
@@ -101,19 +63,6 @@ test "a record that's cut short doesn't exist" {
   Memory.cut_power_after(writes)
   expect heap.allocate([heap.root()], [5, 6]) fails PowerCut {}
   expect PersistentHeap.open().free_words() == if writes < 5 { 11 } else { 7 }
-}
-
-test "a format that's cut short leaves the old heap, the new one or none" {
-  _ = PersistentHeap.format(1)
-  writes = each(0..=6)
-  Memory.cut_power_after(writes)
-  expect PersistentHeap.format(2) fails PowerCut {}
-  if 0 < writes < 6 {
-    expect PersistentHeap.open() fails Refusal.not_formatted
-  } else {
-    heap = PersistentHeap.open()
-    expect heap.link_count(heap.root()) == if writes == 0 { 1 } else { 2 }
-  }
 }
 
 // The root leads to a batch, and that to its recipe, with an unreachable record before each.

@@ -2,6 +2,7 @@
 // of finished ones.
 
 import compactor { Change, PersistentHeap, Record }
+import compactor/memory { Memory }
 
 // The root's links, and a batch's.
 pub const waiting = 0
@@ -75,4 +76,11 @@ pub fn format_with_recipe() -> ignorable Record {
   recipe = heap.allocate([], [845, 45])
   heap.set_link(heap.root(), 0, recipe)
   recipe
+}
+
+pub fn expect_opens_with_recipe() {
+  heap = PersistentHeap.open()
+  recipe = heap.link(heap.root(), 0) else panic("the recipe was lost")
+  expect heap.words(recipe) == [845, 45] and recipe.address == 5
+  expect heap.free_words() == Memory.size() - 8
 }

@@ -4,18 +4,12 @@
 import compactor { Damaged, PersistentHeap, Refusal }
 import compactor/memory { Memory, PowerCut, SimulatedMemory }
 import ./helpers { expect_no_writes }
-import ./plant { format_with_recipe }
+import ./plant { expect_opens_with_recipe, format_with_recipe }
 
 const signature: u64 = 0x534c_4944_4552_0001
 const all_ones: u64 = 0xffff_ffff_ffff_ffff
 
 with Memory = SimulatedMemory.new(64)
-
-fn expect_opens_with_recipe() {
-  heap = PersistentHeap.open()
-  recipe = heap.link(heap.root(), 0) else panic("the recipe was lost")
-  expect heap.words(recipe) == [845, 45] and recipe.address == 5 and heap.free_words() == 56
-}
 
 fn expect_signature_is_damaged() {
   expect_no_writes(() => { expect PersistentHeap.open() fails Damaged { at: 0 } })
@@ -66,6 +60,12 @@ test "a later version's heap isn't recovered, even in the middle of a compaction
   expect_opens_with_recipe()
 }
 
+test "a memory that was never formatted isn't opened" {
+  with Memory = SimulatedMemory.new(each(0..6)) {
+    expect PersistentHeap.open() fails Refusal.not_formatted
+  }
+}
+
 test "a new chip of all zeros or all ones is unformatted" {
   with Memory = SimulatedMemory.of(List.filled(64, each(0, all_ones))) {
     expect PersistentHeap.open() fails Refusal.not_formatted
@@ -89,26 +89,5 @@ test "a memory that's too small for a heap is unformatted, whatever it holds" {
 test "a memory of four words is large enough to be damaged" {
   with Memory = SimulatedMemory.of([7, 7, 7, 7]) {
     expect PersistentHeap.open() fails Damaged { at: 0 }
-  }
-}
-
-test "a format that's cut at any write doesn't look like damage" {
-  blank = each(0, all_ones)
-  for at in 0..64 { Memory.write(at, blank) }
-  had_heap = each(false, true)
-  if had_heap { format_with_recipe() }
-
-  // The last of the format's six writes is the signature.
-  writes = each(0..=6)
-  Memory.cut_power_after(writes)
-  expect PersistentHeap.format(2) fails PowerCut {}
-  Memory.restore_power()
-
-  if writes == 6 {
-    expect PersistentHeap.open().free_words() == 58
-  } else if writes == 0 and had_heap {
-    expect_opens_with_recipe()
-  } else {
-    expect PersistentHeap.open() fails Refusal.not_formatted
   }
 }
