@@ -4,7 +4,25 @@ import compactor { PersistentHeap }
 import random
 import compactor/memory { Memory, PowerCut, SimulatedMemory }
 import ./model { Node, contents, full_memory, survivors, used_words }
+import ./plant { expect_compacted, heap_with_garbage }
 import ./random_heaps { random_nodes }
+
+test "a memory that's completely full can be compacted" with Memory = SimulatedMemory.new(16) {
+  var heap = heap_with_garbage()
+  expect heap.free_words() == 0
+  expect heap.compact() == 4
+  expect_compacted(heap)
+}
+
+test "a heap that has settled is compacted by writing only to its journal"
+    with Memory = SimulatedMemory.new(16) {
+  var heap = heap_with_garbage()
+  for _ in 0..2 { heap.compact() }
+  writes_before = Memory.writes
+  expect heap.compact() == 0
+  expect Memory.writes - writes_before == 3
+  expect_compacted(heap)
+}
 
 // Cuts a compaction at each of its writes in turn, and then recovery at each of its own.
 fn expect_survives_every_cut(image: [u64], expected: [Node]) -> List<u64> {

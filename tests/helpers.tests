@@ -1,6 +1,6 @@
-// Helpers for tests that cut the power, or watch what's written.
+// Helpers for tests that cut the power, watch what's written or expect refusals.
 
-import compactor { PersistentHeap }
+import compactor { PersistentHeap, Record, Refusal }
 import compactor/memory { Memory, PowerCut, SimulatedMemory }
 
 // Starts again until the heap opens, and then leaves the power on. By default, it allows as many
@@ -26,4 +26,22 @@ pub fn expect_no_writes(calls: fn()) {
   tries_before = Memory.write.calls.size
   calls()
   expect Memory.write.calls.size == tries_before
+}
+
+// Makes every call that takes a handle.
+pub fn expect_handle_is_refused(edit heap: PersistentHeap, record: Record, refusal: Refusal) {
+  expect heap.link_count(record) fails Refusal(found) and found == refusal
+  expect heap.word_count(record) fails Refusal(found) and found == refusal
+  expect heap.link(record, 0) fails Refusal(found) and found == refusal
+  expect heap.word(record, 0) fails Refusal(found) and found == refusal
+  expect heap.words(record) fails Refusal(found) and found == refusal
+  expect heap.set_word(record, 0, 3) fails Refusal(found) and found == refusal
+  expect heap.set_link(record, 0, none) fails Refusal(found) and found == refusal
+  expect heap.set_link(heap.root(), 0, record) fails Refusal(found) and found == refusal
+  expect heap.allocate([none, record], []) fails Refusal(found) and found == refusal
+  expect heap.apply([:set_word(record, 0, 3); 2]) fails Refusal(found) and found == refusal
+  for spare in [0, 100] {
+    expect heap.allocate_making_room([none, record], [], spare) fails Refusal(found)
+      and found == refusal
+  }
 }

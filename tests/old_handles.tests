@@ -3,9 +3,36 @@
 
 import compactor { PersistentHeap, Refusal }
 import compactor/memory { Memory, PowerCut, SimulatedMemory }
-import ./plant { format_with_recipe }
+import ./helpers { expect_handle_is_refused, expect_no_writes }
+import ./plant { expect_compacted, format_with_recipe, heap_with_garbage }
 
 with Memory = SimulatedMemory.new(64)
+
+test "a handle from before a compaction doesn't reach the record that took its place" {
+  var heap = PersistentHeap.format(1)
+  discarded = heap.allocate([none], [1])
+  heap.set_link(heap.root(), 0, heap.allocate([none], [2]))
+  for _ in 0..each(1..=9) { heap.compact() }
+  if each(false, true) { heap = PersistentHeap.open() }
+
+  expect heap.link(heap.root(), 0)?.address == discarded.address
+  expect_no_writes(() => expect_handle_is_refused(edit heap, discarded, :stale_record))
+}
+
+test "another heap's handle can't lead into the middle of a record" {
+  foreign = with Memory = SimulatedMemory.new(16) {
+    var other = PersistentHeap.format(2)
+    other.allocate([], [1])
+  }
+
+  var heap = PersistentHeap.format(1)
+  _ = heap.allocate([], [1, 1, 1])
+  expect_no_writes(() => {
+    expect heap.set_word(foreign, 0, 9) fails Refusal.stale_record
+    expect heap.set_link(heap.root(), 0, foreign) fails Refusal.stale_record
+    expect heap.allocate([foreign], []) fails Refusal.stale_record
+  })
+}
 
 // The count is the high half of an idle heap's status, in word 1.
 fn saved_count() -> Int { Int(Memory.read(1) >> 32) }
@@ -23,15 +50,23 @@ test "a handle is refused after each of 1,000 compactions" {
   }
 }
 
-test "the count of compactions carries into each of its 30 bits, and only then comes round" {
-  first = format_with_recipe()
+test "every bit of the count of compactions tells an old handle from a new one" {
+  var heap = PersistentHeap.format(1)
+  record = heap.allocate([none], [1])
+  save_count(1 << each(0..30))
+  heap = PersistentHeap.open()
+  expect_handle_is_refused(edit heap, record, :stale_record)
+}
+
+test "the count of compactions carries into each of its 30 bits, and only then comes round"
+    with Memory = SimulatedMemory.new(16) {
+  first = heap_with_garbage().root()  // The root never moves, so only the count tells this is old.
   bits = each(1..=30)
   save_count((1 << bits) - 1)
   var heap = PersistentHeap.open()
   heap.compact()
 
-  recipe = heap.link(heap.root(), 0) else panic("the recipe was lost")
-  expect heap.words(recipe) == [845, 45] and heap.free_words() == 56
+  expect_compacted(heap)
   if bits < 30 {
     expect saved_count() == 1 << bits
     expect heap.words(first) fails Refusal.stale_record

@@ -84,3 +84,21 @@ pub fn expect_opens_with_recipe() {
   expect heap.words(recipe) == [845, 45] and recipe.address == 5
   expect heap.free_words() == Memory.size() - 8
 }
+
+// Fills a memory of 16 words. The root leads to a batch, and that to its recipe, with an
+// unreachable record before each.
+pub fn heap_with_garbage() -> PersistentHeap {
+  var heap = PersistentHeap.format(1)
+  _ = heap.allocate([], [])
+  recipe = heap.allocate([], [850, 45, 60])
+  _ = heap.allocate([recipe], [9])
+  heap.set_link(heap.root(), 0, heap.allocate([recipe], [7]))
+  heap
+}
+
+pub fn expect_compacted(heap: PersistentHeap) {
+  batch = heap.link(heap.root(), 0) else panic("the batch was lost")
+  recipe = heap.link(batch, 0) else panic("the recipe was lost")
+  expect heap.words(batch) == [7] and heap.words(recipe) == [850, 45, 60]
+  expect recipe.address == 5 and batch.address == 9 and heap.free_words() == 4
+}
