@@ -4,7 +4,7 @@ import compactor { PersistentHeap }
 import random
 import compactor/memory { Memory, PowerCut, SimulatedMemory }
 import ./model { Node, contents, full_memory, survivors, used_words }
-import ./plant { expect_compacted, heap_with_garbage }
+import ./plant { expect_compacted, heap_with_garbage, new_plant }
 import ./random_heaps { random_nodes }
 
 test "a memory that's completely full can be compacted" with Memory = SimulatedMemory.new(16) {
@@ -12,6 +12,19 @@ test "a memory that's completely full can be compacted" with Memory = SimulatedM
   expect heap.free_words() == 0
   expect heap.compact() == 4
   expect_compacted(heap)
+}
+
+test "compacting the plant leaves just these words" with Memory = SimulatedMemory.new(27) {
+  var heap = new_plant()
+  writes_before = Memory.writes
+  expect heap.compact() == 6 and Memory.writes - writes_before == 29
+
+  // These are the status, the cursor and the root's links.
+  expect Memory.words[1] == 0x0000_0001_0000_0015 and Memory.words[2] == 0x0000_0018_0000_0012
+  expect Memory.words[4..6] == [0x0000_0011_0000_0017, 0x0000_0009_0000_000f]
+
+  // Freed words aren't erased.
+  expect Memory.words[20] == 104 and Memory.words[26] == 104
 }
 
 test "a heap that has settled is compacted by writing only to its journal"

@@ -7,7 +7,8 @@ import compactor/memory { Memory, PowerCut, SimulatedMemory }
 import ./helpers { expect_no_writes, open_with_one_write_at_each_start }
 import ./model { Node, contents, survivors, used_words }
 import ./plant {
-  Handles, batch_numbers, batch_recipe, find_handles, finished, follow, new_plant, next, waiting,
+  Handles, batch_numbers, batch_recipe, expect_lists_are_as_new, find_handles, finished, follow,
+  new_plant, next, waiting,
 }
 import ./random_heaps { random_link, random_nodes, random_word }
 
@@ -90,20 +91,23 @@ test "a cut at any write leaves the heap as it was, or compacted, or with the re
 
   heap = open_with_one_write_at_each_start(edit chip)
   with Memory = edit chip {
-    expect batch_numbers(heap, waiting) == [104, 105] and batch_numbers(heap, finished) == [103]
+    expect_lists_are_as_new(heap)
     expect heap.free_words() == if writes == 0 { 11 } else if writes < 34 { 17 } else { 13 }
   }
 }
 
 test "a stale heap is reported first, and then a stale handle"
-    with Memory = SimulatedMemory.new(38) {
-  var first = new_plant(), second = PersistentHeap.open()
-  stale = find_handles(first).recipe
+    with Memory = SimulatedMemory.new(20) {
+  var first = PersistentHeap.format(1)
+  stale = first.allocate([], [845])
+  first.compact()
+  var second = PersistentHeap.open()
   first.compact()
 
+  // The handle is stale in both heaps, and the record wouldn't fit in either.
   expect_no_writes(() => {
-    expect first.allocate_making_room([stale], [], spare: 100) fails Refusal.stale_record
     expect second.allocate_making_room([stale], [], spare: 100) fails Refusal.stale_heap
+    expect first.allocate_making_room([stale], [], spare: 100) fails Refusal.stale_record
   })
 }
 
@@ -162,6 +166,32 @@ test "a record that's kept for a link to it isn't counted as freed" {
     (batch, freed) = heap.allocate_making_room([recipe], [106], spare: 3)
     expect freed == 6 and heap.free_words() == 3
     expect heap.words(batch) == [106] and heap.words(follow(heap, batch, 0)) == [205, 120]
+  }
+}
+
+test "after a cut, a record that only the new one links to is kept if sliding had begun" {
+  var chip = SimulatedMemory.new(38)
+  writes = each(0..=37)
+  with Memory = edit chip {
+    var heap = new_plant()
+    links = [some(heap.allocate([], [205, 120]))]
+    Memory.cut_power_after(writes)
+    if writes <= 36 {
+      expect heap.allocate_making_room(links, [106], spare: 8) fails PowerCut {}
+    } else {
+      expect heap.allocate_making_room(links, [106], spare: 8) succeeds
+    }
+  }
+
+  heap = open_with_one_write_at_each_start(edit chip)
+  with Memory = edit chip {
+    expect_lists_are_as_new(heap)
+    expect heap.free_words() == match writes {
+      0 => 8         // Nothing has happened.
+      1..=9 => 17    // The record is discarded.
+      10..=35 => 14  // It's kept.
+      else => 11     // The new one is there too.
+    }
   }
 }
 

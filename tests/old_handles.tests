@@ -4,7 +4,7 @@
 import compactor { PersistentHeap, Refusal }
 import compactor/memory { Memory, PowerCut, SimulatedMemory }
 import ./helpers { expect_handle_is_refused, expect_no_writes }
-import ./plant { expect_compacted, format_with_recipe, heap_with_garbage }
+import ./plant { expect_compacted, format_with_recipe, heap_with_garbage, new_plant }
 
 with Memory = SimulatedMemory.new(64)
 
@@ -32,6 +32,14 @@ test "another heap's handle can't lead into the middle of a record" {
     expect heap.set_link(heap.root(), 0, foreign) fails Refusal.stale_record
     expect heap.allocate([foreign], []) fails Refusal.stale_record
   })
+}
+
+test "a bad index is reported before a stale target" with Memory = SimulatedMemory.new(20) {
+  var heap = PersistentHeap.format(1)
+  stale = heap.allocate([], [845])
+  heap.compact()
+  expect heap.set_link(heap.root(), 1, stale) fails Refusal.out_of_range
+  expect heap.set_link(heap.root(), 0, stale) fails Refusal.stale_record
 }
 
 // The count is the high half of an idle heap's status, in word 1.
@@ -98,4 +106,31 @@ test "every way to compact or format adds one to the count" (drawn: Count) {
   heap = PersistentHeap.open()
   expect saved_count() == (count + 1) % (1 << 30)
   if count + 1 < 1 << 30 { expect heap.words(first) fails Refusal.stale_record }
+}
+
+test "a format counts once it has written the status, even if it's then cut" {
+  (writes, count) = each((3, 1), (4, 2))
+  old_recipe = format_with_recipe()
+  Memory.cut_power_after(writes)
+  expect PersistentHeap.format(1) fails PowerCut {}
+  Memory.restore_power()
+  expect PersistentHeap.open() fails Refusal.not_formatted
+
+  var heap = PersistentHeap.format(1)
+  expect saved_count() == count
+  expect heap.allocate([], [205, 120]).address == old_recipe.address
+  expect heap.words(old_recipe) fails Refusal.stale_record
+}
+
+// README.md gives this as a limit.
+test "an old handle works again once a backup is put back" with Memory = SimulatedMemory.new(40) {
+  var heap = new_plant()
+  backup = copy Memory.words
+  kept = heap.allocate([], [205, 120])
+  for at, word in backup { Memory.write(at, word) }
+  expect heap.words(kept) fails Refusal.stale_heap
+
+  heap = PersistentHeap.open()
+  _ = heap.allocate([], [300, 60])
+  expect heap.words(kept) == [300, 60]
 }
