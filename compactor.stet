@@ -6,7 +6,7 @@
 
 pub module
 
-part terms
+part heap/access, heap/changes, heap/compacting, heap/formatting, heap/recovery, heap/terms
 
 import bitset { BitSet }
 import ./compaction
@@ -107,56 +107,6 @@ pub fn PersistentHeap.format(root_links: Size) -> PersistentHeap fails Refusal |
   PersistentHeap { status, starts: BitSet.of([root_at]), shadow }
 }
 
-fn write_empty_heap(edit shadow: Shadow, root_links: Size) -> Status {
-  claim never uses Memory except [Shadow.read, Shadow.write, Memory.size]
-  claim never uses Shadow.new
-
-  // A cut leaves the memory as it was, or blank, or with a sound heap, so it adds no damage.
-  claim identical(shadow.image, old shadow.image)
-    or shadow.image.word(layout.signature_at) == 0
-    or shadow.image.holds_a_heap()
-
-  claim if succeeds {
-    heap = shadow.snapshot(result)
-    heap.is_sound()
-      and heap.is_saved()
-      and heap.header(root_at).links == root_links
-      and every at: Int { heap.is_record(at) == (at == root_at) }
-  }
-
-  claim if succeeds and reads_agree() {
-    found = Status.decode((old shadow.image).word(status_at))
-    if found.top > root_at { result.epoch == layout.next_epoch(found.epoch) }
-  }
-
-  if root_links >= memory_size() - root_at { fail Refusal.full }
-  root = Header { is_gap: false, links: root_links, words: 0 }
-  status = Status { phase: :idle, epoch: unused_epoch(shadow), top: root_at + root.size() }
-
-  shadow.write(layout.signature_at, 0)
-  shadow.write(root_at, root.encode())
-  for at in root_at + 1..status.top {
-    invariant shadow.image.word(layout.signature_at) == 0
-    invariant shadow.image.word(root_at) == root.encode()
-    invariant every cleared in root_at + 1..at { shadow.image.word(cleared) == 0 }
-
-    shadow.write(at, layout.link_to(nowhere))
-  }
-
-  shadow.write(status_at, status.encode())
-  spec image = shadow.image.after_write(layout.signature_at, layout.signature)
-  proof snapshot.empty_heap_is_sound(Snapshot { ..shadow.snapshot(status), image })
-  shadow.write(layout.signature_at, layout.signature)
-  status
-}
-
-// A format counts as a compaction, so that the old heap's handles are refused. This doesn't look
-// at the signature, which a format that was cut short has wiped.
-fn unused_epoch(shadow: Shadow) -> Epoch {
-  found = Status.decode(shadow.read(status_at))
-  if found.top > root_at { layout.next_epoch(found.epoch) } else { 0 }
-}
-
 // Returns the heap that the memory holds. It first finishes any compaction or group that was cut.
 // A memory that's blank or too small for a heap is :not_formatted. If it has anything else in place
 // of this version's signature, it's Damaged, since it may still hold records.
@@ -193,80 +143,6 @@ pub fn PersistentHeap.open() -> PersistentHeap fails Refusal | Damaged | PowerCu
   PersistentHeap { status, starts, shadow }
 }
 
-fn recover(edit shadow: Shadow) -> (Status, BitSet) {
-  claim never uses Memory except [Shadow.read, Shadow.write, Memory.size, Memory.prefetch]
-  claim never uses Shadow.new
-
-  // Given a memory that cuts have left, this leaves another such, however it ends. Only a cut can
-  // make it fail. Otherwise it returns the compacted heap, or the old one if nothing was written.
-  spec heap = old shadow.original
-  spec is_sound = is_recoverable(heap, old shadow.image)
-  claim if reads_agree() and has_room(heap.top) and is_sound {
-    is_recoverable(heap, shadow.image)
-      and if succeeds {
-        found = shadow.snapshot(result.0)
-        is_intact(found, result.1)
-          and (heap.compacts_to(found)
-            or identical(found, heap) and identical(old shadow.image, heap.image))
-      } else {
-        fails PowerCut(_)
-      }
-  }
-
-  // Each write that lands leaves one fewer to make, so even starts of one write each get to the
-  // end.
-  claim if reads_agree() and is_sound { shadow.most_writes(heap) <= (old shadow).most_writes(heap) }
-
-  // A group that was cut is finished in the same way. Once it's committed, there's no way back.
-  spec planned = old shadow.plan
-  spec is_group = planned.is_sound() and planned.is_under_way(old shadow.image)
-  claim if reads_agree() and has_room(planned.log_end()) and is_group {
-    if succeeds {
-      planned.is_finished(shadow.image) and is_intact(shadow.snapshot(result.0), result.1)
-    } else {
-      fails PowerCut(_)
-        and (planned.is_under_way(shadow.image) or planned.is_finished(shadow.image))
-    }
-  }
-
-  claim if reads_agree() and has_room(planned.log_end()) and is_group {
-    shadow.most_group_writes() <= (old shadow).most_group_writes()
-  }
-
-  // An idle heap is left alone, so no log is ever applied over a later change.
-  claim if reads_agree() and Status.decode((old shadow.image).word(status_at)).phase is :idle {
-    Memory.write never called and identical(shadow.image, old shadow.image)
-  }
-
-  proof if is_sound { stages.root_stays(heap, shadow.image) }
-  proof if is_group { plan.root_stays(planned, shadow.image) }
-  size = memory_size()
-  if size <= root_at { fail Refusal.not_formatted }
-  first_word = shadow.read(layout.signature_at)
-  if layout.is_blank(first_word) { fail Refusal.not_formatted }
-  if first_word != layout.signature { fail Damaged { at: layout.signature_at } }
-
-  var status = Status.decode(shadow.read(status_at))
-  if not (root_at < status.top <= size) { fail Damaged { at: status_at } }
-  if records.read_header(shadow, root_at, status.top).is_gap { fail Damaged { at: root_at } }
-  match status.phase {
-    :idle => {}
-    :relinking | :sliding => status = compaction.finish(edit shadow, status)
-    :applying => status = group.finish(edit shadow, status, size)
-  }
-
-  proof if reads_agree() and is_sound {
-    unfold heap.compacts_to(stages.finished(heap, shadow.image))
-  }
-
-  proof if reads_agree() and has_room(planned.log_end()) and is_group {
-    plan.records_stay(planned, shadow.image, planned.writes.size)
-  }
-
-  shadow.start_from(status)
-  (status, records.find_starts(shadow, status))
-}
-
 // Discards the records that the root doesn't lead to, and slides the rest together. Returns how
 // many words that freed. Every handle is stale afterward, so start again from `root`.
 pub fn PersistentHeap.compact(edit self) -> ignorable Int fails Refusal | Damaged | PowerCut
@@ -301,16 +177,6 @@ pub fn PersistentHeap.compact(edit self) -> ignorable Int fails Refusal | Damage
   @check_current()
   @shadow.start_from(@status)
   @finish_compaction(@status.phase)
-}
-
-// Compacts the heap from the phase that it has reached. Returns how many words that freed.
-fn PersistentHeap.finish_compaction(edit self, phase: layout.Phase) -> Int {
-  status = compaction.finish(edit @shadow, Status { ..@status, phase })
-  @shadow.start_from(status)
-  freed = @status.top - status.top
-  @starts = records.find_starts(@shadow, status)
-  @status = status
-  freed
 }
 
 // The record that's always kept. Any other is kept as long as links lead to it from here.
@@ -551,64 +417,6 @@ pub fn PersistentHeap.allocate_making_room(
   (record, freed)
 }
 
-// Starts a compaction, unless it would leave fewer than `needed` words free. Returns the address
-// that each link will have to lead to afterward.
-fn PersistentHeap.start_making_room(edit self, links: [Record?], needed: Int) -> List<Address> {
-  claim terminates
-  claim @status == old @status and identical(@starts, old @starts)
-  claim if fails PowerCut(_) { Memory.write failed _ }
-  claim if fails Refusal(_) { Memory.write never called }
-
-  spec are_accepted = every link in links { (old self).accepts(link) }
-  claim before Memory.write(_, _) { found_heap(old @status) and are_accepted }
-  claim if succeeds {
-    found_heap(old @status) and are_accepted and result.size == links.size
-  }
-
-  spec plain = (old self).snapshot()
-  spec heap = (old self).holding(links)
-  spec is_sound = (old self).is_intact() and are_accepted
-  claim every size: Address {
-    if reads_agree() and has_size(size) and is_sound {
-      if heap.destination(heap.top) + needed > size {
-        fails Refusal.full
-      } else {
-        succeeds or fails PowerCut(_)
-      }
-    }
-  }
-
-  claim if reads_agree() and is_sound and succeeds {
-    identical(@shadow.original, heap)
-      and is_recoverable(heap, @shadow.image)
-      and Status.decode(@shadow.image.word(status_at)) == Status { ..@status, phase: :sliding }
-      and every index, link in links { result[index] == heap.destination(address_or_nowhere(link)) }
-  }
-
-  claim if reads_agree() and is_sound and fails PowerCut(_) {
-    is_recoverable(plain, @shadow.image) or is_recoverable(heap, @shadow.image)
-  }
-
-  proof if is_sound {
-    snapshot.holding_changes_no_record(plain, heap)
-    prove every image: Image {
-      if stages.is_relinking(heap, image) { stages.is_relinking(plain, image) }
-    } by {
-      stages.letting_go(heap, image)
-    }
-  }
-
-  @check_current()
-  size = memory_size()
-  held = links.map(link => @address_of(link))
-  @shadow.start_from(@status, held)
-  marks = Marks.find(@shadow, @status, records.find_starts(@shadow, @status), held)
-  if needed > size - marks.destination(@status.top) { fail Refusal.full }
-
-  compaction.prepare_to_slide(edit @shadow, @status, marks)
-  held.map(at => marks.destination(at))
-}
-
 pub fn PersistentHeap.link_count(self, record: Record) -> Size fails Refusal | Damaged uses Memory {
   claim never uses Memory.write
   claim before Memory.read(at) { at <= status_at or @may_use(record) }
@@ -800,106 +608,4 @@ pub fn PersistentHeap.apply(edit self, changes: [Change]) fails Refusal | Damage
   }
 
   proof if reads_agree() and was_intact { plan.records_stay(planned, @shadow.image, writes.size) }
-}
-
-// Checks every change before any is made, and fails as the first bad one would.
-fn PersistentHeap.writes_for(self, changes: [Change]) -> List<Write> {
-  claim never uses Memory.write
-  claim if succeeds {
-    result.size == changes.size and every change in changes { @accepts_handles(change) }
-  }
-
-  claim if reads_agree() and @is_intact() {
-    if succeeds {
-      @are_writes_for(changes, result) and every write in result { @is_harmless(write) }
-    } else {
-      (fails Refusal.stale_record or fails Refusal.out_of_range)
-        and any change in changes { not @is_valid(change) }
-    }
-  }
-
-  changes.map(change => @write_for(change))
-}
-
-// Checks a change as `set_link` or `set_word` would, and returns the write that it would make.
-fn PersistentHeap.write_for(self, change: Change) -> Write {
-  claim if succeeds { @accepts_handles(change) }
-  claim if reads_agree() and @is_intact() {
-    if @is_valid(change) {
-      succeeds and @is_write_for(change, result) and @is_harmless(result)
-    } else {
-      fails Refusal.stale_record or fails Refusal.out_of_range
-    }
-  }
-
-  spec changed = match change {
-    :set_link(record, _, _) | :set_word(record, _, _) => record
-  }
-
-  proof if @is_usable(changed) { snapshot.whole_record(@snapshot(), changed.address) }
-  match change {
-    :set_link(record, index, target) => Write {
-      at: @link_address(record, index),
-      word: layout.link_to(@address_of(target)),
-    }
-    :set_word(record, index, word) => Write { at: @word_address(record, index), word }
-  }
-}
-
-fn memory_size() -> Address { Address.of(Memory.size()) else fail Refusal.memory_too_large }
-
-// The signature is gone once a format has begun. The status differs if a call was cut short, or if
-// another PersistentHeap has changed it.
-fn PersistentHeap.check_current(self) {
-  if @shadow.read(layout.signature_at) != layout.signature { fail Refusal.stale_heap }
-  if @shadow.read(status_at) != @status.encode() { fail Refusal.stale_heap }
-}
-
-// Writes a word that isn't part of the journal.
-fn PersistentHeap.write(edit self, at: Size, word: u64) {
-  spec heap = (old self).snapshot()
-  spec is_harmless = heap.is_harmless(at, word)
-  claim if (old self).is_intact() and is_harmless { @is_intact() }
-  claim identical(@shadow.image, heap.image.after_write(at, word))
-    or fails and identical(@shadow.image, heap.image)
-
-  proof if @is_intact() and is_harmless {
-    snapshot.changing_keeps_it_sound(heap, heap.image.after_write(at, word))
-  }
-
-  @shadow.write(at, word)
-}
-
-fn PersistentHeap.record_at(self, address: Address) -> Record {
-  Record { address, epoch: @status.epoch }
-}
-
-fn PersistentHeap.address_of(self, target: Record?) -> Address {
-  claim succeeds == @accepts(target)
-
-  record = target else return nowhere
-  if record.epoch != @status.epoch or not @starts.has(record.address) { fail Refusal.stale_record }
-  record.address
-}
-
-fn PersistentHeap.header(self, record: Record) -> Header {
-  @check_current()
-  at = @address_of(record)
-  header = records.read_header(@shadow, at, @status.top)
-
-  // The header may have been damaged since the records were found.
-  end = at + header.size()
-  if header.is_gap or not (end == @status.top or @starts.has(end)) { fail Damaged { at } }
-  header
-}
-
-fn PersistentHeap.link_address(self, record: Record, index: Int) -> Size {
-  if not (0 <= index < @header(record).links) { fail Refusal.out_of_range }
-  record.address + 1 + index
-}
-
-fn PersistentHeap.word_address(self, record: Record, index: Int) -> Size {
-  header = @header(record)
-  if not (0 <= index < header.words) { fail Refusal.out_of_range }
-  record.address + 1 + header.links + index
 }

@@ -1,4 +1,4 @@
-// The terms that the claims in compactor.stet use.
+// The terms that the claims in compactor.stet and its parts use.
 
 part of compactor
 

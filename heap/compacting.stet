@@ -1,0 +1,71 @@
+// The inner steps of `compact` and `allocate_making_room`.
+
+part of compactor
+
+// Starts a compaction, unless it would leave fewer than `needed` words free. Returns the address
+// that each link will have to lead to afterward.
+fn PersistentHeap.start_making_room(edit self, links: [Record?], needed: Int) -> List<Address> {
+  claim terminates
+  claim @status == old @status and identical(@starts, old @starts)
+  claim if fails PowerCut(_) { Memory.write failed _ }
+  claim if fails Refusal(_) { Memory.write never called }
+
+  spec are_accepted = every link in links { (old self).accepts(link) }
+  claim before Memory.write(_, _) { found_heap(old @status) and are_accepted }
+  claim if succeeds {
+    found_heap(old @status) and are_accepted and result.size == links.size
+  }
+
+  spec plain = (old self).snapshot()
+  spec heap = (old self).holding(links)
+  spec is_sound = (old self).is_intact() and are_accepted
+  claim every size: Address {
+    if reads_agree() and has_size(size) and is_sound {
+      if heap.destination(heap.top) + needed > size {
+        fails Refusal.full
+      } else {
+        succeeds or fails PowerCut(_)
+      }
+    }
+  }
+
+  claim if reads_agree() and is_sound and succeeds {
+    identical(@shadow.original, heap)
+      and is_recoverable(heap, @shadow.image)
+      and Status.decode(@shadow.image.word(status_at)) == Status { ..@status, phase: :sliding }
+      and every index, link in links { result[index] == heap.destination(address_or_nowhere(link)) }
+  }
+
+  claim if reads_agree() and is_sound and fails PowerCut(_) {
+    is_recoverable(plain, @shadow.image) or is_recoverable(heap, @shadow.image)
+  }
+
+  proof if is_sound {
+    snapshot.holding_changes_no_record(plain, heap)
+    prove every image: Image {
+      if stages.is_relinking(heap, image) { stages.is_relinking(plain, image) }
+    } by {
+      stages.letting_go(heap, image)
+    }
+  }
+
+  @check_current()
+  size = memory_size()
+  held = links.map(link => @address_of(link))
+  @shadow.start_from(@status, held)
+  marks = Marks.find(@shadow, @status, records.find_starts(@shadow, @status), held)
+  if needed > size - marks.destination(@status.top) { fail Refusal.full }
+
+  compaction.prepare_to_slide(edit @shadow, @status, marks)
+  held.map(at => marks.destination(at))
+}
+
+// Compacts the heap from the phase that it has reached. Returns how many words that freed.
+fn PersistentHeap.finish_compaction(edit self, phase: layout.Phase) -> Int {
+  status = compaction.finish(edit @shadow, Status { ..@status, phase })
+  @shadow.start_from(status)
+  freed = @status.top - status.top
+  @starts = records.find_starts(@shadow, status)
+  @status = status
+  freed
+}
