@@ -3,6 +3,15 @@
 // Call `PersistentHeap.format` once and `PersistentHeap.open` at every later start, inside a `with`
 // that provides the Memory port. Each change, and each group of changes, is indivisible: after a
 // cut, it has either happened or not.
+//
+// This file has every call, in the order below. Most of each is its claims, which never run, and
+// `stet doc compactor` lists the calls without them. Their inner steps are in heap/.
+//
+//   to start           format, open
+//   to use a record    root, link, set_link, word, words, set_word, link_count, word_count
+//   to add a record    free_words, allocate
+//   to get room back   compact, allocate_making_room
+//   to apply a group   apply
 
 pub module
 
@@ -143,47 +152,139 @@ pub fn PersistentHeap.open() -> PersistentHeap fails Refusal | Damaged | PowerCu
   PersistentHeap { status, starts, shadow }
 }
 
-// Discards the records that the root doesn't lead to, and slides the rest together. Returns how
-// many words that freed. Every handle is stale afterward, so start again from `root`.
-pub fn PersistentHeap.compact(edit self) -> ignorable Int fails Refusal | Damaged | PowerCut
-    uses Memory {
-  claim terminates
-  claim never uses Memory except [Shadow.read, Shadow.write, Memory.size, Memory.prefetch]
-  claim never uses Shadow.new
-  claim if fails PowerCut(_) { Memory.write failed _ }
-  claim before Memory.read(at) { at <= root_at or at < old @status.top }
-  claim before Memory.write(at, _) {
-    (at <= root_at or at < old @status.top) and found_heap(old @status)
-  }
-
-  // No handle that was good before is good afterward.
-  claim if succeeds {
-    every record: Record { not ((old self).accepts(record) and @accepts(record)) }
-  }
-
-  claim if succeeds { @status.epoch == layout.next_epoch(old @status.epoch) }
-
-  // A cut at any write leaves a memory that `open` recovers. Otherwise the heap is compacted.
-  spec heap = (old self).snapshot()
-  claim if reads_agree() and (old self).is_intact() {
-    is_recoverable(heap, @shadow.image)
-      and if succeeds {
-        @is_intact() and heap.compacts_to(@snapshot()) and result == heap.top - @status.top
-      } else {
-        fails PowerCut(_)
-      }
-  }
-
-  @check_current()
-  @shadow.start_from(@status)
-  @finish_compaction(@status.phase)
-}
-
 // The record that's always kept. Any other is kept as long as links lead to it from here.
 pub fn PersistentHeap.root(self) -> Record {
   claim result.address == root_at and if @is_intact() { @accepts(result) }
 
   @record_at(root_at)
+}
+
+// Returns the record that a link leads to, or none if the link is empty.
+pub fn PersistentHeap.link(self, record: Record, index: Int) -> Record? fails Refusal | Damaged
+    uses Memory {
+  claim never uses Memory.write
+  claim before Memory.read(at) { at <= status_at or @may_use(record) }
+  claim if succeeds { @may_use(record) and @accepts(result) }
+  claim if succeeds {
+    last Memory.read(at) returned link
+      and found_link(record, index, at)
+      and address_or_nowhere(result) == layout.link_target(link, @status.epoch)
+  }
+
+  claim if reads_agree() and @is_usable(record) and 0 <= index < @shape(record).links {
+    succeeds and address_or_nowhere(result) == @snapshot().target(record.address + 1 + index)
+  }
+
+  proof if @is_usable(record) {
+    snapshot.whole_record(@snapshot(), record.address)
+    unfold @snapshot().is_sound()
+  }
+
+  at = @link_address(record, index)
+  target = layout.link_target(@shadow.read(at), @status.epoch)
+  if target == nowhere { return none }
+  if not @starts.has(target) { fail Damaged { at } }
+  @record_at(target)
+}
+
+// Makes a link lead to `target`, or empties it if that's none.
+pub fn PersistentHeap.set_link(edit self, record: Record, index: Int, target: Record?)
+    fails Refusal | Damaged | PowerCut uses Memory {
+  claim before Memory.write(_, _) { (old self).may_use(record) and (old self).accepts(target) }
+
+  // The change is one write, to that link.
+  claim Memory.write.calls.size <= 1
+  claim before Memory.write(at, word) {
+    found_link(record, index, at) and word == layout.link_to(address_or_nowhere(target))
+  }
+
+  claim if succeeds { Memory.write returned _ }
+  claim if fails PowerCut(_) { Memory.write failed _ }
+  claim if reads_agree()
+      and (old self).is_usable(record)
+      and (old self).accepts(target)
+      and 0 <= index < (old self).shape(record).links {
+    succeeds or fails PowerCut(_)
+  }
+
+  proof if @is_usable(record) { snapshot.whole_record(@snapshot(), record.address) }
+  @write(@link_address(record, index), layout.link_to(@address_of(target)))
+}
+
+// Returns one of a record's words.
+pub fn PersistentHeap.word(self, record: Record, index: Int) -> u64 fails Refusal | Damaged
+    uses Memory {
+  claim never uses Memory.write
+  claim before Memory.read(at) { at <= status_at or @may_use(record) }
+  claim if succeeds { @may_use(record) }
+  claim if succeeds {
+    last Memory.read(at) returned word and found_word(record, index, at) and result == word
+  }
+
+  claim if reads_agree() and @is_usable(record) and 0 <= index < @shape(record).words {
+    succeeds and result == @stored_word(record, index)
+  }
+
+  proof if @is_usable(record) { snapshot.whole_record(@snapshot(), record.address) }
+  @shadow.read(@word_address(record, index))
+}
+
+// Returns a copy of all of a record's words.
+pub fn PersistentHeap.words(self, record: Record) -> List<u64> fails Refusal | Damaged uses Memory {
+  claim never uses Memory.write
+  claim before Memory.read(at) { at <= status_at or @may_use(record) }
+  claim if succeeds { @may_use(record) }
+  claim if reads_agree() and @is_usable(record) {
+    succeeds
+      and result.size == @shape(record).words
+      and every index, word in result { word == @stored_word(record, index) }
+  }
+
+  proof if @is_usable(record) { snapshot.whole_record(@snapshot(), record.address) }
+  header = @header(record)
+  List.filled_by(header.words, index => @shadow.read(record.address + 1 + header.links + index))
+}
+
+// Changes one of a record's words.
+pub fn PersistentHeap.set_word(edit self, record: Record, index: Int, word: u64)
+    fails Refusal | Damaged | PowerCut uses Memory {
+  claim before Memory.write(_, _) { (old self).may_use(record) }
+
+  // The change is one write, to that word.
+  claim Memory.write.calls.size <= 1
+  claim before Memory.write(at, written) { found_word(record, index, at) and written == word }
+  claim if succeeds { Memory.write returned _ }
+  claim if fails PowerCut(_) { Memory.write failed _ }
+  claim if reads_agree()
+      and (old self).is_usable(record)
+      and 0 <= index < (old self).shape(record).words {
+    succeeds or fails PowerCut(_)
+  }
+
+  proof if @is_usable(record) { snapshot.whole_record(@snapshot(), record.address) }
+  @write(@word_address(record, index), word)
+}
+
+// How many links a record has, counting the empty ones.
+pub fn PersistentHeap.link_count(self, record: Record) -> Size fails Refusal | Damaged uses Memory {
+  claim never uses Memory.write
+  claim before Memory.read(at) { at <= status_at or @may_use(record) }
+  claim if succeeds { @may_use(record) }
+  claim if reads_agree() and @is_usable(record) { succeeds and result == @shape(record).links }
+
+  proof if @is_usable(record) { snapshot.whole_record(@snapshot(), record.address) }
+  @header(record).links
+}
+
+// How many words a record has, apart from its header and its links.
+pub fn PersistentHeap.word_count(self, record: Record) -> Size fails Refusal | Damaged uses Memory {
+  claim never uses Memory.write
+  claim before Memory.read(at) { at <= status_at or @may_use(record) }
+  claim if succeeds { @may_use(record) }
+  claim if reads_agree() and @is_usable(record) { succeeds and result == @shape(record).words }
+
+  proof if @is_usable(record) { snapshot.whole_record(@snapshot(), record.address) }
+  @header(record).words
 }
 
 // How many words are left for new records. Each takes one more than its links and its words.
@@ -308,6 +409,42 @@ pub fn PersistentHeap.allocate(edit self, links: [Record?], words: [u64]) -> Rec
   @record_at(at)
 }
 
+// Discards the records that the root doesn't lead to, and slides the rest together. Returns how
+// many words that freed. Every handle is stale afterward, so start again from `root`.
+pub fn PersistentHeap.compact(edit self) -> ignorable Int fails Refusal | Damaged | PowerCut
+    uses Memory {
+  claim terminates
+  claim never uses Memory except [Shadow.read, Shadow.write, Memory.size, Memory.prefetch]
+  claim never uses Shadow.new
+  claim if fails PowerCut(_) { Memory.write failed _ }
+  claim before Memory.read(at) { at <= root_at or at < old @status.top }
+  claim before Memory.write(at, _) {
+    (at <= root_at or at < old @status.top) and found_heap(old @status)
+  }
+
+  // No handle that was good before is good afterward.
+  claim if succeeds {
+    every record: Record { not ((old self).accepts(record) and @accepts(record)) }
+  }
+
+  claim if succeeds { @status.epoch == layout.next_epoch(old @status.epoch) }
+
+  // A cut at any write leaves a memory that `open` recovers. Otherwise the heap is compacted.
+  spec heap = (old self).snapshot()
+  claim if reads_agree() and (old self).is_intact() {
+    is_recoverable(heap, @shadow.image)
+      and if succeeds {
+        @is_intact() and heap.compacts_to(@snapshot()) and result == heap.top - @status.top
+      } else {
+        fails PowerCut(_)
+      }
+  }
+
+  @check_current()
+  @shadow.start_from(@status)
+  @finish_compaction(@status.phase)
+}
+
 // Adds a record and leaves at least `spare` words free, compacting first only if it has to. Returns
 // the record, and how many words were freed. Unless that's 0, every earlier handle is stale.
 // The records in `links` are kept, even if the root doesn't lead to them yet.
@@ -415,129 +552,6 @@ pub fn PersistentHeap.allocate_making_room(
   // Only a faulty memory could refuse it now, and a refusal would say that nothing was written.
   record = @allocate(moved, words) catch Refusal(_) { fail Damaged { at: status_at } }
   (record, freed)
-}
-
-pub fn PersistentHeap.link_count(self, record: Record) -> Size fails Refusal | Damaged uses Memory {
-  claim never uses Memory.write
-  claim before Memory.read(at) { at <= status_at or @may_use(record) }
-  claim if succeeds { @may_use(record) }
-  claim if reads_agree() and @is_usable(record) { succeeds and result == @shape(record).links }
-
-  proof if @is_usable(record) { snapshot.whole_record(@snapshot(), record.address) }
-  @header(record).links
-}
-
-pub fn PersistentHeap.word_count(self, record: Record) -> Size fails Refusal | Damaged uses Memory {
-  claim never uses Memory.write
-  claim before Memory.read(at) { at <= status_at or @may_use(record) }
-  claim if succeeds { @may_use(record) }
-  claim if reads_agree() and @is_usable(record) { succeeds and result == @shape(record).words }
-
-  proof if @is_usable(record) { snapshot.whole_record(@snapshot(), record.address) }
-  @header(record).words
-}
-
-// Returns the record that a link leads to, or none if the link is empty.
-pub fn PersistentHeap.link(self, record: Record, index: Int) -> Record? fails Refusal | Damaged
-    uses Memory {
-  claim never uses Memory.write
-  claim before Memory.read(at) { at <= status_at or @may_use(record) }
-  claim if succeeds { @may_use(record) and @accepts(result) }
-  claim if succeeds {
-    last Memory.read(at) returned link
-      and found_link(record, index, at)
-      and address_or_nowhere(result) == layout.link_target(link, @status.epoch)
-  }
-
-  claim if reads_agree() and @is_usable(record) and 0 <= index < @shape(record).links {
-    succeeds and address_or_nowhere(result) == @snapshot().target(record.address + 1 + index)
-  }
-
-  proof if @is_usable(record) {
-    snapshot.whole_record(@snapshot(), record.address)
-    unfold @snapshot().is_sound()
-  }
-
-  at = @link_address(record, index)
-  target = layout.link_target(@shadow.read(at), @status.epoch)
-  if target == nowhere { return none }
-  if not @starts.has(target) { fail Damaged { at } }
-  @record_at(target)
-}
-
-pub fn PersistentHeap.set_link(edit self, record: Record, index: Int, target: Record?)
-    fails Refusal | Damaged | PowerCut uses Memory {
-  claim before Memory.write(_, _) { (old self).may_use(record) and (old self).accepts(target) }
-
-  // The change is one write, to that link.
-  claim Memory.write.calls.size <= 1
-  claim before Memory.write(at, word) {
-    found_link(record, index, at) and word == layout.link_to(address_or_nowhere(target))
-  }
-
-  claim if succeeds { Memory.write returned _ }
-  claim if fails PowerCut(_) { Memory.write failed _ }
-  claim if reads_agree()
-      and (old self).is_usable(record)
-      and (old self).accepts(target)
-      and 0 <= index < (old self).shape(record).links {
-    succeeds or fails PowerCut(_)
-  }
-
-  proof if @is_usable(record) { snapshot.whole_record(@snapshot(), record.address) }
-  @write(@link_address(record, index), layout.link_to(@address_of(target)))
-}
-
-pub fn PersistentHeap.word(self, record: Record, index: Int) -> u64 fails Refusal | Damaged
-    uses Memory {
-  claim never uses Memory.write
-  claim before Memory.read(at) { at <= status_at or @may_use(record) }
-  claim if succeeds { @may_use(record) }
-  claim if succeeds {
-    last Memory.read(at) returned word and found_word(record, index, at) and result == word
-  }
-
-  claim if reads_agree() and @is_usable(record) and 0 <= index < @shape(record).words {
-    succeeds and result == @stored_word(record, index)
-  }
-
-  proof if @is_usable(record) { snapshot.whole_record(@snapshot(), record.address) }
-  @shadow.read(@word_address(record, index))
-}
-
-// Returns a copy of all of a record's words.
-pub fn PersistentHeap.words(self, record: Record) -> List<u64> fails Refusal | Damaged uses Memory {
-  claim never uses Memory.write
-  claim before Memory.read(at) { at <= status_at or @may_use(record) }
-  claim if succeeds { @may_use(record) }
-  claim if reads_agree() and @is_usable(record) {
-    succeeds
-      and result.size == @shape(record).words
-      and every index, word in result { word == @stored_word(record, index) }
-  }
-
-  proof if @is_usable(record) { snapshot.whole_record(@snapshot(), record.address) }
-  header = @header(record)
-  List.filled_by(header.words, index => @shadow.read(record.address + 1 + header.links + index))
-}
-
-pub fn PersistentHeap.set_word(edit self, record: Record, index: Int, word: u64)
-    fails Refusal | Damaged | PowerCut uses Memory {
-  claim before Memory.write(_, _) { (old self).may_use(record) }
-
-  // The change is one write, to that word.
-  claim Memory.write.calls.size <= 1
-  claim before Memory.write(at, written) { found_word(record, index, at) and written == word }
-  claim if succeeds { Memory.write returned _ }
-  claim if fails PowerCut(_) { Memory.write failed _ }
-  claim if reads_agree()
-      and (old self).is_usable(record)
-      and 0 <= index < (old self).shape(record).words {
-    succeeds or fails PowerCut(_)
-  }
-
-  proof if @is_usable(record) { snapshot.whole_record(@snapshot(), record.address) }
-  @write(@word_address(record, index), word)
 }
 
 // Makes the changes in order, as one: after a cut, `open` gives all of them or none. A group of n
