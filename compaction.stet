@@ -1,7 +1,12 @@
-// Takes a heap through the phases of a compaction. Recovery is the same code, entered at the phase
-// that the status gives.
+// The three steps of a compaction: `mark`, `prepare_to_slide` and `finish`.
+//
+// `compact` takes all three. So does making room, which also marks from its links, and stops after
+// marking if there wouldn't be room. Recovery takes all three if the phase is :relinking, and just
+// the last if it's :sliding.
 
-import ./layout { Cursor, Damaged, Phase, Status, cursor_at, next_epoch, root_at, status_at }
+import ./layout {
+  Address, Cursor, Damaged, Phase, Status, cursor_at, next_epoch, root_at, status_at,
+}
 import ./marks { Marks }
 import ./memory { Memory }
 import ./progress
@@ -12,64 +17,13 @@ import ./slide { slide }
 import ./snapshot
 import ./stages { is_finished, is_recoverable, is_under_way }
 
-// Compacts an idle heap, or finishes a compaction that was cut short. Returns the new status.
-pub fn finish(edit shadow: Shadow, status: Status) -> Status {
-  proved require root_at <= status.top
-  claim before Memory.read(at) { at <= root_at or at < status.top }
-  claim before Memory.write(at, _) { at <= root_at or at < status.top }
-  claim if succeeds { root_at <= result.top <= status.top }
-  claim if succeeds {
-    result.phase is :idle and result.epoch == next_epoch(status.epoch)
-  }
-
-  // The shadow sees every read and write, and no write follows one that was cut.
-  claim never uses Memory except [Shadow.read, Shadow.write, Memory.prefetch]
-  claim never uses Shadow.new
-  claim before Memory.write(_, _) { Memory.write never failed }
-
-  // A cut at any write leaves a memory that this can finish. Without one, the heap is compacted.
-  spec heap = old shadow.original
-  spec is_sound = is_recoverable(heap, old shadow.image)
-    and status.epoch == heap.epoch
-    and Status.decode((old shadow.image).word(status_at)) == status
-  claim if reads_agree() and is_sound {
-    is_recoverable(heap, shadow.image) and not fails Damaged(_)
-  }
-
-  claim if reads_agree() and is_sound and succeeds {
-    is_finished(heap, shadow.image) and result.top == heap.destination(heap.top)
-  }
-
-  // No write is wasted, so even starts that last for one write each get to the end.
-  claim if reads_agree() and is_sound { shadow.most_writes(heap) <= (old shadow).most_writes(heap) }
-
-  if status.phase is not :sliding {
-    // This checks every header and every reachable link, so damage is found before any write.
-    marks = Marks.find(shadow, status, records.find_starts(shadow, status))
-    prepare_to_slide(edit shadow, status, marks)
-  }
-
-  prove if reads_agree() and is_sound {
-    is_under_way(heap, shadow.image) and stages.is_sliding(heap, shadow.image)
-  }
-
-  // One write frees the space and switches every link to its new address.
-  finished = Status {
-    phase: :idle,
-    epoch: next_epoch(status.epoch),
-    top: slide(edit shadow, status.top),
-  }
-
-  proof if reads_agree() and is_sound {
-    stages.journal_is_apart(heap, shadow.image, status_at, finished.encode(), heap.top)
-    stages.moving_all_compacts(heap, shadow.image.after_write(status_at, finished.encode()))
-  }
-
-  shadow.write_if_changed(status_at, finished.encode())
-  finished
+// Finds the words to keep, which are those that the root or the `held` records lead to. This checks
+// every header and every link that it follows, so damage is found before any write.
+pub fn mark(shadow: Shadow, status: Status, held: [Address] = []) -> Marks {
+  Marks.find(shadow, status, records.find_starts(shadow, status), held)
 }
 
-// Takes a compaction that keeps the marked words as far as the phase :sliding.
+// Relinks the marked records, and saves the phase :sliding. The marks aren't needed after that.
 pub fn prepare_to_slide(edit shadow: Shadow, status: Status, marks: Marks) {
   proved require root_at <= status.top and marks.covers(status.top)
   claim before Memory.read(at) { at <= root_at or at < status.top }
@@ -103,6 +57,58 @@ pub fn prepare_to_slide(edit shadow: Shadow, status: Status, marks: Marks) {
   shadow.write_if_changed(cursor_at, Cursor { from: root_at, to: root_at }.encode())
   proof if is_sound { snapshot.root_is_kept(heap) }
   save_phase(edit shadow, status, :sliding)
+}
+
+// Slides the records of a heap that's been prepared, and returns the new status. `status` only
+// gives the epoch and the top, which stay the same until the last write.
+pub fn finish(edit shadow: Shadow, status: Status) -> Status {
+  proved require root_at <= status.top
+  claim before Memory.read(at) { at <= root_at or at < status.top }
+  claim before Memory.write(at, _) { at <= root_at or at < status.top }
+  claim if succeeds { root_at <= result.top <= status.top }
+  claim if succeeds {
+    result.phase is :idle and result.epoch == next_epoch(status.epoch)
+  }
+
+  // The shadow sees every read and write, and no write follows one that was cut.
+  claim never uses Memory except [Shadow.read, Shadow.write, Memory.prefetch]
+  claim never uses Shadow.new
+  claim before Memory.write(_, _) { Memory.write never failed }
+
+  // A cut at any write leaves a memory that this can finish. Without one, the heap is compacted.
+  spec heap = old shadow.original
+  spec is_sound = is_recoverable(heap, old shadow.image)
+    and status.epoch == heap.epoch
+    and Status.decode((old shadow.image).word(status_at)) == Status { ..status, phase: :sliding }
+  claim if reads_agree() and is_sound {
+    is_recoverable(heap, shadow.image) and not fails Damaged(_)
+  }
+
+  claim if reads_agree() and is_sound and succeeds {
+    is_finished(heap, shadow.image) and result.top == heap.destination(heap.top)
+  }
+
+  // No write is wasted, so even starts that last for one write each get to the end.
+  claim if reads_agree() and is_sound { shadow.most_writes(heap) <= (old shadow).most_writes(heap) }
+
+  prove if reads_agree() and is_sound {
+    is_under_way(heap, shadow.image) and stages.is_sliding(heap, shadow.image)
+  }
+
+  // One write frees the space and switches every link to its new address.
+  finished = Status {
+    phase: :idle,
+    epoch: next_epoch(status.epoch),
+    top: slide(edit shadow, status.top),
+  }
+
+  proof if reads_agree() and is_sound {
+    stages.journal_is_apart(heap, shadow.image, status_at, finished.encode(), heap.top)
+    stages.moving_all_compacts(heap, shadow.image.after_write(status_at, finished.encode()))
+  }
+
+  shadow.write_if_changed(status_at, finished.encode())
+  finished
 }
 
 fn save_phase(edit shadow: Shadow, status: Status, phase: Phase) {

@@ -21,7 +21,6 @@ import bitset { BitSet }
 import ./compaction
 import ./group { Write }
 import ./layout { Epoch, Header, Status, max_words, nowhere, root_at, status_at }
-import ./marks { Marks }
 import ./memory { Memory, PowerCut }
 import ./plan
 import ./records
@@ -417,6 +416,7 @@ pub fn PersistentHeap.compact(edit self) -> ignorable Int fails Refusal | Damage
   claim never uses Memory except [Shadow.read, Shadow.write, Memory.size, Memory.prefetch]
   claim never uses Shadow.new
   claim if fails PowerCut(_) { Memory.write failed _ }
+  claim before Memory.write(_, _) { Memory.write never failed }
   claim before Memory.read(at) { at <= root_at or at < old @status.top }
   claim before Memory.write(at, _) {
     (at <= root_at or at < old @status.top) and found_heap(old @status)
@@ -440,9 +440,15 @@ pub fn PersistentHeap.compact(edit self) -> ignorable Int fails Refusal | Damage
       }
   }
 
+  // No write is wasted.
+  claim if reads_agree() and (old self).is_intact() {
+    @shadow.most_writes(heap) <= (old @shadow).most_writes(heap)
+  }
+
   @check_current()
   @shadow.start_from(@status)
-  @finish_compaction(@status.phase)
+  compaction.prepare_to_slide(edit @shadow, @status, compaction.mark(@shadow, @status))
+  @finish_compaction()
 }
 
 // Adds a record and leaves at least `spare` words free, compacting first only if it has to. Returns
@@ -546,7 +552,7 @@ pub fn PersistentHeap.allocate_making_room(
     snapshot.root_is_kept(heap)
   }
 
-  freed = @finish_compaction(:sliding)
+  freed = @finish_compaction()
   moved = targets.map(at => if at == nowhere { none } else { some(@record_at(at)) })
 
   // Only a faulty memory could refuse it now, and a refusal would say that nothing was written.

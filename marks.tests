@@ -1,3 +1,4 @@
+import ./compaction
 import ./compactor { PersistentHeap }
 import ./layout { status_at }
 import ./memory { SimulatedMemory }
@@ -5,9 +6,7 @@ import ./memory { SimulatedMemory }
 with Memory = SimulatedMemory.new(1000)
 
 fn find_marks(held: [Address] = []) -> Marks {
-  status = Status.decode(Memory.read(status_at))
-  shadow = Shadow.new()
-  Marks.find(shadow, status, records.find_starts(shadow, status), held)
+  compaction.mark(Shadow.new(), Status.decode(Memory.read(status_at)), held)
 }
 
 test "a cycle is kept if the root leads to it, and not otherwise" {

@@ -1,3 +1,4 @@
+import ./compaction
 import ./compactor { PersistentHeap }
 import ./layout { status_at }
 import ./memory { Memory, SimulatedMemory }
@@ -15,7 +16,7 @@ test "links get their new addresses and dead runs become gaps, just once" {
 
   status = Status.decode(Memory.read(status_at))
   var shadow = Shadow.new()
-  marks = Marks.find(shadow, status, records.find_starts(shadow, status))
+  marks = compaction.mark(shadow, status)
   var expected = copy Memory.words
   expected[4] = 0x0000_0007_0000_000a  // The record at 10 is bound for 7.
   expected[7] = 0xffff_ffff_0000_0002

@@ -2,8 +2,8 @@
 
 part of compactor
 
-// Starts a compaction, unless it would leave fewer than `needed` words free. Returns the address
-// that each link will have to lead to afterward.
+// Marks the heap and prepares it to slide, unless that would leave fewer than `needed` words free.
+// Returns the address that each link will have to lead to afterward, which only the marks can tell.
 fn PersistentHeap.start_making_room(edit self, links: [Record?], needed: Int) -> List<Address> {
   claim terminates
   claim @status == old @status and identical(@starts, old @starts)
@@ -53,16 +53,21 @@ fn PersistentHeap.start_making_room(edit self, links: [Record?], needed: Int) ->
   size = memory_size()
   held = links.map(link => @address_of(link))
   @shadow.start_from(@status, held)
-  marks = Marks.find(@shadow, @status, records.find_starts(@shadow, @status), held)
+  marks = compaction.mark(@shadow, @status, held)
   if needed > size - marks.destination(@status.top) { fail Refusal.full }
 
   compaction.prepare_to_slide(edit @shadow, @status, marks)
   held.map(at => marks.destination(at))
 }
 
-// Compacts the heap from the phase that it has reached. Returns how many words that freed.
-fn PersistentHeap.finish_compaction(edit self, phase: layout.Phase) -> Int {
-  status = compaction.finish(edit @shadow, Status { ..@status, phase })
+// Finishes a compaction that's been prepared to slide, and returns how many words that freed. Until
+// then `@status` is the idle one from before, so that a cut leaves this heap stale.
+fn PersistentHeap.finish_compaction(edit self) -> Int {
+  spec heap = @shadow.original
+  status = compaction.finish(edit @shadow, @status)
+
+  // Without this, `compact` is only proved by the longer search.
+  proof unfold heap.compacts_to(stages.finished(heap, @shadow.image))
   @shadow.start_from(status)
   freed = @status.top - status.top
   @starts = records.find_starts(@shadow, status)

@@ -5,6 +5,7 @@ part of compactor
 fn recover(edit shadow: Shadow) -> (Status, BitSet) {
   claim never uses Memory except [Shadow.read, Shadow.write, Memory.size, Memory.prefetch]
   claim never uses Shadow.new
+  claim before Memory.write(_, _) { Memory.write never failed }
 
   // Given a memory that cuts have left, this leaves another such, however it ends. Only a cut can
   // make it fail. Otherwise it returns the compacted heap, or the old one if nothing was written.
@@ -60,7 +61,12 @@ fn recover(edit shadow: Shadow) -> (Status, BitSet) {
   if records.read_header(shadow, root_at, status.top).is_gap { fail Damaged { at: root_at } }
   match status.phase {
     :idle => {}
-    :relinking | :sliding => status = compaction.finish(edit shadow, status)
+    :relinking => {
+      // The marks were lost with the power, so this starts over.
+      compaction.prepare_to_slide(edit shadow, status, compaction.mark(shadow, status))
+      status = compaction.finish(edit shadow, status)
+    }
+    :sliding => status = compaction.finish(edit shadow, status)
     :applying => status = group.finish(edit shadow, status, size)
   }
 
