@@ -618,12 +618,11 @@ pub fn PersistentHeap.apply(edit self, changes: [Change]) fails Refusal | Damage
 
   match writes {
     [] => {}
-    [only] => @write(only.at, only.word)
+    [only] => @write(only.at, only.word)  // One write is indivisible, so it needs no log.
     else => {
       size = memory_size()
-      if @status.top + group.room_for(writes.size) > size { fail Refusal.full }
-      committed = group.commit(edit @shadow, @status, writes)
-      _ = group.finish(edit @shadow, committed, size)
+      if not group.fits(@status, writes.size, size) { fail Refusal.full }
+      group.apply(edit @shadow, @status, writes, size)
     }
   }
 

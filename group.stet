@@ -9,11 +9,28 @@ import ./shadow { Shadow, reads_agree }
 
 pub data Write { at: Size, word: u64 }
 
-// The free words that a caller has to keep for this many writes. The log takes one fewer.
-pub fn room_for(count: Size) -> Int { 2 * count + 2 }
+// The free words that a caller has to keep for this many writes. The log takes one fewer, but
+// 2n + 2 is the figure that callers are given, and a group with less is promised a refusal.
+fn room_for(count: Size) -> Int { 2 * count + 2 }
+
+// Whether a memory of `size` words has room for a group of this many writes.
+pub fn fits(status: Status, count: Size, size: Address) -> Bool {
+  status.top + room_for(count) <= size
+}
+
+// Makes the writes as one, in an idle heap. The memory has `size` words.
+pub fn apply(edit shadow: Shadow, status: Status, writes: [Write], size: Address) {
+  proved require root_at <= size and fits(status, writes.size, size)
+
+  committed = commit(edit shadow, status, writes)
+
+  // A group ends with the status that it began with, which the caller still has. Only recovery
+  // needs it from `finish`.
+  _ = finish(edit shadow, committed, size)
+}
 
 // Logs the writes, and commits to them. Returns the new status, for `finish`.
-pub fn commit(edit shadow: Shadow, status: Status, writes: [Write]) -> Status {
+fn commit(edit shadow: Shadow, status: Status, writes: [Write]) -> Status {
   proved require status.top + room_for(writes.size) <= layout.max_words
   claim if succeeds { result == Status { ..status, phase: :applying } }
   claim before Memory.write(at, _) {
