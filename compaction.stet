@@ -32,30 +32,32 @@ pub fn prepare_to_slide(edit shadow: Shadow, status: Status, marks: Marks) {
   claim if succeeds { Memory.write never failed }
 
   spec heap = old shadow.original
-  spec is_sound = heap.is_sound()
+  spec was_marked = heap.is_sound()
     and heap.is_saved()
     and (identical(old shadow.image, heap.image) or is_under_way(heap, old shadow.image))
     and Status.decode((old shadow.image).word(status_at)) == status
     and status.phase is not :sliding
     and marks.are_right(heap)
-  claim if reads_agree() and is_sound {
+  claim if reads_agree() and was_marked {
     not fails Damaged(_)
       and (identical(shadow.image, heap.image) or is_under_way(heap, shadow.image))
   }
 
-  claim if reads_agree() and is_sound and succeeds {
+  claim if reads_agree() and was_marked and succeeds {
     Status.decode(shadow.image.word(status_at)) == Status { ..status, phase: :sliding }
   }
 
-  claim if reads_agree() and is_sound { shadow.most_writes(heap) <= (old shadow).most_writes(heap) }
+  claim if reads_agree() and was_marked {
+    shadow.most_compaction_writes(heap) <= (old shadow).most_compaction_writes(heap)
+  }
 
   proof progress.writing_the_journal(heap, shadow.image)
   save_phase(edit shadow, status, :relinking)
-  prove if reads_agree() and is_sound { stages.is_relinking(heap, shadow.image) }
+  prove if reads_agree() and was_marked { stages.is_relinking(heap, shadow.image) }
   relink(edit shadow, status, marks)
   proof progress.writing_the_journal(heap, shadow.image)
   shadow.write_if_changed(cursor_at, Cursor { from: root_at, to: root_at }.encode())
-  proof if is_sound { snapshot.root_is_kept(heap) }
+  proof if was_marked { snapshot.root_is_kept(heap) }
   save_phase(edit shadow, status, :sliding)
 }
 
@@ -77,21 +79,23 @@ pub fn finish(edit shadow: Shadow, status: Status) -> Status {
 
   // A cut at any write leaves a memory that this can finish. Without one, the heap is compacted.
   spec heap = old shadow.original
-  spec is_sound = is_recoverable(heap, old shadow.image)
+  spec was_prepared = is_recoverable(heap, old shadow.image)
     and status.epoch == heap.epoch
     and Status.decode((old shadow.image).word(status_at)) == Status { ..status, phase: :sliding }
-  claim if reads_agree() and is_sound {
+  claim if reads_agree() and was_prepared {
     is_recoverable(heap, shadow.image) and not fails Damaged(_)
   }
 
-  claim if reads_agree() and is_sound and succeeds {
+  claim if reads_agree() and was_prepared and succeeds {
     is_finished(heap, shadow.image) and result.top == heap.destination(heap.top)
   }
 
   // No write is wasted, so even starts that last for one write each get to the end.
-  claim if reads_agree() and is_sound { shadow.most_writes(heap) <= (old shadow).most_writes(heap) }
+  claim if reads_agree() and was_prepared {
+    shadow.most_compaction_writes(heap) <= (old shadow).most_compaction_writes(heap)
+  }
 
-  prove if reads_agree() and is_sound {
+  prove if reads_agree() and was_prepared {
     is_under_way(heap, shadow.image) and stages.is_sliding(heap, shadow.image)
   }
 
@@ -102,7 +106,7 @@ pub fn finish(edit shadow: Shadow, status: Status) -> Status {
     top: slide(edit shadow, status.top),
   }
 
-  proof if reads_agree() and is_sound {
+  proof if reads_agree() and was_prepared {
     stages.journal_is_apart(heap, shadow.image, status_at, finished.encode(), heap.top)
     stages.moving_all_compacts(heap, shadow.image.after_write(status_at, finished.encode()))
   }

@@ -442,7 +442,7 @@ pub fn PersistentHeap.compact(edit self) -> ignorable Int fails Refusal | Damage
 
   // No write is wasted.
   claim if reads_agree() and (old self).is_intact() {
-    @shadow.most_writes(heap) <= (old @shadow).most_writes(heap)
+    @shadow.most_compaction_writes(heap) <= (old @shadow).most_compaction_writes(heap)
   }
 
   @check_current()
@@ -494,18 +494,20 @@ pub fn PersistentHeap.allocate_making_room(
     PersistentHeap.finish_compaction,
   ]
 
+  // These are the same heap, but a compaction only keeps the linked records in the second.
+  spec root_only = (old self).snapshot()
+  spec root_and_links = (old self).holding(links)
+
   // It's only refused if a compaction wouldn't be enough. Otherwise the spare words are left free.
-  spec plain = (old self).snapshot()
-  spec heap = (old self).holding(links)
-  spec is_sound = (old self).is_intact() and are_accepted
+  spec is_valid_call = (old self).is_intact() and are_accepted
   claim every size: Address {
-    if reads_agree() and has_size(size) and is_sound and heap.top <= size {
-      if heap.destination(heap.top) + wanted > size {
+    if reads_agree() and has_size(size) and is_valid_call and root_and_links.top <= size {
+      if root_and_links.destination(root_and_links.top) + wanted > size {
         fails Refusal.full
       } else if succeeds {
         @status.top + spare <= size
-          and (result.1 == 0) == (heap.top + wanted <= size)
-          and (result.1 == 0) == (@status.epoch == heap.epoch)
+          and (result.1 == 0) == (root_and_links.top + wanted <= size)
+          and (result.1 == 0) == (@status.epoch == root_and_links.epoch)
       } else {
         fails PowerCut(_)
       }
@@ -513,30 +515,32 @@ pub fn PersistentHeap.allocate_making_room(
   }
 
   // The record is added to the heap as it was, or as it's compacted, and leads to the same records.
-  spec destinations = addresses(links).map(at => heap.destination(at))
-  claim if reads_agree() and is_sound and succeeds {
+  spec destinations = addresses(links).map(at => root_and_links.destination(at))
+  claim if reads_agree() and is_valid_call and succeeds {
     compacted = @shadow.original
     @is_intact()
-      and if result.1 == 0 and @status.epoch == heap.epoch {
-        result.0.address == heap.top and has_one_more(@shadow.image, plain, addresses(links), words)
+      and if result.1 == 0 and @status.epoch == root_and_links.epoch {
+        result.0.address == root_and_links.top
+          and has_one_more(@shadow.image, root_only, addresses(links), words)
       } else {
-        heap.compacts_to(compacted)
-          and result.1 == heap.top - compacted.top
+        root_and_links.compacts_to(compacted)
+          and result.1 == root_and_links.top - compacted.top
           and result.0.address == compacted.top
           and has_one_more(@shadow.image, compacted, destinations, words)
       }
   }
 
   // A cut leaves a compaction that `open` finishes, or a heap with all of the record or none.
-  claim if reads_agree() and is_sound and fails PowerCut(_) {
+  claim if reads_agree() and is_valid_call and fails PowerCut(_) {
     (image, compacted) = (@shadow.image, @shadow.original)
-    is_recoverable(plain, image)
-      or is_recoverable(heap, image)
+    is_recoverable(root_only, image)
+      or is_recoverable(root_and_links, image)
       or image.holds_a_heap()
-        and if @status.epoch == heap.epoch {
-          has_same_records(image, plain) or has_one_more(image, plain, addresses(links), words)
+        and if @status.epoch == root_and_links.epoch {
+          has_same_records(image, root_only)
+            or has_one_more(image, root_only, addresses(links), words)
         } else {
-          heap.compacts_to(compacted)
+          root_and_links.compacts_to(compacted)
             and (has_same_records(image, compacted)
               or has_one_more(image, compacted, destinations, words))
         }
@@ -546,10 +550,10 @@ pub fn PersistentHeap.allocate_making_room(
   if @status.top + needed <= Memory.size() { return (@allocate(links, words), 0) }
 
   targets = @start_making_room(links, needed)
-  proof if is_sound {
-    snapshot.held_are_kept(heap)
-    snapshot.holding_changes_no_record(plain, heap)
-    snapshot.root_is_kept(heap)
+  proof if is_valid_call {
+    snapshot.held_are_kept(root_and_links)
+    snapshot.holding_changes_no_record(root_only, root_and_links)
+    snapshot.root_is_kept(root_and_links)
   }
 
   freed = @finish_compaction()
@@ -613,7 +617,7 @@ pub fn PersistentHeap.apply(edit self, changes: [Change]) fails Refusal | Damage
   @shadow.start_group(@status, writes)
   spec planned = @shadow.plan
   prove if reads_agree() and was_intact {
-    planned.is_sound() and planned.is_untouched(@shadow.image)
+    planned.is_well_formed() and planned.is_untouched(@shadow.image)
   }
 
   match writes {

@@ -43,22 +43,22 @@ fn commit(edit shadow: Shadow, status: Status, writes: [Write]) -> Status {
 
   // A cut at any write leaves none of the group, or a log that has all of it.
   spec plan = old shadow.plan
-  spec is_sound = plan.is_untouched(old shadow.image)
+  spec was_planned = plan.is_untouched(old shadow.image)
     and plan.writes == writes
     and root_at <= status.top
     and status.epoch == plan.heap.epoch
     and status.top == plan.heap.top
-  claim if is_sound {
+  claim if was_planned {
     plan.is_under_way(shadow.image) or fails and plan.is_untouched(shadow.image)
   }
 
-  claim if is_sound and succeeds {
+  claim if was_planned and succeeds {
     layout.entries_left(shadow.image.word(status.top)) == writes.size
   }
 
   for index in 0..writes.size {
     invariant shadow.writes.value == old shadow.writes.value + 2 * index
-    invariant if is_sound {
+    invariant if was_planned {
       plan.is_untouched(shadow.image) and plan.is_logged(shadow.image, index)
     }
 
@@ -87,18 +87,18 @@ pub fn finish(edit shadow: Shadow, status: Status, size: Address) -> Status {
 
   // A cut at any write leaves a group that this can finish, or all of the group.
   spec plan = old shadow.plan
-  spec is_sound = plan.is_sound()
+  spec was_committed = plan.is_well_formed()
     and plan.is_under_way(old shadow.image)
     and plan.log_end() <= size
     and status.epoch == plan.heap.epoch
     and status.top == plan.heap.top
-  claim if reads_agree() and is_sound {
+  claim if reads_agree() and was_committed {
     not fails Damaged(_)
       and (plan.is_finished(shadow.image) or fails and plan.is_under_way(shadow.image))
   }
 
   // No write is wasted, so even starts that last for one write each get to the end.
-  claim if reads_agree() and is_sound {
+  claim if reads_agree() and was_committed {
     shadow.most_group_writes() <= (old shadow).most_group_writes()
   }
 
@@ -110,18 +110,20 @@ pub fn finish(edit shadow: Shadow, status: Status, size: Address) -> Status {
   if entry_at(top, count) > size { fail Damaged { at: top } }
 
   for index in reverse 0..count {
-    invariant if reads_agree() and is_sound {
+    invariant if reads_agree() and was_committed {
       plan.is_under_way(shadow.image)
         and layout.entries_left(shadow.image.word(top)) == index
         and shadow.most_group_writes() <= (old shadow).most_group_writes()
     }
 
-    prove if reads_agree() and is_sound { plan.has_entry(shadow.image, index) }
+    prove if reads_agree() and was_committed { plan.has_entry(shadow.image, index) }
     entry = entry_at(top, index)
     at = shadow.read(entry)
     if not (root_at < at < top) { fail Damaged { at: entry } }
     shadow.write_if_changed(Int(at), shadow.read(entry + 1))
-    prove if reads_agree() and is_sound { plan.has_made(shadow.image, plan.writes.size - index) }
+    prove if reads_agree() and was_committed {
+      plan.has_made(shadow.image, plan.writes.size - index)
+    }
 
     // Without this, two writes to one word could undo each other at every start.
     shadow.write(top, layout.log_head(index))

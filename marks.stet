@@ -51,24 +51,24 @@ pub fn Marks.find(shadow: Shadow, status: Status, starts: BitSet, held: [Address
   }
 
   spec heap = shadow.original
-  spec is_sound = can_mark(shadow, status, starts)
+  spec can_find_marks = can_mark(shadow, status, starts)
     and heap.held == held
     and every record in held { heap.is_target(record) }
-  claim if reads_agree() and is_sound { succeeds and result.are_right(heap) }
+  claim if reads_agree() and can_find_marks { succeeds and result.are_right(heap) }
 
   block_count = status.top / block_size + 1
   var live = List.filled(block_count, u64(0)), pending = Pending.new(block_count)
   set_bits(edit live, 0, root_at + 1)
   pending.add(root_at)
-  proof if is_sound { snapshot.root_is_kept(heap) }
+  proof if can_find_marks { snapshot.root_is_kept(heap) }
   mark_pending(shadow, status, starts, edit live, edit pending)
 
   // These come second, so that they don't change which damage is found first.
   proof snapshot.held_are_kept(heap)
   for index, record in held {
     invariant are_marked(pending, live, status.top) and pending.bits.size == live.size
-    invariant if reads_agree() and is_sound {
-      are_kept(heap, live, pending)
+    invariant if reads_agree() and can_find_marks {
+      are_rightly_marked(heap, live, pending)
         and are_followed(heap, live, pending, [], 0, 0)
         and every done in 0..index { has_mark(live, held[done]) }
     }
@@ -82,7 +82,7 @@ pub fn Marks.find(shadow: Shadow, status: Status, starts: BitSet, held: [Address
   }
 
   mark_pending(shadow, status, starts, edit live, edit pending)
-  proof if reads_agree() and is_sound { all_kept_are_marked(heap, live) }
+  proof if reads_agree() and can_find_marks { all_kept_are_marked(heap, live) }
 
   Marks { live_before: running_counts(live), live }
 }
@@ -147,20 +147,20 @@ fn mark_pending(
   }
 
   spec heap = shadow.original
-  spec is_sound = can_mark(shadow, status, starts)
-    and are_kept(heap, old live, old pending)
+  spec can_mark_pending = can_mark(shadow, status, starts)
+    and are_rightly_marked(heap, old live, old pending)
     and are_followed(heap, old live, old pending, [], 0, 0)
-  claim if reads_agree() and is_sound {
+  claim if reads_agree() and can_mark_pending {
     succeeds
-      and are_kept(heap, live, pending)
+      and are_rightly_marked(heap, live, pending)
       and are_followed(heap, live, pending, [], 0, 0)
       and has_all_marks(live, old live)
   }
 
   var batch: [Address; batch_size] = [nowhere; batch_size]
   while not pending.blocks.is_empty() {
-    invariant if reads_agree() and is_sound {
-      are_kept(heap, live, pending)
+    invariant if reads_agree() and can_mark_pending {
+      are_rightly_marked(heap, live, pending)
         and are_followed(heap, live, pending, batch, 0, 0)
         and has_all_marks(live, old live)
     }
@@ -172,7 +172,10 @@ fn mark_pending(
     spec pending_at_start = pending
     var count = 0
     while count < batch_size and pending.take_one() is some(record) {
-      invariant if reads_agree() and is_sound { are_followed(heap, live, pending, batch, 0, count) }
+      invariant if reads_agree() and can_mark_pending {
+        are_followed(heap, live, pending, batch, 0, count)
+      }
+
       invariant every index in 0..count { pending_at_start.has(batch[index]) }
       invariant every at in 0..live.size * block_size {
         if pending.has(at) { pending_at_start.has(at) }
@@ -190,8 +193,8 @@ fn mark_pending(
     }
 
     for index, record in batch[..count] {
-      invariant if reads_agree() and is_sound {
-        are_kept(heap, live, pending)
+      invariant if reads_agree() and can_mark_pending {
+        are_rightly_marked(heap, live, pending)
           and are_followed(heap, live, pending, batch, index, count)
           and has_all_marks(live, old live)
       }
@@ -203,7 +206,7 @@ fn mark_pending(
       spec live_before = live
       spec pending_before = pending
       mark_record(shadow, record, status, starts, edit live, edit pending)
-      proof if reads_agree() and is_sound {
+      proof if reads_agree() and can_mark_pending {
         one_more_is_followed(heap, live, pending, live_before, pending_before, batch, index, count)
       }
     }
@@ -240,18 +243,18 @@ fn mark_record(
   }
 
   spec heap = shadow.original
-  spec is_sound = can_mark(shadow, status, starts)
-    and are_kept(heap, old live, old pending)
+  spec can_mark_record = can_mark(shadow, status, starts)
+    and are_rightly_marked(heap, old live, old pending)
     and heap.is_record(record)
     and heap.is_kept(record)
-  claim if reads_agree() and is_sound {
+  claim if reads_agree() and can_mark_record {
     succeeds
-      and are_kept(heap, live, pending)
+      and are_rightly_marked(heap, live, pending)
       and adds_only_pending(heap, live, pending, old live, old pending, record)
       and every at in record..heap.end_of(record) { is_followed(heap, live, at) }
   }
 
-  proof if is_sound {
+  proof if can_mark_record {
     snapshot.whole_record(heap, record)
     stages.header_after_relinking(heap, record)
   }
@@ -259,14 +262,14 @@ fn mark_record(
   header = records.read_header(shadow, record, status.top)
   set_bits(edit live, record, record + header.size())
   for at in record + 1..record + 1 + header.links {
-    invariant if reads_agree() and is_sound {
-      are_kept(heap, live, pending)
+    invariant if reads_agree() and can_mark_record {
+      are_rightly_marked(heap, live, pending)
         and adds_only_pending(heap, live, pending, old live, old pending, record)
         and (every word in record..heap.end_of(record) { has_mark(live, word) })
         and every link in record + 1..at { has_mark(live, heap.target(link)) }
     }
 
-    proof if reads_agree() and is_sound {
+    proof if reads_agree() and can_mark_record {
       snapshot.target_is_kept(heap, at)
       stages.link_after_relinking(heap, at, shadow.image.word(at))
     }

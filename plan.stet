@@ -19,7 +19,7 @@ pub spec fn Plan.after(self, count: Int) -> Image {
 }
 
 // Each write is to a word of a record, or gives a link a proper target.
-pub spec fn Plan.is_sound(self) -> Bool {
+pub spec fn Plan.is_well_formed(self) -> Bool {
   @heap.is_sound() and every write in @writes {
     root_at < write.at < @heap.top and @heap.is_harmless(write.at, write.word)
   }
@@ -37,7 +37,7 @@ pub spec fn Plan.has_phase(self, image: Image, phase: layout.Phase) -> Bool {
 
 // All that a cut can leave: none of the group, all of it, or a status that no open heap accepts.
 pub spec fn Plan.is_recoverable(self, image: Image) -> Bool {
-  @is_sound() and (@is_untouched(image) or @is_under_way(image) or @is_finished(image))
+  @is_well_formed() and (@is_untouched(image) or @is_under_way(image) or @is_finished(image))
 }
 
 pub spec fn Plan.is_untouched(self, image: Image) -> Bool {

@@ -39,8 +39,8 @@ pub fn find_starts(shadow: Shadow, status: Status) -> BitSet {
   }
 
   spec heap = shadow.original
-  spec is_sound = is_in_place(heap, shadow.image, status)
-  claim if reads_agree() and is_sound { succeeds and are_starts(result, heap, status, heap.top) }
+  spec can_walk = is_in_place(heap, shadow.image, status)
+  claim if reads_agree() and can_walk { succeeds and are_starts(result, heap, status, heap.top) }
 
   var starts = BitSet.new(), at: Address = root_at
   while at < status.top {
@@ -48,11 +48,11 @@ pub fn find_starts(shadow: Shadow, status: Status) -> BitSet {
       if starts.has(start) { root_at <= start < min(at, status.top) }
     }
 
-    invariant if reads_agree() and is_sound {
+    invariant if reads_agree() and can_walk {
       (at == heap.top or heap.is_record(at)) and are_starts(starts, heap, status, at)
     }
 
-    proof if reads_agree() and is_sound {
+    proof if reads_agree() and can_walk {
       snapshot.whole_record(heap, at)
       stages.header_after_relinking(heap, at)
     }

@@ -19,28 +19,34 @@ pub fn relink(edit shadow: Shadow, status: Status, marks: Marks) {
 
   // Wherever it's cut, only spare halves and garbage have changed, and the journal is untouched.
   spec heap = old shadow.original
-  spec is_sound = is_in_place(heap, old shadow.image, status) and marks.are_right(heap)
-  claim if reads_agree() and is_sound { is_relinking(heap, shadow.image) and not fails Damaged(_) }
-  claim if reads_agree() and is_sound and succeeds {
+  spec can_relink = is_in_place(heap, old shadow.image, status) and marks.are_right(heap)
+  claim if reads_agree() and can_relink {
+    is_relinking(heap, shadow.image) and not fails Damaged(_)
+  }
+
+  claim if reads_agree() and can_relink and succeeds {
     is_relinked(heap, shadow.image, root_at, heap.top)
   }
 
-  claim if reads_agree() and is_sound { most_writes(shadow) <= most_writes(old shadow) }
+  claim if reads_agree() and can_relink {
+    most_relinking_writes(shadow) <= most_relinking_writes(old shadow)
+  }
+
   claim stages.has_same_journal(shadow.image, old shadow.image)
 
   var at: Address = root_at
-  proof if is_sound { snapshot.root_is_kept(heap) }
+  proof if can_relink { snapshot.root_is_kept(heap) }
   while at < status.top {
     invariant Memory.write never failed
     invariant root_at <= at and stages.has_same_journal(shadow.image, old shadow.image)
-    invariant if reads_agree() and is_sound {
+    invariant if reads_agree() and can_relink {
       stages.is_boundary(heap, at)
         and is_relinking(heap, shadow.image)
         and is_relinked(heap, shadow.image, root_at, at)
-        and most_writes(shadow) <= most_writes(old shadow)
+        and most_relinking_writes(shadow) <= most_relinking_writes(old shadow)
     }
 
-    proof if reads_agree() and is_sound {
+    proof if reads_agree() and can_relink {
       snapshot.whole_record(heap, at)
       stages.header_after_relinking(heap, at)
     }
@@ -50,13 +56,13 @@ pub fn relink(edit shadow: Shadow, status: Status, marks: Marks) {
       for link_at in at + 1..at + 1 + header.links {
         invariant Memory.write never failed
         invariant stages.has_same_journal(shadow.image, old shadow.image)
-        invariant if reads_agree() and is_sound {
+        invariant if reads_agree() and can_relink {
           is_relinking(heap, shadow.image)
             and is_relinked(heap, shadow.image, root_at, link_at)
-            and most_writes(shadow) <= most_writes(old shadow)
+            and most_relinking_writes(shadow) <= most_relinking_writes(old shadow)
         }
 
-        proof if reads_agree() and is_sound {
+        proof if reads_agree() and can_relink {
           snapshot.target_is_kept(heap, link_at)
           stages.link_after_relinking(heap, link_at, shadow.image.word(link_at))
           unfold relinked(heap, link_at)
@@ -70,7 +76,7 @@ pub fn relink(edit shadow: Shadow, status: Status, marks: Marks) {
         shadow.write_if_changed(link_at, adjusted(link, status.epoch, marks))
       }
 
-      prove if reads_agree() and is_sound {
+      prove if reads_agree() and can_relink {
         every data_at in at + 1 + header.links..at + header.size() {
           relinked(heap, data_at) == heap.image.word(data_at)
         }
@@ -80,7 +86,7 @@ pub fn relink(edit shadow: Shadow, status: Status, marks: Marks) {
     } else {
       proof progress.relinking_one(heap, shadow.image, at, heap.top)
       end = marks.next_live(at) else status.top
-      prove if reads_agree() and is_sound { end == stages.next_kept(heap, at) }
+      prove if reads_agree() and can_relink { end == stages.next_kept(heap, at) }
       shadow.write_if_changed(at, Header { is_gap: true, links: 0, words: end - at - 1 }.encode())
       at = end
     }
@@ -102,6 +108,6 @@ fn adjusted(link: u64, epoch: Epoch, marks: Marks) -> u64 {
 }
 
 // The writes that have landed, and those that relinking has left to make.
-pub spec fn most_writes(shadow: Shadow) -> Int {
+pub spec fn most_relinking_writes(shadow: Shadow) -> Int {
   shadow.writes.value + progress.unrelinked(shadow.original, shadow.image, shadow.original.top)
 }

@@ -45,7 +45,7 @@ pub spec fn Shadow.snapshot(self, status: Status) -> Snapshot {
 }
 
 // The writes that have landed, and the most that are still needed. This never grows.
-pub spec fn Shadow.most_writes(self, heap: Snapshot) -> Int {
+pub spec fn Shadow.most_compaction_writes(self, heap: Snapshot) -> Int {
   @writes.value + progress.writes_left(heap, @image)
 }
 

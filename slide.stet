@@ -24,17 +24,20 @@ pub fn slide(edit shadow: Shadow, top: Address) -> Address {
 
   // Wherever it's cut, it can start again. If it isn't, every word that's kept has been moved.
   spec heap = old shadow.original
-  spec is_sound = heap.is_sound() and top == heap.top and is_sliding(heap, old shadow.image)
-  claim if reads_agree() and is_sound { is_sliding(heap, shadow.image) and not fails Damaged(_) }
-  claim if reads_agree() and is_sound and succeeds {
+  spec can_slide = heap.is_sound() and top == heap.top and is_sliding(heap, old shadow.image)
+  claim if reads_agree() and can_slide { is_sliding(heap, shadow.image) and not fails Damaged(_) }
+  claim if reads_agree() and can_slide and succeeds {
     is_moved_before(heap, shadow.image, top) and result == heap.destination(top)
   }
 
-  claim if reads_agree() and is_sound { most_writes(shadow) <= most_writes(old shadow) }
+  claim if reads_agree() and can_slide {
+    most_sliding_writes(shadow) <= most_sliding_writes(old shadow)
+  }
+
   claim has_same_status(shadow.image, old shadow.image)
 
   saved = Cursor.decode(shadow.read(cursor_at)) else fail Damaged { at: cursor_at }
-  proof if is_sound {
+  proof if can_slide {
     snapshot.root_is_kept(heap)
     if saved.from > root_at { snapshot.order_is_kept(heap, root_at, saved.from) }
   }
@@ -47,13 +50,13 @@ pub fn slide(edit shadow: Shadow, top: Address) -> Address {
   while slider.from < top {
     invariant found_cursor_above(slider.saved_from - 1) or saved_cursor_above(slider.saved_from - 1)
     invariant slider.from <= top and has_same_status(shadow.image, old shadow.image)
-    invariant if reads_agree() and is_sound {
+    invariant if reads_agree() and can_slide {
       slider.is_right(heap, shadow.image)
         and is_boundary(heap, slider.from)
-        and most_writes(shadow) <= most_writes(old shadow)
+        and most_sliding_writes(shadow) <= most_sliding_writes(old shadow)
     }
 
-    proof if reads_agree() and is_sound { next_record(heap, slider.from) }
+    proof if reads_agree() and can_slide { next_record(heap, slider.from) }
     header = records.read_next_header(shadow, slider.from, top)
     if header.is_gap {
       slider.from += header.size()
@@ -72,31 +75,34 @@ fn unmoved_tail(shadow: Shadow, cursor: Cursor, top: Address) -> Size {
   claim if succeeds { cursor.from + result <= top }
 
   spec heap = shadow.original
-  spec is_sound =
+  spec is_cursor_right =
     heap.is_sound() and top == heap.top and stages.is_split_at(heap, shadow.image, cursor)
-  claim if reads_agree() and is_sound {
+  claim if reads_agree() and is_cursor_right {
     succeeds
       and is_boundary(heap, cursor.from + result)
-      and are_kept(heap, cursor.from, cursor.from + result)
+      and is_run_kept(heap, cursor.from, cursor.from + result)
   }
 
   var at: Address = root_at
   spec var source: Int = root_at  // Where `at` was before anything moved.
-  proof if is_sound { snapshot.root_is_kept(heap) }
+  proof if is_cursor_right { snapshot.root_is_kept(heap) }
   while at < cursor.to {
     invariant at <= cursor.to + (top - cursor.from)
-    invariant if reads_agree() and is_sound {
+    invariant if reads_agree() and is_cursor_right {
       at == heap.destination(source) and is_walked(heap, cursor.from, source)
     }
 
-    proof if reads_agree() and is_sound { next_moved_record(heap, shadow.image, cursor, source) }
+    proof if reads_agree() and is_cursor_right {
+      next_moved_record(heap, shadow.image, cursor, source)
+    }
+
     spec source = heap.end_of(stages.next_kept(heap, source))
     header = records.read_next_header(shadow, at, cursor.to + (top - cursor.from))
     if header.is_gap { fail Damaged { at } }
     at += header.size()
   }
 
-  proof if reads_agree() and is_sound { walk_ends(heap, cursor, source) }
+  proof if reads_agree() and is_cursor_right { walk_ends(heap, cursor, source) }
   at - cursor.to
 }
 
@@ -117,16 +123,19 @@ fn Slider.move(edit self, edit shadow: Shadow, count: Size) {
   claim if succeeds { Memory.write never failed }
 
   spec heap = old shadow.original
-  spec is_sound = (old self).is_right(heap, old shadow.image)
+  spec can_move = (old self).is_right(heap, old shadow.image)
     and old @from + count <= heap.top
-    and are_kept(heap, old @from, old @from + count)
-  claim if reads_agree() and is_sound { is_sliding(heap, shadow.image) }
-  claim if reads_agree() and is_sound and succeeds { @is_right(heap, shadow.image) }
-  claim if reads_agree() and is_sound { most_writes(shadow) <= most_writes(old shadow) }
+    and is_run_kept(heap, old @from, old @from + count)
+  claim if reads_agree() and can_move { is_sliding(heap, shadow.image) }
+  claim if reads_agree() and can_move and succeeds { @is_right(heap, shadow.image) }
+  claim if reads_agree() and can_move {
+    most_sliding_writes(shadow) <= most_sliding_writes(old shadow)
+  }
+
   claim has_same_status(shadow.image, old shadow.image)
 
   end = @from + count
-  proof if is_sound { destinations_of_run(heap, @from, end) }
+  proof if can_move { destinations_of_run(heap, @from, end) }
   if @from == @to {
     (@from, @to) = (end, end)
     return
@@ -136,12 +145,13 @@ fn Slider.move(edit self, edit shadow: Shadow, count: Size) {
     invariant root_at <= @to < @from <= end and @saved_from <= @from
     invariant @saved_from == old @saved_from or saved_cursor_above(@saved_from - 1)
     invariant old @from <= @from and has_same_status(shadow.image, old shadow.image)
-    invariant if reads_agree() and is_sound {
-      @is_right(heap, shadow.image) and most_writes(shadow) <= most_writes(old shadow)
+    invariant if reads_agree() and can_move {
+      @is_right(heap, shadow.image)
+        and most_sliding_writes(shadow) <= most_sliding_writes(old shadow)
     }
 
     if @to >= @saved_from {
-      proof if reads_agree() and is_sound {
+      proof if reads_agree() and can_move {
         saving_is_safe(heap, shadow.image, self)
         progress.writing_the_journal(heap, shadow.image)
       }
@@ -153,12 +163,12 @@ fn Slider.move(edit self, edit shadow: Shadow, count: Size) {
     step = min(end - @from, @saved_from - @to)
     for offset in 0..step {
       invariant has_same_status(shadow.image, old shadow.image)
-      invariant if reads_agree() and is_sound {
+      invariant if reads_agree() and can_move {
         has_moved(heap, shadow.image, @saved_from, @from + offset)
-          and most_writes(shadow) <= most_writes(old shadow)
+          and most_sliding_writes(shadow) <= most_sliding_writes(old shadow)
       }
 
-      proof if reads_agree() and is_sound {
+      proof if reads_agree() and can_move {
         moving_is_safe(heap, shadow.image, @saved_from, @from + offset)
         progress.moving_one(heap, shadow.image, @from + offset, heap.top)
       }
@@ -184,6 +194,6 @@ spec fn is_cursor_above(word: u64, address: Int) -> Bool {
 }
 
 // The writes that have landed, and the most that sliding has left to make.
-pub spec fn most_writes(shadow: Shadow) -> Int {
+pub spec fn most_sliding_writes(shadow: Shadow) -> Int {
   shadow.writes.value + progress.slides_left(shadow.original, shadow.image)
 }

@@ -163,12 +163,14 @@ pub proof fn no_garbage_is_left(heap: Snapshot, after: Snapshot) {
 pub proof fn holding_loses_nothing(heap: Snapshot) {
   require heap.is_sound()
 
-  spec plain = Snapshot { ..heap, held: [] }
+  spec root_only = Snapshot { ..heap, held: [] }
   claim every at in root_at..heap.top {
-    if plain.is_kept(at) { heap.is_kept(at) }
+    if root_only.is_kept(at) { heap.is_kept(at) }
   } by {
     prove every steps: Steps {
-      if plain.is_within(heap.record_of(at), steps.count) { heap.is_reachable(heap.record_of(at)) }
+      if root_only.is_within(heap.record_of(at), steps.count) {
+        heap.is_reachable(heap.record_of(at))
+      }
     } by {
       holding_keeps_paths(heap, heap.record_of(at), steps.count)
     }

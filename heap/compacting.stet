@@ -16,12 +16,12 @@ fn PersistentHeap.start_making_room(edit self, links: [Record?], needed: Int) ->
     found_heap(old @status) and are_accepted and result.size == links.size
   }
 
-  spec plain = (old self).snapshot()
-  spec heap = (old self).holding(links)
-  spec is_sound = (old self).is_intact() and are_accepted
+  spec root_only = (old self).snapshot()
+  spec root_and_links = (old self).holding(links)
+  spec is_valid_call = (old self).is_intact() and are_accepted
   claim every size: Address {
-    if reads_agree() and has_size(size) and is_sound {
-      if heap.destination(heap.top) + needed > size {
+    if reads_agree() and has_size(size) and is_valid_call {
+      if root_and_links.destination(root_and_links.top) + needed > size {
         fails Refusal.full
       } else {
         succeeds or fails PowerCut(_)
@@ -29,23 +29,25 @@ fn PersistentHeap.start_making_room(edit self, links: [Record?], needed: Int) ->
     }
   }
 
-  claim if reads_agree() and is_sound and succeeds {
-    identical(@shadow.original, heap)
-      and is_recoverable(heap, @shadow.image)
+  claim if reads_agree() and is_valid_call and succeeds {
+    identical(@shadow.original, root_and_links)
+      and is_recoverable(root_and_links, @shadow.image)
       and Status.decode(@shadow.image.word(status_at)) == Status { ..@status, phase: :sliding }
-      and every index, link in links { result[index] == heap.destination(address_or_nowhere(link)) }
+      and every index, link in links {
+        result[index] == root_and_links.destination(address_or_nowhere(link))
+      }
   }
 
-  claim if reads_agree() and is_sound and fails PowerCut(_) {
-    is_recoverable(plain, @shadow.image) or is_recoverable(heap, @shadow.image)
+  claim if reads_agree() and is_valid_call and fails PowerCut(_) {
+    is_recoverable(root_only, @shadow.image) or is_recoverable(root_and_links, @shadow.image)
   }
 
-  proof if is_sound {
-    snapshot.holding_changes_no_record(plain, heap)
+  proof if is_valid_call {
+    snapshot.holding_changes_no_record(root_only, root_and_links)
     prove every image: Image {
-      if stages.is_relinking(heap, image) { stages.is_relinking(plain, image) }
+      if stages.is_relinking(root_and_links, image) { stages.is_relinking(root_only, image) }
     } by {
-      stages.letting_go(heap, image)
+      stages.letting_go(root_and_links, image)
     }
   }
 

@@ -10,8 +10,8 @@ fn recover(edit shadow: Shadow) -> (Status, BitSet) {
   // Given a memory that cuts have left, this leaves another such, however it ends. Only a cut can
   // make it fail. Otherwise it returns the compacted heap, or the old one if nothing was written.
   spec heap = old shadow.original
-  spec is_sound = is_recoverable(heap, old shadow.image)
-  claim if reads_agree() and has_room(heap.top) and is_sound {
+  spec was_recoverable = is_recoverable(heap, old shadow.image)
+  claim if reads_agree() and has_room(heap.top) and was_recoverable {
     is_recoverable(heap, shadow.image)
       and if succeeds {
         found = shadow.snapshot(result.0)
@@ -25,11 +25,13 @@ fn recover(edit shadow: Shadow) -> (Status, BitSet) {
 
   // Each write that lands leaves one fewer to make, so even starts of one write each get to the
   // end.
-  claim if reads_agree() and is_sound { shadow.most_writes(heap) <= (old shadow).most_writes(heap) }
+  claim if reads_agree() and was_recoverable {
+    shadow.most_compaction_writes(heap) <= (old shadow).most_compaction_writes(heap)
+  }
 
   // A group that was cut is finished in the same way. Once it's committed, there's no way back.
   spec planned = old shadow.plan
-  spec is_group = planned.is_sound() and planned.is_under_way(old shadow.image)
+  spec is_group = planned.is_well_formed() and planned.is_under_way(old shadow.image)
   claim if reads_agree() and has_room(planned.log_end()) and is_group {
     if succeeds {
       planned.is_finished(shadow.image) and is_intact(shadow.snapshot(result.0), result.1)
@@ -48,7 +50,7 @@ fn recover(edit shadow: Shadow) -> (Status, BitSet) {
     Memory.write never called and identical(shadow.image, old shadow.image)
   }
 
-  proof if is_sound { stages.root_stays(heap, shadow.image) }
+  proof if was_recoverable { stages.root_stays(heap, shadow.image) }
   proof if is_group { plan.root_stays(planned, shadow.image) }
   size = memory_size()
   if size <= root_at { fail Refusal.not_formatted }
@@ -70,7 +72,7 @@ fn recover(edit shadow: Shadow) -> (Status, BitSet) {
     :applying => status = group.finish(edit shadow, status, size)
   }
 
-  proof if reads_agree() and is_sound {
+  proof if reads_agree() and was_recoverable {
     unfold heap.compacts_to(stages.finished(heap, shadow.image))
   }
 

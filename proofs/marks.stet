@@ -101,7 +101,7 @@ proof fn more_are_taken(
 }
 
 // Nothing has been marked that shouldn't be, and the root has.
-spec fn are_kept(heap: Snapshot, live: [u64], pending: Pending) -> Bool {
+spec fn are_rightly_marked(heap: Snapshot, live: [u64], pending: Pending) -> Bool {
   (every at in 0..=root_at { has_mark(live, at) }) and every at in 0..live.size * block_size {
     (if has_mark(live, at) { heap.is_kept(at) }) and (if pending.has(at) { heap.is_record(at) })
   }

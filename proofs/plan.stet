@@ -3,7 +3,7 @@
 part of plan
 
 proof fn writes_are_harmless(plan: Plan, count: Int) {
-  require plan.is_sound() and 0 <= count <= plan.writes.size
+  require plan.is_well_formed() and 0 <= count <= plan.writes.size
   decreases count
 
   spec after = Snapshot { ..plan.heap, image: plan.after(count) }
@@ -17,7 +17,7 @@ proof fn writes_are_harmless(plan: Plan, count: Int) {
 
 // The heap stays sound, and its records stay where they were.
 pub proof fn records_stay(plan: Plan, image: Image, count: Int) {
-  require plan.is_sound() and 0 <= count <= plan.writes.size and plan.has_made(image, count)
+  require plan.is_well_formed() and 0 <= count <= plan.writes.size and plan.has_made(image, count)
 
   spec after = Snapshot { ..plan.heap, image }
   claim after.is_sound() and every at: Int { after.is_record(at) == plan.heap.is_record(at) }
@@ -29,7 +29,7 @@ pub proof fn records_stay(plan: Plan, image: Image, count: Int) {
 
 // The root's header is the same at every stage.
 pub proof fn root_stays(plan: Plan, image: Image) {
-  require plan.is_sound() and plan.is_under_way(image)
+  require plan.is_well_formed() and plan.is_under_way(image)
   claim layout.Header.decode(image.word(root_at)) == plan.heap.header(root_at)
   claim not plan.heap.header(root_at).is_gap and plan.heap.end_of(root_at) <= plan.heap.top
 

@@ -2,7 +2,7 @@
 
 part of slide
 
-spec fn are_kept(heap: Snapshot, from: Int, to: Int) -> Bool {
+spec fn is_run_kept(heap: Snapshot, from: Int, to: Int) -> Bool {
   every at in from..to { heap.is_kept(at) }
 }
 
@@ -19,7 +19,7 @@ spec fn Slider.is_right(self, heap: Snapshot, image: Image) -> Bool {
 }
 
 proof fn destinations_of_run(heap: Snapshot, from: Int, to: Int) {
-  require 0 <= from and are_kept(heap, from, to)
+  require 0 <= from and is_run_kept(heap, from, to)
   claim every at in from..=to { heap.destination(at) == heap.destination(from) + at - from }
 }
 
@@ -60,7 +60,7 @@ proof fn next_record(heap: Snapshot, at: Int) {
     heap.destination(end) == heap.destination(at)
       and every skipped in at..end { not heap.is_kept(skipped) }
   } else {
-    are_kept(heap, at, end)
+    is_run_kept(heap, at, end)
   }
 
   snapshot.whole_record(heap, at)
@@ -69,7 +69,7 @@ proof fn next_record(heap: Snapshot, at: Int) {
 
 // A walk through the moved records has reached the end of one, which may lie past the cursor.
 spec fn is_walked(heap: Snapshot, from: Int, source: Int) -> Bool {
-  root_at <= source and is_boundary(heap, source) and are_kept(heap, from, source)
+  root_at <= source and is_boundary(heap, source) and is_run_kept(heap, from, source)
 }
 
 proof fn next_moved_record(heap: Snapshot, image: Image, cursor: Cursor, source: Int) {
@@ -98,5 +98,5 @@ proof fn walk_ends(heap: Snapshot, cursor: Cursor, source: Int) {
   require is_walked(heap, cursor.from, source) and cursor.to <= heap.destination(source)
 
   spec end = cursor.from + heap.destination(source) - cursor.to
-  claim is_boundary(heap, end) and are_kept(heap, cursor.from, end)
+  claim is_boundary(heap, end) and is_run_kept(heap, cursor.from, end)
 }

@@ -125,12 +125,12 @@ proof fn holding_keeps_paths(heap: Snapshot, record: Int, steps: Int) {
   require heap.is_sound()
   decreases steps
 
-  spec plain = Snapshot { ..heap, held: [] }
-  claim if plain.is_within(record, steps) { heap.is_within(record, steps) }
+  spec root_only = Snapshot { ..heap, held: [] }
+  claim if root_only.is_within(record, steps) { heap.is_within(record, steps) }
 
   if steps > 0 {
     prove every link in root_at..heap.top {
-      if plain.is_within(heap.record_of(link), steps - 1) {
+      if root_only.is_within(heap.record_of(link), steps - 1) {
         heap.is_within(heap.record_of(link), steps - 1)
       }
     } by {

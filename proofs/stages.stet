@@ -37,13 +37,13 @@ pub proof fn link_after_relinking(heap: Snapshot, at: Int, word: u64) {
 pub proof fn letting_go(heap: Snapshot, image: Image) {
   require heap.is_sound() and is_relinking(heap, image)
 
-  spec plain = Snapshot { ..heap, held: [] }
-  claim plain.is_sound() and is_relinking(plain, image)
+  spec root_only = Snapshot { ..heap, held: [] }
+  claim root_only.is_sound() and is_relinking(root_only, image)
 
   snapshot.holding_loses_nothing(heap)
 
   // Each run of garbage only grows, so a gap that was inside one still is.
-  prove every at in root_at..heap.top { next_kept(heap, at) <= next_kept(plain, at) }
+  prove every at in root_at..heap.top { next_kept(heap, at) <= next_kept(root_only, at) }
 }
 
 pub proof fn journal_is_apart(heap: Snapshot, image: Image, at: Size, word: u64, end: Int) {
