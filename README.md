@@ -183,7 +183,7 @@ The journal is a status word (the phase, a count of compactions, and where the r
 
 `allocate_making_room` marks from its links as well as the root, and the marks tell it whether to go on. They aren't saved, so after a cut in step 2, `open` keeps only what the root leads to.
 
-A word that already has the right value isn't written, so recovery makes only the writes that were left.
+A word that already has the right value isn't written, so recovery from `compact` makes only the writes that were left. After a cut in step 2 of making room, it may have to write some links and gaps again, since it may be keeping fewer records.
 
 A group (group.stet) checks all of its changes, and logs their addresses and new words in the free space. One write to the status commits it. It then makes the logged writes, counting them off in the log, and puts the status back. `open` resumes at that count.
 

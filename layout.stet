@@ -46,7 +46,8 @@ pub type Phase = idle | relinking | sliding | applying
 
 const epoch_count = 1 << 30
 
-// Counts the compactions that have finished, and wraps around.
+// Counts compactions and formats, and wraps around. A compaction counts once it has finished, and a
+// format once it has written the status, even if it's then cut.
 pub type Epoch = Int where 0 <= it < epoch_count
 
 pub fn next_epoch(epoch: Epoch) -> Epoch { (epoch + 1) % epoch_count }

@@ -1,8 +1,11 @@
 // Prepares a heap for sliding, without moving anything or changing where any link leads yet.
 //
 // Each link gets its target's new address in its spare half, and each run of unreachable records
-// becomes one gap. The same records are reachable throughout, so after a cut they're marked again,
-// and this starts over and writes the same words.
+// becomes one gap. The root leads to the same records throughout, so after a cut they're marked
+// again, and this starts over, skipping each word that's already right.
+//
+// Recovery marks from the root alone. So if making room was keeping other records too, the new
+// addresses and the gaps may differ this time, and some words are then written again.
 
 import ./layout { Address, Damaged, Epoch, Header, Status, link_target, next_epoch, root_at }
 import ./marks { Marks }

@@ -15,7 +15,7 @@ pub spec data Count { value: Int }
 
 pub unique type Shadow {
   pub readonly image: ProofOnly<Image>,        // What the memory holds now.
-  pub readonly original: ProofOnly<Snapshot>,  // The heap as it was before this compaction.
+  pub readonly original: ProofOnly<Snapshot>,  // The heap at the latest `start_from`.
   pub readonly plan: ProofOnly<Plan>,          // The latest group of changes.
   pub readonly writes: ProofOnly<Count>,       // How many writes have landed.
   cut_write_lands: ProofOnly<Bool>,            // A write that's cut may have landed or not.
@@ -52,7 +52,9 @@ pub spec fn Shadow.most_compaction_writes(self, heap: Snapshot) -> Int {
 // The same, for a group.
 pub spec fn Shadow.most_group_writes(self) -> Int { @writes.value + @plan.writes_left(@image) }
 
-// Takes the heap that the memory holds now as the original.
+// Takes the heap that the memory holds now as the original, which is the heap that the claims on
+// walking, marking and moving records are about. So this is called before a compaction, and again
+// after one, or after any recovery, for the walk that finds the records of the resulting heap.
 pub fn Shadow.start_from(edit self, status: Status, held: [Address] = []) {
   claim identical(@original, Snapshot { ..(old self).snapshot(status), held })
 

@@ -70,7 +70,7 @@ fn PersistentHeap.finish_compaction(edit self) -> Int {
 
   // Without this, `compact` is only proved by the longer search.
   proof unfold heap.compacts_to(stages.finished(heap, @shadow.image))
-  @shadow.start_from(status)
+  @shadow.start_from(status)  // From here on, the claims are about the compacted heap.
   freed = @status.top - status.top
   @starts = records.find_starts(@shadow, status)
   @status = status

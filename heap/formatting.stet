@@ -49,5 +49,8 @@ fn write_empty_heap(edit shadow: Shadow, root_links: Size) -> Status {
 // at the signature, which a format that was cut short has wiped.
 fn unused_epoch(shadow: Shadow) -> Epoch {
   found = Status.decode(shadow.read(status_at))
+
+  // Every heap ends past its root's header. A word that says otherwise, as a new chip's zeros do,
+  // isn't a heap's status, so there's no count to carry on.
   if found.top > root_at { layout.next_epoch(found.epoch) } else { 0 }
 }

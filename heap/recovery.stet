@@ -80,6 +80,6 @@ fn recover(edit shadow: Shadow) -> (Status, BitSet) {
     plan.records_stay(planned, shadow.image, planned.writes.size)
   }
 
-  shadow.start_from(status)
+  shadow.start_from(status)  // From here on, the claims are about the recovered heap.
   (status, records.find_starts(shadow, status))
 }

@@ -18,13 +18,6 @@ pub proof fn header_after_relinking(heap: Snapshot, at: Int) {
   snapshot.whole_record(heap, at)
 }
 
-pub proof fn gap_ends_at_a_record(heap: Snapshot, at: Int) {
-  require root_at <= at < heap.top and not heap.is_kept(at)
-
-  spec end = next_kept(heap, at)
-  claim end == heap.top or heap.is_record(end)
-}
-
 // Relinking doesn't change where a live link leads, and doing it again changes nothing.
 pub proof fn link_after_relinking(heap: Snapshot, at: Int, word: u64) {
   require heap.is_link(at) and heap.is_kept(at) and may_hold(heap, at, word)

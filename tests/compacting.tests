@@ -64,7 +64,7 @@ fn expect_survives_every_cut(image: [u64], expected: [Node]) -> List<u64> {
     with Memory = edit chip { expect open_and_compact() fails PowerCut {} }
     expect chip.words == flickering.words
 
-    // Recovery makes just the writes that were left, so no link is adjusted again.
+    // Recovery from `compact` makes just the writes that were left, so no link is adjusted again.
     chip.restore_power()
     with Memory = edit chip {
       expect PersistentHeap.open().free_words() == image.size - used_words(expected)
