@@ -16,26 +16,13 @@
 13. Power cuts alone never make `open` report damage, even cuts during `format`.
 
 ## Other rules
-- Words have 64 bits. A link uses both of its 32-bit halves, so a memory can have at most 2^32 - 1 words.
-- Marks may be kept in RAM. They're worked out again after a cut, so nothing in RAM is needed to recover.
-- A write is durable when it returns. A memory with a write-back cache has to flush in its `write`.
-- A provider that can't read a word stops the program, and never guesses. A guess is believed, and can make a compaction discard records for good, with no error.
-- There are no checksums. Correcting wrong bits is the job of whoever provides the memory. A wrong status, cursor, header or group's log that looks right can lose records, or leave part of a group, with no error.
-- There's no lock. The caller keeps calls on one memory from overlapping. Two calls of `allocate` that overlap can be given the same words, and one record is then lost with no error.
-- A cut before a compaction's first write leaves the heap uncompacted, since there's no work to finish.
-- A cut during `format` may leave no heap at all, and `open` then fails with `:not_formatted`.
-- The root's number of links is fixed by `format`, and a record's size by `allocate`.
-- A handle stays good when the heap is opened again, unless a compaction or a `format` has finished since.
-- A heap has no identity. A heap and its handles are used only with the memory that they came from.
-- A handle may be taken for the record that now has its address if it's from another memory's heap, from before a `format` that found the status damaged or erased, from before a backup was restored, or from an exact multiple of 2^30 compactions and formats ago. It can't lead into the middle of one.
+- A handle that's taken for another record by chance can't lead into the middle of one.
 - A `PersistentHeap` that's used with another memory is only refused if the two differ in their count of compactions or in where their records end. Otherwise it can write into the middle of a record there.
-- If two `PersistentHeap` values share a memory, and one allocates or compacts, the other is refused with `:stale_heap`. So is one from before a `format` that wrote anything, and one whose memory's first word has been damaged.
-- A group gives what its changes would give singly, in order. No record moves, and no handle goes stale. A group of n changes makes at most 4n + 4 writes, in a time that doesn't grow with the heap, and an empty one makes none.
-- A group of two or more changes needs 2n + 2 free words, counting repeats, and never compacts. A smaller group needs none.
-- A group reports a stale heap first, even if it's empty, then its first bad change, as that would fail singly, and `:full` last.
-- A group that's cut is unfinished from the write that commits it until the one that ends it. In between, every open heap on that memory is refused with `:stale_heap`. They all work again once `open` has finished the group.
-- The version from before groups opens any memory in which no group is unfinished. Otherwise it reports damage at word 1, and writes nothing. If it then formats, it finds the status damaged.
-- `allocate_making_room` only looks for damage if the record doesn't fit as things are. It then reports what `compact` would, after a stale heap or handle and before `:full`. After that comes damage in the records that only its links lead to.
-- If its own compaction leaves a memory that refuses the record, the memory is faulty, and it reports damage, noticed at word 1.
-- If it's cut, `open` may or may not discard the records that only its links led to. The next compaction frees any that are left.
+- An open heap is stale after any `format` that wrote anything, even one that was cut, and while its memory's first word is damaged.
+- A header that `open` would refuse is also reported by each call on its record, in a heap that's already open.
+- A group's bad change is reported as it would be singly. A bad index comes before a stale target.
+- A group that's cut is unfinished from the write that commits it until the one that ends it. In between, every open heap on that memory is stale. They all work again once `open` has finished the group.
+- If the version from before groups formats a memory in which a group is unfinished, it finds the status damaged, so old handles may work again.
+- `allocate_making_room` only looks for damage if the record doesn't fit as things are. It then reports what `compact` would, and after that any damage in the records that only its links lead to.
+- If the compaction in `allocate_making_room` leaves a memory that refuses the record, the memory is faulty, and the call reports damage, noticed at word 1.
 - Freed words aren't erased, and nor are the copies of its words that a group leaves in the free space.
